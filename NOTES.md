@@ -1,0 +1,24 @@
+# Notes
+
+## Open questions about the spec
+
+1. **Is the minimum prorated in a month that the policy covers only in part?** The spec says that no
+   month falls below it, so such a month gets the whole minimum, even for one day. Many real
+   policies prorate it. A month that the policy doesn't cover at all has no benefit.
+2. **Is an increase exempt if it began before the policy did?** Here it is: the policy lists the
+   reasons that it exempts, and the date doesn't matter. Where a policy only exempts later
+   increases, count the earlier ones in the award's `monthly` amount.
+3. **What if the lump sum isn't what the award's monthly amounts add up to?** It's accepted, since
+   agencies round, withhold and add interest. Exempt increases still come out at their face value,
+   and the monthly amounts only set the proportions in which the rest is spread.
+
+## Rules that must always hold
+
+1. No month that my policy covers pays me less than its minimum, now or in the future.
+2. Only income of a kind that my policy lists is subtracted, and only the part of it that's for days
+   the policy covers.
+3. The monthly portions, the legal fees and the exempt increases add up to my lump sum, to the cent.
+4. What I repay from my lump sum never comes out of the legal fees or the exempt increases, and the
+   rest of it is mine to keep.
+5. Once I've settled, I've had exactly the benefit that I was due. Each payment counts once, and I
+   never repay more than I was paid.
