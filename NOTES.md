@@ -22,3 +22,8 @@
    rest of it is mine to keep.
 5. Once I've settled, I've had exactly the benefit that I was due. Each payment counts once, and I
    never repay more than I was paid.
+
+## Other rules
+
+- Income is earned evenly over the days that it covers.
+- Each offset is rounded down for each month, so a fraction of a cent stays with the claimant.

@@ -2,10 +2,22 @@
 
 import time { Date, YearMonth }
 import ./periods { Period }
+import ./policies { Policy }
 
 pub fn day(text: Str) -> Date { Date.parse(text) else panic("not a date") }
 pub fn month(text: Str) -> YearMonth { YearMonth.parse(text) else panic("not a month") }
 
 pub fn period(first: Str, last: Str) -> Period {
   Period { first_day: day(first), last_day: day(last) }
+}
+
+// Pays 3,000 a month from 2026, less all of a public disability benefit and half of any earnings.
+pub fn policy() -> Policy {
+  Policy {
+    covers: period("2026-01-01", "2050-12-31"),
+    monthly_benefit: 3000,
+    minimum: 300,
+    subtracts: Map.of_pairs([(:public_disability, 100), (:earnings, 50)]),
+    exempt_increases: [:cost_of_living],
+  }
 }

@@ -1,0 +1,71 @@
+// What a policy pays, and what it lets the insurer subtract.
+
+must only panic explicitly
+
+import ./money { Amount }
+import ./periods { Period }
+
+// The list is closed, so that a misspelled kind is refused and not taken for an unlisted one.
+pub type IncomeKind =
+  | earnings
+  | public_disability
+  | public_pension
+  | dependents_benefit
+  | workers_compensation
+  | veterans_benefit
+  | unemployment
+  | sick_pay
+  | employer_pension
+  | private_insurance
+  | other
+
+pub type IncreaseReason = cost_of_living | recalculation | other
+
+pub type Percent = Decimal(2) where 0 <= it <= 100, "must be from 0 to 100"
+
+pub data Policy {
+  covers: Period,           // the days for which a benefit is payable
+  monthly_benefit: Amount,  // before anything is subtracted
+  minimum: Amount,
+  subtracts: Map<IncomeKind, Percent>,     // the listed kinds, and how much of each
+  exempt_increases: List<IncreaseReason>,  // increases in an award that are never subtracted
+} where minimum <= monthly_benefit, "minimum is above monthly_benefit"
+
+// Money from elsewhere, which was earned evenly over the days that it covers.
+pub data Income { kind: IncomeKind, covers: Period, amount: Amount }
+
+// Returns how much of the income is subtracted from the benefit for these days.
+pub fn Policy.offset(self, income: Income, days: Period) -> Amount {
+  // It's the listed percentage of what came in for days that the policy covers too, rounded down.
+  spec shared = days_in_all(@covers, income.covers, days)
+  spec exact = income.amount.units * (@subtracts.get(income.kind) else 0).units * shared
+  spec scale = 100_00 * income.covers.days()
+
+  claim result.units * scale <= exact < (result.units + 1) * scale
+
+  // Nobody loses benefit over an unlisted kind of income or other days, or loses more than they
+  // got.
+  claim if not @subtracts.has(income.kind) or shared == 0 { result == 0 }
+  claim result <= income.amount
+
+  percent = @subtracts.get(income.kind) else return 0
+  covered = @covers.overlap(days) else return 0
+  money.share_rounded_down(
+    income.amount,
+    percent.units * income.covers.days_shared_with(covered),
+    100_00 * income.covers.days(),
+  )
+}
+
+spec fn days_in_all(a: Period, b: Period, c: Period) -> Int {
+  first = max(a.first_day.day_number(), max(b.first_day.day_number(), c.first_day.day_number()))
+  last = min(a.last_day.day_number(), min(b.last_day.day_number(), c.last_day.day_number()))
+  max(last - first + 1, 0)
+}
+
+// Subtracts an offset from a month's benefit, as far as the minimum allows.
+pub fn Policy.reduce(self, benefit: Amount, offset: Amount) -> Amount {
+  claim result >= @minimum
+
+  max(benefit - offset, @minimum)
+}
