@@ -27,3 +27,7 @@
 
 - Income is earned evenly over the days that it covers.
 - Each offset is rounded down for each month, so a fraction of a cent stays with the claimant.
+- Part of a month is its share of that month's calendar days, to the nearest cent.
+- The lump sum's portions are rounded down, and the spare cents go to the months that lost most by
+  that, the earliest first.
+- Legal fees lower every month's portion in proportion, including months that the policy doesn't cover.

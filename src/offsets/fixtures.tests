@@ -1,6 +1,7 @@
 // Helpers that the library's tests share.
 
 import time { Date, YearMonth }
+import ./awards { Award }
 import ./periods { Period }
 import ./policies { Policy }
 
@@ -19,5 +20,15 @@ pub fn policy() -> Policy {
     minimum: 300,
     subtracts: Map.of_pairs([(:public_disability, 100), (:earnings, 50)]),
     exempt_increases: [:cost_of_living],
+  }
+}
+
+// Pays 1,000 a month for the first quarter of 2026.
+pub fn award() -> Award {
+  Award {
+    kind: :public_disability,
+    covers: period("2026-01-01", "2026-03-31"),
+    lump_sum: 3000,
+    monthly: 1000,
   }
 }

@@ -1,0 +1,81 @@
+// A backdated award, and how its lump sum is spread over the months that it covers.
+
+must only panic explicitly
+
+import time { YearMonth }
+import ./money { Amount, Money }
+import ./periods { Period }
+import ./policies { IncomeKind, IncreaseReason, Policy }
+import ./refusals { Refusal }
+
+pub data Award {
+  kind: IncomeKind,
+  covers: Period,    // the days that the lump sum is for
+  lump_sum: Amount,  // before legal fees, even if those were paid straight to a lawyer
+  legal_fees: Amount = 0,
+  monthly: Amount,  // what it pays for a whole month, before any of the increases
+  increases: List<Increase> = [],
+}
+
+// Adds to the award's monthly amount, in the month `from` and every later one.
+pub data Increase { from: YearMonth, amount: Amount, reason: IncreaseReason }
+
+// What an award pays for a whole month, in two parts.
+pub data Rate { countable: Amount, exempt: Amount }
+
+pub fn Award.rate(self, policy: Policy, month: YearMonth) -> Rate {
+  // An increase counts only once it has begun, and never if the policy exempts it.
+  claim if succeeds {
+    result.countable.units
+      == @monthly.units + @increases.sum(increase => {
+        if increase.from <= month and not policy.exempt_increases.has(increase.reason) {
+          increase.amount.units
+        } else {
+          0
+        }
+      })
+  }
+
+  var rate = Rate { countable: @monthly, exempt: 0 }
+  for increase in @increases {
+    if month < increase.from { continue }
+    if policy.exempt_increases.has(increase.reason) {
+      rate.exempt = money.total([rate.exempt, increase.amount])
+    } else {
+      rate.countable = money.total([rate.countable, increase.amount])
+    }
+  }
+
+  rate
+}
+
+// What's left of a lump sum after the legal fees. There's a portion for each month that was asked
+// for.
+internal data Spread { exempt_increases: Amount, portions: List<Amount> }
+
+// Takes out the legal fees and exempt increases, and divides the rest in proportion to what the
+// award pays for each month. `months` has to include each month that the award covers, once.
+internal fn Award.spread(self, policy: Policy, months: [YearMonth]) -> Spread {
+  claim if succeeds {
+    result.portions.size == months.size
+      and result.portions.sum(portion => portion.units)
+          + result.exempt_increases.units
+          + @legal_fees.units
+        == @lump_sum.units
+  }
+
+  var weights = List<Int>(), exempt_increases: Amount = 0
+  for month in months {
+    rate = @rate(policy, month)
+    whole = Period.of_month(month)
+    days = @covers.days_shared_with(whole)
+    weights.push(money.nearest_share(rate.countable, days, whole.days()).units)
+    exempt = money.nearest_share(rate.exempt, days, whole.days())
+    exempt_increases = money.total([exempt_increases, exempt])
+  }
+
+  if exempt_increases > @lump_sum - @legal_fees { fail Refusal.too_much_excluded }
+  rest: Money = @lump_sum - @legal_fees - exempt_increases
+  shares = rest.split_by_weights(weights) else fail Refusal.award_pays_nothing
+  Spread { exempt_increases, portions: shares.map(share => Amount(share)) }
+}

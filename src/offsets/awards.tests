@@ -1,0 +1,55 @@
+import ./fixtures { award, period }
+
+fn spread_to_april(paid: Award) -> Spread {
+  paid.spread(fixtures.policy(), fixtures.month("2026-01").through(fixtures.month("2026-04")))
+}
+
+fn increase_of(amount: Amount, from: Str, reason: IncreaseReason) -> Increase {
+  Increase { from: fixtures.month(from), amount, reason }
+}
+
+test "whole months get equal portions, however long they are, and other months get none" {
+  expect spread_to_april(award()) == Spread { exempt_increases: 0, portions: [1000, 1000, 1000, 0] }
+}
+
+test "legal fees come off every month, and a spare cent goes to the earliest" {
+  expect spread_to_april(Award { ..award(), legal_fees: 500 }).portions
+    == [833.34, 833.33, 833.33, 0]
+}
+
+test "a part month gets a portion for its days" {
+  late = Award { ..award(), covers: period("2026-01-22", "2026-03-31"), lump_sum: 2322.58 }
+  expect spread_to_april(late).portions == [322.58, 1000, 1000, 0]
+}
+
+test "an exempt increase is taken out, and any other raises its own months' portions" {
+  increases: List<Increase> = [
+    increase_of(100, "2026-03", :recalculation),
+    increase_of(25, "2026-02", :cost_of_living),
+    increase_of(30, "2027-01", :cost_of_living),
+  ]
+
+  expect spread_to_april(Award { ..award(), lump_sum: 3150, increases })
+    == Spread { exempt_increases: 50, portions: [1000, 1000, 1100, 0] }
+}
+
+test "exclusions may use up the lump sum, but no more" {
+  raised = Award { ..award(), increases: [increase_of(25, "2026-03", :cost_of_living)] }
+  expect spread_to_april(Award { ..raised, legal_fees: 2975 }).portions == [0, 0, 0, 0]
+  expect spread_to_april(Award { ..raised, legal_fees: 2975.01 }) fails Refusal.too_much_excluded
+  expect spread_to_april(Award { ..award(), legal_fees: 3000.01 }) fails Refusal.too_much_excluded
+}
+
+test "an award with no monthly amount is refused" {
+  expect spread_to_april(Award { ..award(), monthly: 0 }) fails Refusal.award_pays_nothing
+}
+
+test "the largest lump sum is spread, and a rate that's too large is refused" {
+  largest: Amount = Money.units(Int.max_value())
+  huge = Award { ..award(), lump_sum: largest, monthly: largest }
+  expect money.total(spread_to_april(huge).portions) == largest
+  expect spread_to_april(Award {
+    ..huge,
+    increases: [increase_of(1, "2026-02", :other)],
+  }) fails Refusal.too_large
+}
