@@ -31,3 +31,5 @@
 - The lump sum's portions are rounded down, and the spare cents go to the months that lost most by
   that, the earliest first.
 - Legal fees lower every month's portion in proportion, including months that the policy doesn't cover.
+- Offsets are set against the month's benefit as a whole. What the minimum stops from being
+  subtracted isn't carried into another month.

@@ -2,7 +2,7 @@
 
 must only panic explicitly
 
-import time { YearMonth }
+import time { Date, YearMonth }
 import ./money { Amount, Money }
 import ./periods { Period }
 import ./policies { IncomeKind, IncreaseReason, Policy }
@@ -15,6 +15,7 @@ pub data Award {
   legal_fees: Amount = 0,
   monthly: Amount,  // what it pays for a whole month, before any of the increases
   increases: List<Increase> = [],
+  continues: Bool,  // whether it goes on being paid monthly after the lump sum's last day
 }
 
 // Adds to the award's monthly amount, in the month `from` and every later one.
@@ -47,6 +48,18 @@ pub fn Award.rate(self, policy: Policy, month: YearMonth) -> Rate {
   }
 
   rate
+}
+
+// Returns those of the days for which the award is paid monthly, and not as part of the lump sum.
+pub fn Award.days_paid_monthly(self, days: Period) -> Period? {
+  claim every day: Date {
+    (result is some(later) and later.has(day))
+      == (@continues and days.has(day) and day.is_after(@covers.last_day))
+  }
+
+  if not @continues or not days.last_day.is_after(@covers.last_day) { return none }
+  first_day = Date.from_day_number(@covers.last_day.day_number() + 1)
+  days.overlap(Period { first_day, last_day: days.last_day })
 }
 
 // What's left of a lump sum after the legal fees. There's a portion for each month that was asked

@@ -2,6 +2,7 @@
 
 import time { Date, YearMonth }
 import ./awards { Award }
+import ./cases { Case }
 import ./periods { Period }
 import ./policies { Policy }
 
@@ -23,12 +24,15 @@ pub fn policy() -> Policy {
   }
 }
 
-// Pays 1,000 a month for the first quarter of 2026.
+// Pays 1,000 a month from 2026, with the first quarter as a lump sum.
 pub fn award() -> Award {
   Award {
     kind: :public_disability,
     covers: period("2026-01-01", "2026-03-31"),
     lump_sum: 3000,
     monthly: 1000,
+    continues: true,
   }
 }
+
+pub fn case() -> Case { Case { policy: policy(), payments: [], award: award() } }

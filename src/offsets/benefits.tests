@@ -1,0 +1,62 @@
+import ./awards { Increase }
+import ./fixtures { period }
+
+fn benefit_in(case: Case, month: Str, portion: Amount) -> Benefit {
+  for_month(case, fixtures.month(month), portion)
+}
+
+test "earnings and the month's portion are both subtracted" {
+  var case = fixtures.case()
+  case.other_income = [
+    Income { kind: :earnings, covers: period("2026-01-01", "2026-01-31"), amount: 800 },
+    Income { kind: :veterans_benefit, covers: period("2026-01-01", "2026-01-31"), amount: 500 },
+  ]
+
+  expect benefit_in(case, "2026-01", 1000) == Benefit {
+    full: 3000,
+    income_offset: 400,
+    lump_sum_offset: 1000,
+    due_without_lump_sum: 2600,
+    due: 1600,
+  }
+
+  expect benefit_in(case, "2026-01", 2500).due == 300
+}
+
+test "an award of an unlisted kind changes nothing" {
+  var case = fixtures.case()
+  case.award.kind = :veterans_benefit
+  expect benefit_in(case, "2026-01", 1000).due == 3000
+  expect benefit_in(case, "2026-04", 0).due == 3000
+}
+
+test "a policy that begins in mid-month subtracts only the part of the portion for its days" {
+  var case = fixtures.case()
+  case.policy.covers = period("2026-02-22", "2050-12-31")
+  expect benefit_in(case, "2026-01", 1000) == Benefit {}
+  expect benefit_in(case, "2026-02", 1000)
+    == Benefit { full: 750, lump_sum_offset: 250, due_without_lump_sum: 750, due: 500 }
+}
+
+test "a single covered day gets the whole minimum" {
+  var case = fixtures.case()
+  case.policy.covers = period("2026-01-31", "2050-12-31")
+  expect benefit_in(case, "2026-01", 1000).due == 300
+}
+
+test "monthly payments take over from the lump sum on the next day, if the award continues" {
+  var case = fixtures.case()
+  case.award.covers = period("2026-01-01", "2026-02-07")
+  case.award.increases = [
+    Increase { from: fixtures.month("2026-03"), amount: 25, reason: :cost_of_living },
+    Increase { from: fixtures.month("2026-03"), amount: 100, reason: :recalculation },
+  ]
+
+  expect benefit_in(case, "2026-02", 250).monthly_award_offset == 750
+  expect benefit_in(case, "2026-02", 250).due == 2000
+  expect benefit_in(case, "2026-03", 0).due == 1900
+
+  case.award.continues = false
+  expect benefit_in(case, "2026-02", 250).due == 2750
+  expect benefit_in(case, "2026-03", 0).due == 3000
+}
