@@ -33,3 +33,4 @@
 - Legal fees lower every month's portion in proportion, including months that the policy doesn't cover.
 - Offsets are set against the month's benefit as a whole. What the minimum stops from being
   subtracted isn't carried into another month.
+- Payments may come in any order, and those for the same month are added together.

@@ -5,6 +5,7 @@ must only panic explicitly
 import time { YearMonth }
 import ./awards { Award }
 import ./money { Amount }
+import ./periods
 import ./policies { Income, Policy }
 
 pub data Case {
@@ -16,3 +17,35 @@ pub data Case {
 
 // What the insurer paid for a month, whenever it was sent.
 pub data Payment { month: YearMonth, amount: Amount }
+
+// Lists the months from the first that has a payment or a day of the lump sum, to the last.
+internal fn Case.months(self) -> List<YearMonth> {
+  claim result.size > 0
+  claim every i, month in result { result[0].months_until(month) == i }
+  claim 0 <= result[0].months_until(@award.covers.first_day.year_month()) < result.size
+  claim 0 <= result[0].months_until(@award.covers.last_day.year_month()) < result.size
+  claim every payment in @payments { 0 <= result[0].months_until(payment.month) < result.size }
+
+  var named = @payments.map(payment => payment.month)
+  named.extend([@award.covers.first_day.year_month(), @award.covers.last_day.year_month()])
+  first = named.min() else never
+  last = named.max() else never
+  periods.months_between(first, last)
+}
+
+// Adds up the payments for each of `count` months in a row, beginning with `first`.
+internal fn Case.paid_by_month(self, first: YearMonth, count: Size) -> List<Amount> {
+  proved require every payment in @payments { 0 <= first.months_until(payment.month) < count }
+  claim if succeeds {
+    result.size == count
+      and result.sum(paid => paid.units) == @payments.sum(payment => payment.amount.units)
+  }
+
+  var paid = List<Amount>.filled(count, 0)
+  for payment in @payments {
+    at = first.months_until(payment.month)
+    paid[at] = money.total([paid[at], payment.amount])
+  }
+
+  paid
+}

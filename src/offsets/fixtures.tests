@@ -2,7 +2,8 @@
 
 import time { Date, YearMonth }
 import ./awards { Award }
-import ./cases { Case }
+import ./cases { Case, Payment }
+import ./money { Amount }
 import ./periods { Period }
 import ./policies { Policy }
 
@@ -35,4 +36,11 @@ pub fn award() -> Award {
   }
 }
 
-pub fn case() -> Case { Case { policy: policy(), payments: [], award: award() } }
+pub fn payments(first: Str, last: Str, amount: Amount) -> List<Payment> {
+  month(first).through(month(last)).map(paid_for => Payment { month: paid_for, amount })
+}
+
+// The insurer paid in full for the quarter that the lump sum covers.
+pub fn case() -> Case {
+  Case { policy: policy(), payments: payments("2026-01", "2026-03", 3000), award: award() }
+}
