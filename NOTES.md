@@ -34,3 +34,5 @@
 - Offsets are set against the month's benefit as a whole. What the minimum stops from being
   subtracted isn't carried into another month.
 - Payments may come in any order, and those for the same month are added together.
+- Months that were paid too little are set against months that were paid too much, with no interest.
+- A payment for a month that the policy doesn't cover is all overpayment.

@@ -5,7 +5,7 @@ must only panic explicitly
 import time { YearMonth }
 import ./benefits { Benefit }
 import ./cases { Case }
-import ./money { Amount }
+import ./money { Amount, Money }
 import ./periods { Period }
 
 pub data Statement {
@@ -13,9 +13,19 @@ pub data Statement {
   legal_fees: Amount,
   exempt_increases: Amount,
   months: List<Month>,
+  settlement: Settlement,
 }
 
 pub data Month { month: YearMonth, portion: Amount, benefit: Benefit, paid: Amount }
+
+pub data Settlement {
+  paid: Amount,
+  due: Amount,
+  repay: Amount,                // all that the claimant owes the insurer
+  repay_from_lump_sum: Amount,  // the part of `repay` that the lump sum caused
+  owed_to_claimant: Amount,     // if the insurer paid too little, even after the offsets
+  keep: Amount,                 // the lump sum, less the legal fees and `repay_from_lump_sum`
+}
 
 pub fn recalculate(case: Case) -> Statement uses nothing {
   // No month that the policy covers is due less than the minimum.
@@ -48,6 +58,15 @@ pub fn recalculate(case: Case) -> Statement uses nothing {
     result.months.sum(row => row.paid.units) == case.payments.sum(payment => payment.amount.units)
   }
 
+  claim if succeeds { is_settled(result.settlement, result.months) }
+
+  // All of the lump sum goes to the lawyer, the insurer or the claimant, who keeps the increases.
+  claim if succeeds {
+    result.legal_fees + result.settlement.repay_from_lump_sum + result.settlement.keep
+        == result.lump_sum
+      and result.settlement.keep >= result.exempt_increases
+  }
+
   calendar = case.months()
   spread = case.award.spread(case.policy, calendar)
   paid = case.paid_by_month(calendar[0], calendar.size)
@@ -63,6 +82,47 @@ pub fn recalculate(case: Case) -> Statement uses nothing {
     lump_sum: case.award.lump_sum,
     legal_fees: case.award.legal_fees,
     exempt_increases: spread.exempt_increases,
+    settlement: settle(months, case.award.lump_sum - case.award.legal_fees),
     months,
+  }
+}
+
+// Afterward the claimant has had just what was due, and money has only gone one way.
+pub spec fn is_settled(settlement: Settlement, months: [Month]) -> Bool {
+  settlement.paid.units == months.sum(row => row.paid.units)
+    and settlement.due.units == months.sum(row => row.benefit.due.units)
+    and settlement.paid - settlement.repay + settlement.owed_to_claimant == settlement.due
+    and (settlement.repay == 0 or settlement.owed_to_claimant == 0)
+    and settlement.repay <= settlement.paid
+    and settlement.repay_from_lump_sum.units
+      == min(settlement.repay.units, months.sum(row => row.lost_to_lump_sum().units))
+}
+
+fn Month.lost_to_lump_sum(self) -> Money { @benefit.due_without_lump_sum - @benefit.due }
+
+// `received` is the lump sum less the legal fees.
+fn settle(months: [Month], received: Amount) -> Settlement {
+  proved require every row in months { 0 <= row.lost_to_lump_sum() <= row.portion }
+  proved require months.sum(row => row.portion.units) <= received.units
+  claim if succeeds { is_settled(result, months) }
+  claim if succeeds { result.repay_from_lump_sum + result.keep == received }
+  claim if succeeds {
+    result.repay_from_lump_sum.units <= months.sum(row => row.portion.units)
+  }
+
+  paid = money.total(months.map(row => row.paid))
+  due = money.total(months.map(row => row.benefit.due))
+  lost = money.total(months.map(row => Amount(row.lost_to_lump_sum())))
+  prove lost.units <= months.sum(row => row.portion.units)
+  repay = max(paid - due, 0)
+  repay_from_lump_sum = min(repay, lost)
+
+  Settlement {
+    paid,
+    due,
+    repay,
+    repay_from_lump_sum,
+    owed_to_claimant: max(due - paid, 0),
+    keep: received - repay_from_lump_sum,
   }
 }

@@ -1,4 +1,6 @@
 import ./fixtures { payments, period }
+import ./policies { Income }
+import ./refusals { Refusal }
 
 test "the statement runs from the first month of the lump sum or the payments to the last" {
   var case = fixtures.case()
@@ -15,4 +17,54 @@ test "payments may come in any order, and several may be for one month" {
   var case = fixtures.case()
   case.payments = payments("2026-02", "2026-03", 100) + payments("2025-12", "2026-02", 2000)
   expect recalculate(case).months.map(row => row.paid) == [2000, 2000, 2100, 100]
+}
+
+test "the claimant repays the offsets, and keeps what the minimum protects" {
+  var case = fixtures.case()
+  case.policy.minimum = 2400
+  case.award.legal_fees = 300
+  expect recalculate(case).settlement == Settlement {
+    paid: 9000,
+    due: 7200,
+    repay: 1800,
+    repay_from_lump_sum: 1800,
+    owed_to_claimant: 0,
+    keep: 900,
+  }
+}
+
+test "what the insurer already held back isn't taken again" {
+  var case = fixtures.case()
+  case.payments = payments("2026-01", "2026-03", 2200)
+  settlement = recalculate(case).settlement
+  expect (settlement.repay, settlement.keep) == (600, 2400)
+}
+
+test "an insurer that held back too much owes the difference" {
+  var case = fixtures.case()
+  case.payments = payments("2026-01", "2026-03", 1500)
+  expect recalculate(case).settlement == Settlement {
+    paid: 4500,
+    due: 6000,
+    repay: 0,
+    repay_from_lump_sum: 0,
+    owed_to_claimant: 1500,
+    keep: 3000,
+  }
+}
+
+test "an overpayment with another cause isn't charged to the lump sum" {
+  var case = fixtures.case()
+  case.payments = payments("2026-01", "2026-04", 3000)
+  case.other_income = [
+    Income { kind: :earnings, covers: period("2026-02-01", "2026-02-28"), amount: 800 },
+  ]
+  settlement = recalculate(case).settlement
+  expect (settlement.repay, settlement.repay_from_lump_sum, settlement.keep) == (4400, 3000, 0)
+}
+
+test "payments that add up to more than can be counted are refused" {
+  var case = fixtures.case()
+  case.payments = payments("2026-01", "2026-02", Money.units(Int.max_value()))
+  expect recalculate(case) fails Refusal.too_large
 }
