@@ -36,3 +36,5 @@
 - Payments may come in any order, and those for the same month are added together.
 - Months that were paid too little are set against months that were paid too much, with no interest.
 - A payment for a month that the policy doesn't cover is all overpayment.
+- The future benefit is the amount for a whole month, even where the policy begins or ends partway
+  through one.

@@ -6,17 +6,20 @@ import time { YearMonth }
 import ./awards { Award }
 import ./money { Amount }
 import ./periods
-import ./policies { Income, Policy }
+import ./policies { Income, IncomeKind, Policy }
 
 pub data Case {
   policy: Policy,
   payments: List<Payment>,
   other_income: List<Income> = [],  // part-time earnings, and anything else but the award
   award: Award,
+  expected_income: List<ExpectedIncome> = [],  // other income in each future month
 }
 
 // What the insurer paid for a month, whenever it was sent.
 pub data Payment { month: YearMonth, amount: Amount }
+
+pub data ExpectedIncome { kind: IncomeKind, monthly: Amount }
 
 // Lists the months from the first that has a payment or a day of the lump sum, to the last.
 internal fn Case.months(self) -> List<YearMonth> {

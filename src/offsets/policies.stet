@@ -63,6 +63,15 @@ spec fn days_in_all(a: Period, b: Period, c: Period) -> Int {
   max(last - first + 1, 0)
 }
 
+// Returns the offset for income that covers the whole of a month that the policy covers too.
+pub fn Policy.monthly_offset(self, kind: IncomeKind, monthly: Amount) -> Amount {
+  claim if not @subtracts.has(kind) { result == 0 }
+  claim result <= monthly
+
+  percent = @subtracts.get(kind) else return 0
+  money.share_rounded_down(monthly, percent.units, 100_00)
+}
+
 // Subtracts an offset from a month's benefit, as far as the minimum allows.
 pub fn Policy.reduce(self, benefit: Amount, offset: Amount) -> Amount {
   claim result >= @minimum

@@ -5,6 +5,7 @@ must only panic explicitly
 import time { YearMonth }
 import ./benefits { Benefit }
 import ./cases { Case }
+import ./futures { FutureBenefit }
 import ./money { Amount, Money }
 import ./periods { Period }
 
@@ -14,6 +15,7 @@ pub data Statement {
   exempt_increases: Amount,
   months: List<Month>,
   settlement: Settlement,
+  future: List<FutureBenefit>,  // in order, and empty if the policy has ended
 }
 
 pub data Month { month: YearMonth, portion: Amount, benefit: Benefit, paid: Amount }
@@ -35,6 +37,10 @@ pub fn recalculate(case: Case) -> Statement uses nothing {
         row.benefit.due >= case.policy.minimum
       }
     }
+  }
+
+  claim if succeeds {
+    every step in result.future { step.monthly >= case.policy.minimum }
   }
 
   claim if succeeds {
@@ -84,6 +90,7 @@ pub fn recalculate(case: Case) -> Statement uses nothing {
     exempt_increases: spread.exempt_increases,
     settlement: settle(months, case.award.lump_sum - case.award.legal_fees),
     months,
+    future: futures.after(case, calendar[calendar.size - 1]),
   }
 }
 

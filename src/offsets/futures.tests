@@ -1,0 +1,47 @@
+import ./awards { Increase }
+import ./cases { ExpectedIncome }
+import ./fixtures { period }
+
+fn after_march(case: Case) -> List<Text> {
+  after(case, fixtures.month("2026-03")).map(step => "{step.from} {step.monthly}")
+}
+
+test "a continuing award and expected earnings lower the future benefit" {
+  var case = fixtures.case()
+  expect after_march(case) == ["2026-04 2000.00"]
+
+  case.expected_income = [
+    ExpectedIncome { kind: :earnings, monthly: 800 },
+    ExpectedIncome { kind: :veterans_benefit, monthly: 500 },
+  ]
+  expect after_march(case) == ["2026-04 1600.00"]
+
+  case.award.continues = false
+  expect after_march(case) == ["2026-04 2600.00"]
+}
+
+test "later increases change it in order, unless they're exempt or the minimum is reached" {
+  var case = fixtures.case()
+  case.award.increases = [
+    Increase { from: fixtures.month("2028-01"), amount: 5000, reason: :other },
+    Increase { from: fixtures.month("2029-01"), amount: 100, reason: :other },
+    Increase { from: fixtures.month("2026-02"), amount: 25, reason: :cost_of_living },
+    Increase { from: fixtures.month("2027-01"), amount: 30, reason: :cost_of_living },
+    Increase { from: fixtures.month("2026-07"), amount: 100, reason: :recalculation },
+  ]
+
+  expect after_march(case) == ["2026-04 2000.00", "2026-07 1900.00", "2028-01 300.00"]
+}
+
+test "there's a future benefit only while the policy runs" {
+  var case = fixtures.case()
+  case.policy.covers = period("2026-01-01", "2026-03-31")
+  expect after_march(case).is_empty()
+
+  case.policy.covers = period("2026-01-01", "2026-04-01")
+  expect after_march(case) == ["2026-04 2000.00"]
+
+  case.policy.covers = period("2026-09-15", "9999-12-31")
+  expect after_march(case) == ["2026-09 2000.00"]
+  expect after(case, fixtures.month("9999-12")).is_empty()
+}
