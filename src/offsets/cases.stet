@@ -2,6 +2,7 @@
 
 must only panic explicitly
 
+import json { Json }
 import time { YearMonth }
 import ./awards { Award }
 import ./money { Amount }
@@ -15,6 +16,8 @@ pub data Case {
   award: Award,
   expected_income: List<ExpectedIncome> = [],  // other income in each future month
 }
+
+pub Case is Json
 
 // What the insurer paid for a month, whenever it was sent.
 pub data Payment { month: YearMonth, amount: Amount }

@@ -19,6 +19,13 @@ pub type IncomeKind =
   | private_insurance
   | other
 
+// As text, a kind can be a key in a JSON object.
+pub IncomeKind is Shown, FromText {
+  misfit = "must be a kind of income, such as earnings or public_disability"
+  fn text(self) -> Text { @name }
+  fn read(text: Str) -> IncomeKind? { IncomeKind.from_name(text) }
+}
+
 pub type IncreaseReason = cost_of_living | recalculation | other
 
 pub type Percent = Decimal(2) where 0 <= it <= 100, "must be from 0 to 100"

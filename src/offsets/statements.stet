@@ -2,6 +2,7 @@
 
 must only panic explicitly
 
+import json { Json }
 import time { YearMonth }
 import ./benefits { Benefit }
 import ./cases { Case }
@@ -17,6 +18,8 @@ pub data Statement {
   settlement: Settlement,
   future: List<FutureBenefit>,  // in order, and empty if the policy has ended
 }
+
+pub Statement is Json
 
 pub data Month { month: YearMonth, portion: Amount, benefit: Benefit, paid: Amount }
 
