@@ -1,4 +1,4 @@
-// offsets [FILE]
+// offsets [--json] [FILE]
 //
 // Reads a case as JSON, from the file or else from standard input, and prints its statement.
 
@@ -9,12 +9,16 @@ import io
 import json
 import ./offsets/cases { Case }
 import ./offsets/statements
+import ./report
 
 // Recalculates disability payments after a backdated award. Reads a case as JSON, from FILE or
 // standard input.
-data Options { file: cli.File? }
+data Options {
+  file: cli.File?,
+  is_json: Bool,  // print the statement as JSON
+}
 
-Options is cli.Cli { file as "FILE" }
+Options is cli.Cli { file as "FILE", is_json as "--json" }
 
 fn main() -> u8 {
   options = cli.read<Options>("offsets") catch e { return cli.report(e) }
@@ -26,7 +30,12 @@ fn main() -> u8 {
   case = json.decode_strict<Case>(input) catch e { return io.report(1, "offsets: {e}") }
   statement = statements.recalculate(case) catch e { return io.report(1, "offsets: {e}") }
 
-  output = json.pretty(json.encode(statement)) + "\n"
+  output = if options.is_json {
+    json.pretty(json.encode(statement)) + "\n"
+  } else {
+    report.text(statement)
+  }
+
   io.write_stdout(output) catch e {
     return io.report(3, "offsets: the output is incomplete: {e}")
   }

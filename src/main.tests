@@ -3,6 +3,7 @@ import server/scenarios { CommandResult, run_command }
 import ./offsets/statements { Statement }
 
 const example: [u8] = embed "../examples/programmer.json"
+const example_statement: [u8] = embed "../examples/programmer.txt"
 
 fn example_text() -> Text { example.utf8_lossy() }
 
@@ -18,14 +19,20 @@ fn expect_refused(original: Str, replacement: Str, message: Str) {
 // 25,470 - 6,300 in fees - 6 * 45 in increases is 1,350 for each of 14 months, and 12 are covered.
 test "the programmer's case, as JSON" with scenarios {
   with_tool(() => {
-    printed = run_command("case.json")
-    expect printed == run_command("", input: example_text())
+    printed = run_command("--json case.json")
+    expect printed == run_command("--json", input: example_text())
 
     statement = json.decode_strict<Statement>(printed.stdout)
     expect statement.exempt_increases == 270
     expect statement.months.map(row => row.portion.units) == List.filled(14, 1350_00)
     expect (statement.settlement.repay, statement.settlement.keep) == (16_200, 2970)
     expect statement.future.map(step => step.monthly) == [1950]
+  })
+}
+
+test "the programmer's case, to read" with scenarios {
+  with_tool(() => {
+    expect run_command("case.json") == CommandResult { stdout: example_statement.utf8_lossy() }
   })
 }
 

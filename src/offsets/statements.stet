@@ -14,6 +14,7 @@ pub data Statement {
   lump_sum: Amount,
   legal_fees: Amount,
   exempt_increases: Amount,
+  spread: Amount,  // the rest of the lump sum, which the months' portions add up to
   months: List<Month>,
   settlement: Settlement,
   future: List<FutureBenefit>,  // in order, and empty if the policy has ended
@@ -62,6 +63,10 @@ pub fn recalculate(case: Case) -> Statement uses nothing {
         == result.lump_sum.units
   }
 
+  claim if succeeds {
+    result.spread.units == result.months.sum(row => row.portion.units)
+  }
+
   // No payment is lost or counted twice.
   claim if succeeds {
     result.months.sum(row => row.paid.units) == case.payments.sum(payment => payment.amount.units)
@@ -91,6 +96,7 @@ pub fn recalculate(case: Case) -> Statement uses nothing {
     lump_sum: case.award.lump_sum,
     legal_fees: case.award.legal_fees,
     exempt_increases: spread.exempt_increases,
+    spread: money.total(spread.portions),
     settlement: settle(months, case.award.lump_sum - case.award.legal_fees),
     months,
     future: futures.after(case, calendar[calendar.size - 1]),

@@ -1,0 +1,107 @@
+// Lays out a statement for the claimant to read.
+
+must only panic explicitly
+
+import unicode
+import ./offsets/futures { FutureBenefit }
+import ./offsets/money { Amount }
+import ./offsets/statements { Month, Settlement, Statement }
+
+pub fn text(statement: Statement) -> Text {
+  [
+    lump_sum_section(statement),
+    months_section(statement.months),
+    settlement_section(statement.settlement),
+    future_section(statement.future),
+  ].join("\n")
+}
+
+fn lump_sum_section(statement: Statement) -> Text {
+  totals([
+    ("Lump sum", statement.lump_sum),
+    ("  less legal fees", statement.legal_fees),
+    ("  less exempt increases", statement.exempt_increases),
+    ("Spread over its months", statement.spread),
+  ])
+}
+
+fn months_section(months: [Month]) -> Text {
+  var rows: List<List<Text>> = [
+    ["", "Lump sum", "Full", "Less other", "Less award", "Less", "", ""],
+    ["Month", "portion", "benefit", "income", "paid monthly", "lump sum", "Due", "Paid"],
+  ]
+
+  for row in months {
+    benefit = row.benefit
+    amounts = [
+      row.portion,
+      benefit.full,
+      benefit.income_offset,
+      benefit.monthly_award_offset,
+      benefit.lump_sum_offset,
+      benefit.due,
+      row.paid,
+    ]
+
+    var cells: List<Text> = ["{row.month}"]
+    cells.append(amounts.map(written))
+    if is_raised_to_minimum(row) { cells.push("raised to the minimum") }
+    rows.push(cells)
+  }
+
+  unicode.format_table(rows, [:left, :right, :right, :right, :right, :right, :right, :right])
+}
+
+// The row's own arithmetic would give less than is due, so it needs an explanation.
+fn is_raised_to_minimum(row: Month) -> Bool {
+  benefit = row.benefit
+  offsets = i128(benefit.income_offset.units)
+    + benefit.monthly_award_offset.units
+    + benefit.lump_sum_offset.units
+  benefit.full.units - offsets < benefit.due.units
+}
+
+fn settlement_section(settlement: Settlement) -> Text {
+  var lines: List<(Text, Amount)> = [
+    ("The insurer paid", settlement.paid),
+    ("You were due", settlement.due),
+    ("You repay", settlement.repay),
+  ]
+
+  if settlement.repay_from_lump_sum < settlement.repay {
+    lines.push(("  out of the lump sum", settlement.repay_from_lump_sum))
+    lines.push(("  out of other money", settlement.repay - settlement.repay_from_lump_sum))
+  }
+
+  if settlement.owed_to_claimant > 0 {
+    lines.push(("The insurer owes you", settlement.owed_to_claimant))
+  }
+
+  lines.push(("You keep of the lump sum", settlement.keep))
+  totals(lines)
+}
+
+fn future_section(future: [FutureBenefit]) -> Text {
+  if future.is_empty() {
+    return "The policy covers no later month, so there's no future benefit.\n"
+  }
+
+  future
+    .map(step => totals([
+      ("Monthly benefit from {step.from}", step.monthly),
+      ("  offset for the award", step.award_offset),
+      ("  offset for expected income", step.income_offset),
+    ]))
+    .join("\n")
+}
+
+fn totals(lines: [(Text, Amount)]) -> Text {
+  var output = ""
+  for (label, amount) in lines {
+    output.add("{label.pad_end(30)} {written(amount).pad_start(12)}\n")
+  }
+
+  output
+}
+
+fn written(amount: Amount) -> Text { amount.text().with_commas() }
