@@ -1,0 +1,41 @@
+#!/bin/sh
+# Runs the built program, $PROGRAM, on the longest case that dates allow.
+set -eu
+
+# A payment for each of the 120,000 months, and earnings for each month of one 40-year career.
+awk 'BEGIN {
+  always = "{\"first_day\": \"0000-01-01\", \"last_day\": \"9999-12-31\"}"
+  printf "{\"policy\": {\"covers\": %s, \"monthly_benefit\": 3000, \"minimum\": 300,", always
+  printf "\"subtracts\": {\"public_disability\": 100, \"earnings\": 50}, \"exempt_increases\": []},"
+  printf "\"award\": {\"kind\": \"public_disability\", \"covers\": %s, \"lump_sum\": 120000000,", always
+  printf "\"legal_fees\": 12000000, \"monthly\": 1000, \"continues\": true}, \"payments\": ["
+  for (i = 0; i < 120000; i++)
+    printf "%s{\"month\": \"%04d-%02d\", \"amount\": 3000}", i ? "," : "", int(i / 12), i % 12 + 1
+  printf "], \"other_income\": ["
+  for (i = 0; i < 480; i++) {
+    month = sprintf("%04d-%02d", 2000 + int(i / 12), i % 12 + 1)
+    printf "%s{\"kind\": \"earnings\", \"amount\": 200,", i ? "," : ""
+    printf "\"covers\": {\"first_day\": \"%s-01\", \"last_day\": \"%s-28\"}}", month, month
+  }
+  print "]}"
+}' > case.json
+
+expect_line() {
+  grep -Eq -- "$1" out || { echo "expected a line like '$1', but got: $(tail -12 out)"; exit 1; }
+}
+
+"$PROGRAM" case.json > out
+test "$(grep -Ec '^[0-9]{4}-[0-9]{2} +900\.00 ' out)" = 120000
+expect_line '^You repay +108,048,000\.00$'
+expect_line '^  out of the lump sum +108,000,000\.00$'
+expect_line '^You keep of the lump sum +0\.00$'
+
+"$PROGRAM" --json < case.json > out
+expect_line '"repay": 108048000\.00,'
+
+# Output that can't be written mustn't look like success.
+if [ -w /dev/full ]; then
+  code=0
+  "$PROGRAM" case.json > /dev/full 2> err || code=$?
+  test "$code" = 3
+fi
