@@ -77,6 +77,13 @@ internal fn Award.spread(self, policy: Policy, months: [YearMonth]) -> Spread {
         == @lump_sum.units
   }
 
+  // A month that the award doesn't cover gets nothing.
+  claim if succeeds {
+    every at, month in months {
+      if @covers.days_shared_with(Period.of_month(month)) == 0 { result.portions[at] == 0 }
+    }
+  }
+
   var weights = List<Int>(), exempt_increases: Amount = 0
   for month in months {
     rate = @rate(policy, month)

@@ -38,8 +38,28 @@ pub spec fn follows_policy(
     and benefit.lump_sum_offset <= portion
 }
 
+// Of the award, no more is subtracted than its share for days that the policy covers too.
+pub spec fn subtracts_only_same_days(
+  benefit: Benefit,
+  case: Case,
+  month: YearMonth,
+  portion: Amount,
+) -> Bool {
+  award = case.award
+  days = Period.of_month(month)
+  shared = policies.days_in_all(case.policy.covers, award.covers, days)
+  is_paid_monthly = award.continues
+    and days.last_day.is_after(award.covers.last_day)
+    and case.policy.covers.last_day.is_after(award.covers.last_day)
+
+  benefit.lump_sum_offset.units * award.covers.days_shared_with(days) <= portion.units * shared
+    and (shared > 0 or benefit.lump_sum_offset == 0)
+    and (is_paid_monthly or benefit.monthly_award_offset == 0)
+}
+
 internal fn for_month(case: Case, month: YearMonth, portion: Amount) -> Benefit {
   claim if succeeds { follows_policy(result, case, month, portion) }
+  claim if succeeds { subtracts_only_same_days(result, case, month, portion) }
 
   // The lump sum never raises a benefit, or lowers it by more than the month's portion.
   claim if succeeds { 0 <= result.due_without_lump_sum - result.due <= portion }

@@ -47,6 +47,16 @@ internal fn Case.paid_by_month(self, first: YearMonth, count: Size) -> List<Amou
       and result.sum(paid => paid.units) == @payments.sum(payment => payment.amount.units)
   }
 
+  claim if succeeds {
+    every at, sum in result {
+      sum.units == @payments.sum(payment => if first.months_until(payment.month) == at {
+        payment.amount.units
+      } else {
+        0
+      })
+    }
+  }
+
   var paid = List<Amount>.filled(count, 0)
   for payment in @payments {
     at = first.months_until(payment.month)

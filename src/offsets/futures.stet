@@ -14,10 +14,20 @@ pub data FutureBenefit {
   monthly: Amount,
 }
 
+pub spec fn follows_policy(step: FutureBenefit, case: Case) -> Bool {
+  policy = case.policy
+  step.monthly
+      == max(policy.monthly_benefit - step.award_offset - step.income_offset, policy.minimum)
+    and (step.award_offset == 0 or (case.award.continues and policy.subtracts.has(case.award.kind)))
+    and step.income_offset.units == case.expected_income.sum(
+      income => policy.monthly_offset(income.kind, income.monthly).units
+    )
+}
+
 // Lists the next benefit, and each change that the award's known increases will make to it.
 internal fn after(case: Case, last_month: YearMonth) -> List<FutureBenefit> {
   claim if succeeds {
-    every step in result { step.monthly >= case.policy.minimum }
+    every step in result { follows_policy(step, case) }
   }
 
   covers = case.policy.covers
@@ -36,7 +46,7 @@ internal fn after(case: Case, last_month: YearMonth) -> List<FutureBenefit> {
 }
 
 fn benefit_from(case: Case, from: YearMonth) -> FutureBenefit {
-  claim if succeeds { result.monthly >= case.policy.minimum }
+  claim if succeeds { follows_policy(result, case) }
 
   policy = case.policy
   award = case.award

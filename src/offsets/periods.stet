@@ -9,6 +9,7 @@ pub data Period { first_day: Date, last_day: Date }
   where first_day.day_number() <= last_day.day_number(), "last_day is before first_day"
 
 pub fn Period.of_month(month: YearMonth) -> Period {
+  claim result.first_day.year_month() == month and result.first_day.day == 1
   claim result.days() == time.days_in_month(month.year, month.month)
 
   last = time.days_in_month(month.year, month.month)
@@ -36,7 +37,10 @@ pub fn Period.overlap(self, other: Period) -> Period? {
 }
 
 pub fn Period.days_shared_with(self, other: Period) -> Int {
-  claim 0 <= result <= min(@days(), other.days())
+  spec first = max(@first_day.day_number(), other.first_day.day_number())
+  spec last = min(@last_day.day_number(), other.last_day.day_number())
+
+  claim result == max(last - first + 1, 0)
 
   if @overlap(other) is some(both) { both.days() } else { 0 }
 }

@@ -64,7 +64,7 @@ pub fn Policy.offset(self, income: Income, days: Period) -> Amount {
   )
 }
 
-spec fn days_in_all(a: Period, b: Period, c: Period) -> Int {
+pub spec fn days_in_all(a: Period, b: Period, c: Period) -> Int {
   first = max(a.first_day.day_number(), max(b.first_day.day_number(), c.first_day.day_number()))
   last = min(a.last_day.day_number(), min(b.last_day.day_number(), c.last_day.day_number()))
   max(last - first + 1, 0)

@@ -47,9 +47,22 @@ pub fn recalculate(case: Case) -> Statement uses nothing {
     every step in result.future { step.monthly >= case.policy.minimum }
   }
 
+  // Only income of a listed kind, covering the same days, is subtracted.
   claim if succeeds {
     every row in result.months {
       benefits.follows_policy(row.benefit, case, row.month, row.portion)
+        and benefits.subtracts_only_same_days(row.benefit, case, row.month, row.portion)
+    }
+  }
+
+  claim if succeeds {
+    every step in result.future { futures.follows_policy(step, case) }
+  }
+
+  // A month that the lump sum doesn't cover has no portion of it.
+  claim if succeeds {
+    every row in result.months {
+      if case.award.covers.days_shared_with(Period.of_month(row.month)) == 0 { row.portion == 0 }
     }
   }
 
