@@ -30,7 +30,8 @@
 - Part of a month is its share of that month's calendar days, to the nearest cent.
 - The lump sum's portions are rounded down, and the spare cents go to the months that lost most by
   that, the earliest first.
-- Legal fees lower every month's portion in proportion, including months that the policy doesn't cover.
+- Legal fees lower every month's portion in proportion, including months that the policy doesn't
+  cover.
 - Offsets are set against the month's benefit as a whole. What the minimum stops from being
   subtracted isn't carried into another month.
 - Payments may come in any order, and those for the same month are added together.

@@ -83,7 +83,8 @@ Proved, for every statement that `recalculate` returns:
 - The payments, less what's repaid, plus what the insurer still owes, equal the benefits that were
   due. Nobody repays more than they were paid.
 
-It's also proved that no index or arithmetic in this project's code can crash it.
+It's also proved that no amount or date in a case can make this project's own code overflow or index
+out of range.
 
 Only tested, by examples and against a model that counts days one at a time:
 
