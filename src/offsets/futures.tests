@@ -33,6 +33,19 @@ test "later increases change it in order, unless they're exempt or the minimum i
   expect after_march(case) == ["2026-04 2000.00", "2026-07 1900.00", "2028-01 300.00"]
 }
 
+test "every change is listed, with its offset, up to the month in which the policy ends" {
+  var case = fixtures.case()
+  case.policy.covers = period("2026-01-01", "2040-01-01")
+  for year in 2027..=2041 {
+    raise = Increase { from: YearMonth { year, month: 1 }, amount: 50, reason: :other }
+    case.award.increases.append([raise, raise])
+  }
+
+  steps = after(case, fixtures.month("2026-03"))
+  expect steps.map(step => step.award_offset.units) == List.filled_by(15, n => 1000_00 + n * 100_00)
+  expect after_march(case).last() == "2040-01 600.00"
+}
+
 test "there's a future benefit only while the policy runs" {
   var case = fixtures.case()
   case.policy.covers = period("2026-01-01", "2026-03-31")

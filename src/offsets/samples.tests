@@ -1,0 +1,100 @@
+// Draws random cases, for the tests that compare a statement or a report with what it should be.
+
+import random
+import time { Date }
+import ./awards { Award, Increase }
+import ./cases { Case, ExpectedIncome, Payment }
+import ./money { Amount, Money }
+import ./periods { Period }
+import ./policies { Income, IncomeKind, IncreaseReason, Percent, Policy }
+
+// Cases are drawn from a year that has a leap day and a new year, so that their periods often meet.
+const kinds: List<IncomeKind> = [:earnings, :public_disability, :other]
+
+fn some_amount(edit rng: random.Rng, most_dollars: Int) -> Amount {
+  Money.units(if rng.below(10) == 0 { rng.below(3) } else { rng.below(most_dollars * 100) })
+}
+
+fn some_day(edit rng: random.Rng) -> Date {
+  day = Date { year: 2027, month: 9, day: 1 }.plus_days(rng.below(366)) else panic("it's in range")
+  match rng.below(4) {
+    0 => day.with_day(1)
+    1 => day.with_day(31)
+    else => day
+  }
+}
+
+fn some_period(edit rng: random.Rng) -> Period {
+  a = some_day(edit rng)
+  b = some_day(edit rng)
+  if a <= b { Period { first_day: a, last_day: b } } else { Period { first_day: b, last_day: a } }
+}
+
+fn some_policy(edit rng: random.Rng) -> Policy {
+  var subtracts = Map<IncomeKind, Percent>()
+  for kind in kinds {
+    if rng.below(4) > 0 {
+      subtracts[kind] = Percent.units(min(rng.below(200_00), 100_00))
+    }
+  }
+
+  minimum = some_amount(edit rng, 500)
+  Policy {
+    covers: some_period(edit rng),
+    monthly_benefit: minimum + some_amount(edit rng, 4000),
+    minimum,
+    subtracts,
+    exempt_increases: if rng.below(4) > 0 { [:cost_of_living] } else { [] },
+  }
+}
+
+pub fn some_case(edit rng: random.Rng) -> Case {
+  Case {
+    policy: some_policy(edit rng),
+    payments: List.filled_by(rng.below(15), _ => Payment {
+      month: some_day(edit rng).year_month(),
+      amount: some_amount(edit rng, 3000),
+    }),
+    other_income: List.filled_by(rng.below(4), _ => Income {
+      kind: kinds[rng.below(3)],
+      covers: some_period(edit rng),
+      amount: some_amount(edit rng, 4000),
+    }),
+    award: Award {
+      kind: kinds[rng.below(3)],
+      covers: some_period(edit rng),
+      lump_sum: some_amount(edit rng, 20_000),
+      legal_fees: some_amount(edit rng, 2000),
+      monthly: some_amount(edit rng, 2000),
+      increases: List.filled_by(rng.below(4), _ => Increase {
+        from: some_day(edit rng).year_month(),
+        amount: some_amount(edit rng, 100),
+        reason: IncreaseReason.all[rng.below(3)],
+      }),
+      continues: rng.below(3) > 0,
+    },
+    expected_income: List.filled_by(rng.below(3), _ => ExpectedIncome {
+      kind: kinds[rng.below(3)],
+      monthly: some_amount(edit rng, 2000),
+    }),
+  }
+}
+
+// The policy runs on for years after the statement, and the award rises many times meanwhile.
+pub fn some_case_with_a_future(edit rng: random.Rng) -> Case {
+  var case = some_case(edit rng)
+  case.policy.covers = Period { ..case.policy.covers, last_day: some_later_day(edit rng) }
+  for _ in 0..rng.below(25) {
+    case.award.increases.push(Increase {
+      from: some_later_day(edit rng).year_month(),
+      amount: some_amount(edit rng, 200),
+      reason: IncreaseReason.all[rng.below(3)],
+    })
+  }
+
+  case
+}
+
+fn some_later_day(edit rng: random.Rng) -> Date {
+  Date { year: 2028, month: 9, day: 1 }.plus_days(rng.below(1000)) else panic("it's in range")
+}
