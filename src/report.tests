@@ -1,5 +1,9 @@
+import random
 import ./offsets/cases { Case }
 import ./offsets/fixtures
+import ./offsets/money { Money }
+import ./offsets/policies { Income }
+import ./offsets/samples
 
 // The report's lines, with single spaces between their words.
 fn lines_for(case: Case) -> List<Text> {
@@ -14,6 +18,34 @@ test "a month is marked only if the minimum raised it" {
   case.policy.minimum = 2000.01
   expect lines_for(case)
     .has("2026-01 1,000.00 3,000.00 0.00 0.00 1,000.00 2,000.01 3,000.00 raised to the minimum")
+}
+
+test "each offset has its own column, and counts toward the mark" {
+  var case = fixtures.case()
+  case.award.covers = fixtures.period("2026-01-01", "2026-02-07")
+  case.award.lump_sum = 1250
+  case.other_income = [
+    Income { kind: :earnings, covers: fixtures.period("2026-02-01", "2026-02-28"), amount: 800 },
+  ]
+
+  case.policy.minimum = 1600
+  expect lines_for(case).has("2026-02 250.00 3,000.00 400.00 750.00 250.00 1,600.00 3,000.00")
+
+  case.policy.minimum = 1600.01
+  expect lines_for(case)
+    .has("2026-02 250.00 3,000.00 400.00 750.00 250.00 1,600.01 3,000.00 raised to the minimum")
+}
+
+test "offsets that add up to more than 64-bit cents can hold are still reported" {
+  largest: Amount = Money.units(Int.max_value())
+  february = fixtures.period("2026-02-01", "2026-02-28")
+  var case = fixtures.case()
+  case.award.covers = february
+  case.award.lump_sum = largest
+  case.other_income = [Income { kind: :public_disability, covers: february, amount: largest }]
+  huge = "92,233,720,368,547,758.07"
+  expect lines_for(case)
+    .has("2026-02 {huge} 3,000.00 {huge} 0.00 {huge} 300.00 3,000.00 raised to the minimum")
 }
 
 test "a repayment that the lump sum didn't cause is shown apart" {
@@ -32,4 +64,57 @@ test "an underpayment and the end of the policy are both reported" {
   lines = lines_for(case)
   expect lines.has("The insurer owes you 6,000.00")
   expect lines.last() == "The policy covers no later month, so there's no future benefit."
+}
+
+// The lines that a statement's report should have, with no blank lines, padding or commas.
+fn expected_lines(statement: Statement) -> List<Text> {
+  var lines: List<Text> = [
+    "Lump sum {statement.lump_sum}",
+    "less legal fees {statement.legal_fees}",
+    "less exempt increases {statement.exempt_increases}",
+    "Spread over its months {statement.spread}",
+    "Lump sum Full Less other Less award Less",
+    "Month portion benefit income paid monthly lump sum Due Paid",
+  ]
+
+  for row in statement.months {
+    it = row.benefit
+    offsets = "{it.income_offset} {it.monthly_award_offset} {it.lump_sum_offset}"
+    adds_up = it.full - it.income_offset - it.monthly_award_offset - it.lump_sum_offset == it.due
+    mark = if adds_up { "" } else { " raised to the minimum" }
+    lines.push("{row.month} {row.portion} {it.full} {offsets} {it.due} {row.paid}{mark}")
+  }
+
+  end = statement.settlement
+  lines.append(["The insurer paid {end.paid}", "You were due {end.due}", "You repay {end.repay}"])
+  if end.repay != end.repay_from_lump_sum {
+    lines.push("out of the lump sum {end.repay_from_lump_sum}")
+    lines.push("out of other money {end.repay - end.repay_from_lump_sum}")
+  }
+
+  if end.paid < end.due { lines.push("The insurer owes you {end.owed_to_claimant}") }
+  lines.push("You keep of the lump sum {end.keep}")
+
+  for step in statement.future {
+    lines.push("Monthly benefit from {step.from} {step.monthly}")
+    lines.push("offset for the award {step.award_offset}")
+    lines.push("offset for expected income {step.income_offset}")
+  }
+
+  if statement.future.is_empty() {
+    lines.push("The policy covers no later month so there's no future benefit.")
+  }
+
+  lines
+}
+
+test "a report has each figure of its statement, in its place, and nothing else" (seed: u32) {
+  var rng = random.new(seed)
+  for _ in 0..5 {
+    for case in [samples.some_case(edit rng), samples.some_case_with_a_future(edit rng)] {
+      statement = statements.recalculate(case) catch _ { continue }
+      printed = lines_for(case).filter(line => line != "").map(line => line.replace(",", ""))
+      expect printed == expected_lines(statement)
+    }
+  }
 }
