@@ -24,18 +24,21 @@ pub data Increase { from: YearMonth, amount: Amount, reason: IncreaseReason }
 // What an award pays for a whole month, in two parts.
 pub data Rate { countable: Amount, exempt: Amount }
 
+// An increase counts only once it has begun, and never if the policy exempts it.
+pub spec fn Award.countable_cents(self, policy: Policy, month: YearMonth) -> Int {
+  claim result >= @monthly.units
+
+  @monthly.units + @increases.sum(increase => {
+    if increase.from <= month and not policy.exempt_increases.has(increase.reason) {
+      increase.amount.units
+    } else {
+      0
+    }
+  })
+}
+
 pub fn Award.rate(self, policy: Policy, month: YearMonth) -> Rate {
-  // An increase counts only once it has begun, and never if the policy exempts it.
-  claim if succeeds {
-    result.countable.units
-      == @monthly.units + @increases.sum(increase => {
-        if increase.from <= month and not policy.exempt_increases.has(increase.reason) {
-          increase.amount.units
-        } else {
-          0
-        }
-      })
-  }
+  claim if succeeds { result.countable.units == @countable_cents(policy, month) }
 
   var rate = Rate { countable: @monthly, exempt: 0 }
   for increase in @increases {

@@ -30,12 +30,46 @@ pub spec fn follows_policy(
   if policy.covers.days_shared_with(days) == 0 { return benefit == Benefit {} }
 
   benefit.due == max(benefit.full - offsets, policy.minimum)
+    and benefit.due_without_lump_sum
+      == max(benefit.full - benefit.income_offset - benefit.monthly_award_offset, policy.minimum)
+    and benefit.full.units == money.prorated(
+      policy.monthly_benefit.units,
+      policy.covers.days_shared_with(days),
+      days.days(),
+    )
+    and benefit.monthly_award_offset.units == monthly_award_share(case, month)
+    and benefit.lump_sum_offset.units == portion_share(case, month, portion)
     and benefit.income_offset.units
       == case.other_income.sum(income => policy.offset(income, days).units)
     and if not policy.subtracts.has(case.award.kind) {
       benefit.lump_sum_offset == 0 and benefit.monthly_award_offset == 0
     }
     and benefit.lump_sum_offset <= portion
+}
+
+// The listed share of the award's monthly amount, without its exempt increases, for the days after
+// the lump sum that the policy covers.
+pub spec fn monthly_award_share(case: Case, month: YearMonth) -> Int {
+  countable = case.award.countable_cents(case.policy, month)
+  days = Period.of_month(month)
+  case.policy.listed_share(case.award.kind, countable, later_days(case, days), days.days())
+}
+
+// The listed share of a month's portion, for those of its days that the policy covers.
+pub spec fn portion_share(case: Case, month: YearMonth, portion: Amount) -> Int {
+  award = case.award
+  days = Period.of_month(month)
+  shared = policies.days_in_all(case.policy.covers, award.covers, days)
+  case.policy.listed_share(award.kind, portion.units, shared, award.covers.days_shared_with(days))
+}
+
+// How many of the days both the policy and the award's monthly payments cover.
+pub spec fn later_days(case: Case, days: Period) -> Int {
+  covers = case.policy.covers
+  first = max(covers.first_day.day_number(), days.first_day.day_number())
+  last = min(covers.last_day.day_number(), days.last_day.day_number())
+  after_lump_sum = case.award.covers.last_day.day_number() + 1
+  if case.award.continues { max(last - max(first, after_lump_sum) + 1, 0) } else { 0 }
 }
 
 // Of the award, no more is subtracted than its share for days that the policy covers too.
@@ -55,6 +89,30 @@ pub spec fn subtracts_only_same_days(
   benefit.lump_sum_offset.units * award.covers.days_shared_with(days) <= portion.units * shared
     and (shared > 0 or benefit.lump_sum_offset == 0)
     and (is_paid_monthly or benefit.monthly_award_offset == 0)
+    and charges_no_day_twice(benefit.monthly_award_offset, case, month)
+}
+
+// The monthly payments are subtracted for no day of the lump sum's, and with no exempt increase.
+pub spec fn charges_no_day_twice(offset: Amount, case: Case, month: YearMonth) -> Bool {
+  opaque
+  days = Period.of_month(month)
+  covered = case.policy.covers.days_shared_with(days)
+  in_lump_sum = policies.days_in_all(case.policy.covers, case.award.covers, days)
+  offset.units * days.days()
+    <= case.award.countable_cents(case.policy, month) * (covered - in_lump_sum)
+}
+
+proof fn monthly_award_share_is_for_later_days(offset: Amount, case: Case, month: YearMonth) {
+  require offset.units == monthly_award_share(case, month)
+  claim charges_no_day_twice(offset, case, month)
+
+  days = Period.of_month(month)
+  covered = case.policy.covers.days_shared_with(days)
+  in_lump_sum = policies.days_in_all(case.policy.covers, case.award.covers, days)
+  countable = case.award.countable_cents(case.policy, month)
+  prove later_days(case, days) <= covered - in_lump_sum
+  prove offset.units * days.days() <= countable * later_days(case, days)
+  prove countable * later_days(case, days) <= countable * (covered - in_lump_sum)
 }
 
 internal fn for_month(case: Case, month: YearMonth, portion: Amount) -> Benefit {
@@ -71,6 +129,7 @@ internal fn for_month(case: Case, month: YearMonth, portion: Amount) -> Benefit 
   full = money.nearest_share(policy.monthly_benefit, covered.days(), days.days())
   income_offset = offset_for_other_income(case, days)
   monthly_award_offset = offset_for_monthly_award(case, month)
+  proof monthly_award_share_is_for_later_days(monthly_award_offset, case, month)
   lump_sum_offset = offset_for_portion(case, month, portion)
   due_without_lump_sum = policy.reduce(policy.reduce(full, income_offset), monthly_award_offset)
 
@@ -95,11 +154,15 @@ fn offset_for_other_income(case: Case, days: Period) -> Amount {
 }
 
 fn offset_for_portion(case: Case, month: YearMonth, portion: Amount) -> Amount {
+  claim result.units == portion_share(case, month, portion)
+
   covers = case.award.covers.overlap(Period.of_month(month)) else return 0
   case.policy.offset(Income { kind: case.award.kind, covers, amount: portion }, covers)
 }
 
 fn offset_for_monthly_award(case: Case, month: YearMonth) -> Amount {
+  claim if succeeds { result.units == monthly_award_share(case, month) }
+
   covers = Period.of_month(month)
   days = case.award.days_paid_monthly(covers) else return 0
   amount = case.award.rate(case.policy, month).countable

@@ -20,10 +20,17 @@ pub fn total(amounts: [Amount]) -> Amount {
   sum
 }
 
+// `part / whole` of some cents, to the nearest cent. Claims use it, since it can't overflow.
+pub spec fn prorated(cents: Int, part: Int, whole: Int) -> Int {
+  opaque
+  if whole > 0 { (2 * cents * part + whole) / (2 * whole) } else { 0 }
+}
+
 // Returns `part / whole` of the amount, to the nearest cent. Half a cent goes up.
 pub fn nearest_share(amount: Amount, part: Int, whole: Int) -> Amount {
   require 0 <= part <= whole, whole > 0
   claim -whole < 2 * (result.units * whole - amount.units * part) <= whole
+  claim result.units == prorated(amount.units, part, whole)
 
   Money.units(amount.units.mul_div(part, whole, :half_up) else never)
 }

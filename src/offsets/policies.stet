@@ -41,6 +41,18 @@ pub data Policy {
 // Money from elsewhere, which was earned evenly over the days that it covers.
 pub data Income { kind: IncomeKind, covers: Period, amount: Amount }
 
+// The listed percentage of some cents, for `part` of the `whole` days that they cover, rounded
+// down.
+pub spec fn Policy.listed_share(self, kind: IncomeKind, cents: Int, part: Int, whole: Int) -> Int {
+  opaque
+
+  claim if part <= 0 or not @subtracts.has(kind) { result == 0 }
+  claim if cents >= 0 and part >= 0 and whole > 0 { 0 <= result and result * whole <= cents * part }
+
+  percent = @subtracts.get(kind) else return 0
+  if part > 0 and whole > 0 { cents * percent.units * part / (100_00 * whole) } else { 0 }
+}
+
 // Returns how much of the income is subtracted from the benefit for these days.
 pub fn Policy.offset(self, income: Income, days: Period) -> Amount {
   // It's the listed percentage of what came in for days that the policy covers too, rounded down.
@@ -49,6 +61,8 @@ pub fn Policy.offset(self, income: Income, days: Period) -> Amount {
   spec scale = 100_00 * income.covers.days()
 
   claim result.units * scale <= exact < (result.units + 1) * scale
+  claim result.units
+    == @listed_share(income.kind, income.amount.units, shared, income.covers.days())
 
   // Nobody loses benefit over an unlisted kind of income or other days, or loses more than they
   // got.
