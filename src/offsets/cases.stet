@@ -24,8 +24,32 @@ pub data Payment { month: YearMonth, amount: Amount }
 
 pub data ExpectedIncome { kind: IncomeKind, monthly: Amount }
 
+// Whether the month has a payment, or the lump sum's first or last day.
+pub spec fn Case.mentions(self, month: YearMonth) -> Bool {
+  month == @award.covers.first_day.year_month()
+    or month == @award.covers.last_day.year_month()
+    or any payment in @payments { payment.month == month }
+}
+
+// The months are consecutive, take in every payment and the whole lump sum, and go no further.
+pub spec fn Case.runs_through(self, months: [YearMonth]) -> Bool {
+  first = months.first() else return false
+  last = months[months.size - 1]
+  @mentions(first)
+    and @mentions(last)
+    and first <= @award.covers.first_day.year_month()
+    and @award.covers.last_day.year_month() <= last
+    and (every payment in @payments { first <= payment.month <= last })
+    and every i, month in months { first.months_until(month) == i }
+}
+
+pub spec fn Case.cents_paid_for(self, month: YearMonth) -> Int {
+  @payments.sum(payment => if payment.month == month { payment.amount.units } else { 0 })
+}
+
 // Lists the months from the first that has a payment or a day of the lump sum, to the last.
 internal fn Case.months(self) -> List<YearMonth> {
+  claim @runs_through(result)
   claim result.size > 0
   claim every i, month in result { result[0].months_until(month) == i }
   claim 0 <= result[0].months_until(@award.covers.first_day.year_month()) < result.size
@@ -54,6 +78,12 @@ internal fn Case.paid_by_month(self, first: YearMonth, count: Size) -> List<Amou
       } else {
         0
       })
+    }
+  }
+
+  claim if succeeds {
+    every month: YearMonth {
+      if result.get(first.months_until(month)) is some(sum) { sum.units == @cents_paid_for(month) }
     }
   }
 

@@ -34,6 +34,13 @@ pub data Settlement {
 }
 
 pub fn recalculate(case: Case) -> Statement uses nothing {
+  spec its_months = case.months()
+
+  // There's a row for each month from the first payment or day of the lump sum to the last.
+  claim if succeeds {
+    result.months.map(row => row.month) == its_months and case.runs_through(its_months)
+  }
+
   // No month that the policy covers is due less than the minimum.
   claim if succeeds {
     every row in result.months {
@@ -80,7 +87,11 @@ pub fn recalculate(case: Case) -> Statement uses nothing {
     result.spread.units == result.months.sum(row => row.portion.units)
   }
 
-  // No payment is lost or counted twice.
+  // Each payment is in its own month's row, and none is lost or counted twice.
+  claim if succeeds {
+    every row in result.months { row.paid.units == case.cents_paid_for(row.month) }
+  }
+
   claim if succeeds {
     result.months.sum(row => row.paid.units) == case.payments.sum(payment => payment.amount.units)
   }
