@@ -37,7 +37,19 @@ pub spec fn Award.countable_cents(self, policy: Policy, month: YearMonth) -> Int
   })
 }
 
+// The rest of the increases that have begun.
+pub spec fn Award.exempt_cents(self, policy: Policy, month: YearMonth) -> Int {
+  @increases.sum(increase => {
+    if increase.from <= month and policy.exempt_increases.has(increase.reason) {
+      increase.amount.units
+    } else {
+      0
+    }
+  })
+}
+
 pub fn Award.rate(self, policy: Policy, month: YearMonth) -> Rate {
+  claim if succeeds { result.exempt.units == @exempt_cents(policy, month) }
   claim if succeeds { result.countable.units == @countable_cents(policy, month) }
 
   var rate = Rate { countable: @monthly, exempt: 0 }
@@ -69,6 +81,52 @@ pub fn Award.days_paid_monthly(self, days: Period) -> Period? {
 // for.
 internal data Spread { exempt_increases: Amount, portions: List<Amount> }
 
+// The part of a whole month's cents that's for the lump sum's days in that month.
+pub spec fn Award.backdated(self, cents: Int, month: YearMonth) -> Int {
+  whole = Period.of_month(month)
+  money.prorated(cents, @covers.days_shared_with(whole), whole.days())
+}
+
+// What the award pays for the lump sum's days in a month, apart from exempt increases.
+pub spec fn Award.weight(self, policy: Policy, month: YearMonth) -> Int {
+  opaque
+
+  claim result >= 0
+
+  @backdated(@countable_cents(policy, month), month)
+}
+
+// The exempt increases for the lump sum's days in a month.
+pub spec fn Award.exemption(self, policy: Policy, month: YearMonth) -> Int {
+  opaque
+
+  claim result >= 0
+
+  @backdated(@exempt_cents(policy, month), month)
+}
+
+pub spec fn Award.total_weight(self, policy: Policy, months: [YearMonth]) -> Int {
+  months.sum(month => @weight(policy, month))
+}
+
+pub spec fn Award.total_exemption(self, policy: Policy, months: [YearMonth]) -> Int {
+  months.sum(month => @exemption(policy, month))
+}
+
+// A month's portion is less than a cent from its exact share of what's left to spread.
+pub spec fn Award.is_fair_portion(
+  self,
+  policy: Policy,
+  months: [YearMonth],
+  month: YearMonth,
+  portion: Amount,
+) -> Bool {
+  opaque
+  rest = @lump_sum.units - @legal_fees.units - @total_exemption(policy, months)
+  whole = @total_weight(policy, months)
+  -whole < portion.units * whole - rest * @weight(policy, month) < whole
+}
+
 // Takes out the legal fees and exempt increases, and divides the rest in proportion to what the
 // award pays for each month. `months` has to include each month that the award covers, once.
 internal fn Award.spread(self, policy: Policy, months: [YearMonth]) -> Spread {
@@ -80,6 +138,14 @@ internal fn Award.spread(self, policy: Policy, months: [YearMonth]) -> Spread {
         == @lump_sum.units
   }
 
+  claim if succeeds {
+    result.exempt_increases.units == @total_exemption(policy, months)
+  }
+
+  claim if succeeds {
+    every at, month in months { @is_fair_portion(policy, months, month, result.portions[at]) }
+  }
+
   // A month that the award doesn't cover gets nothing.
   claim if succeeds {
     every at, month in months {
@@ -88,7 +154,10 @@ internal fn Award.spread(self, policy: Policy, months: [YearMonth]) -> Spread {
   }
 
   var weights = List<Int>(), exempt_increases: Amount = 0
-  for month in months {
+  for at, month in months {
+    invariant weights == months[..at].map(done => @weight(policy, done))
+    invariant exempt_increases.units == @total_exemption(policy, months[..at])
+
     rate = @rate(policy, month)
     whole = Period.of_month(month)
     days = @covers.days_shared_with(whole)

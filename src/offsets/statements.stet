@@ -66,6 +66,18 @@ pub fn recalculate(case: Case) -> Statement uses nothing {
     every step in result.future { futures.follows_policy(step, case) }
   }
 
+  // The exempt increases come out at their face value, and the rest is spread in proportion to what
+  // the award pays for each month.
+  claim if succeeds {
+    result.exempt_increases.units == case.award.total_exemption(case.policy, its_months)
+  }
+
+  claim if succeeds {
+    every row in result.months {
+      case.award.is_fair_portion(case.policy, its_months, row.month, row.portion)
+    }
+  }
+
   // A month that the lump sum doesn't cover has no portion of it.
   claim if succeeds {
     every row in result.months {
