@@ -18,10 +18,50 @@ pub spec fn follows_policy(step: FutureBenefit, case: Case) -> Bool {
   policy = case.policy
   step.monthly
       == max(policy.monthly_benefit - step.award_offset - step.income_offset, policy.minimum)
+    and step.award_offset.units == award_share(case, step.from)
     and (step.award_offset == 0 or (case.award.continues and policy.subtracts.has(case.award.kind)))
     and step.income_offset.units == case.expected_income.sum(
       income => policy.monthly_offset(income.kind, income.monthly).units
     )
+}
+
+// The listed share of what the award pays for a whole month, without its exempt increases.
+pub spec fn award_share(case: Case, month: YearMonth) -> Int {
+  countable = case.award.countable_cents(case.policy, month)
+  if case.award.continues { case.policy.listed_share(case.award.kind, countable, 1, 1) } else { 0 }
+}
+
+// The benefit for any whole month of the future.
+pub spec fn cents_due(case: Case, month: YearMonth) -> Int {
+  opaque
+  policy = case.policy
+  for_income =
+    case.expected_income.sum(income => policy.monthly_offset(income.kind, income.monthly).units)
+  max(policy.monthly_benefit.units - award_share(case, month) - for_income, policy.minimum.units)
+}
+
+// Whether the month is after the statement's last, and the policy covers a day of it.
+pub spec fn is_ahead(case: Case, last_month: YearMonth, month: YearMonth) -> Bool {
+  covers = case.policy.covers
+  month > last_month and covers.first_day.year_month() <= month <= covers.last_day.year_month()
+}
+
+// The steps are in order, each begins in a month that's ahead, and each changes the benefit.
+pub spec fn lists_only_changes(steps: [FutureBenefit], case: Case, last_month: YearMonth) -> Bool {
+  (every step in steps { is_ahead(case, last_month, step.from) }) and every i in 1..steps.size {
+    steps[i - 1].from < steps[i].from and steps[i - 1].monthly != steps[i].monthly
+  }
+}
+
+// The benefit that a reader of the steps would expect for a month.
+pub spec fn listed_for(steps: [FutureBenefit], month: YearMonth) -> Amount? {
+  step = try steps.last()
+  if step.from <= month { step.monthly } else { listed_for(steps[..steps.size - 1], month) }
+}
+
+// The steps give the right benefit for this month.
+pub spec fn is_right_for(steps: [FutureBenefit], case: Case, month: YearMonth) -> Bool {
+  listed_for(steps, month) is some(monthly) and monthly.units == cents_due(case, month)
 }
 
 // Lists the next benefit, and each change that the award's known increases will make to it.
@@ -30,23 +70,88 @@ internal fn after(case: Case, last_month: YearMonth) -> List<FutureBenefit> {
     every step in result { follows_policy(step, case) }
   }
 
+  claim if succeeds { lists_only_changes(result, case, last_month) }
+
+  // No month is left out, and no change is missed.
+  claim if succeeds {
+    every month: YearMonth {
+      if is_ahead(case, last_month, month) { is_right_for(result, case, month) }
+    }
+  }
+
   covers = case.policy.covers
   next = last_month.plus_months(1) else return []
   first = if next < covers.first_day.year_month() { covers.first_day.year_month() } else { next }
   changes = case.award.increases.map(increase => increase.from).filter(month => month > first)
 
   var steps = List<FutureBenefit>()
-  for from in [first] + changes.sorted() {
+  starts = [first] + changes.sorted()
+  prove every i in 0..starts.size {
+    every j in i..starts.size { starts[i] <= starts[j] }
+  }
+
+  prove every increase in case.award.increases {
+    increase.from <= first or starts.has(increase.from)
+  }
+
+  for at, from in starts {
+    invariant every step in steps { follows_policy(step, case) }
+    invariant lists_only_changes(steps, case, last_month)
+    invariant at == 0 or starts[at - 1] <= covers.last_day.year_month()
+    invariant if steps.last() is some(latest) {
+      at > 0
+        and latest.from <= starts[at - 1]
+        and latest.monthly.units == cents_due(case, starts[at - 1])
+    } else {
+      at == 0
+    }
+
+    invariant every month: YearMonth {
+      if first <= month and (at == starts.size or month < starts[at]) {
+        is_right_for(steps, case, month)
+      }
+    }
+
     if from > covers.last_day.year_month() { break }
     step = benefit_from(case, from)
+    spec before = steps
     if steps.last()?.monthly != step.monthly { steps.push(step) }
+    prove every month: YearMonth {
+      if month < from { listed_for(steps, month) == listed_for(before, month) }
+    }
+
+    prove every month: YearMonth {
+      if month >= from { listed_for(steps, month) == step.monthly }
+    }
+
+    prove every month: YearMonth {
+      if from <= month and (at + 1 == starts.size or month < starts[at + 1]) {
+        cents_due(case, month) == cents_due(case, from)
+      }
+    } by {
+      only_an_increase_changes_it(case, from, month)
+    }
   }
 
   steps
 }
 
+proof fn only_an_increase_changes_it(case: Case, from: YearMonth, month: YearMonth) {
+  require every increase in case.award.increases {
+    (increase.from <= from) == (increase.from <= month)
+  }
+
+  claim cents_due(case, month) == cents_due(case, from)
+
+  prove case.award.countable_cents(case.policy, month)
+    == case.award.countable_cents(case.policy, from)
+}
+
 fn benefit_from(case: Case, from: YearMonth) -> FutureBenefit {
   claim if succeeds { follows_policy(result, case) }
+  claim if succeeds {
+    result.from == from and result.monthly.units == cents_due(case, from)
+  }
 
   policy = case.policy
   award = case.award

@@ -88,6 +88,7 @@ pub spec fn days_in_all(a: Period, b: Period, c: Period) -> Int {
 pub fn Policy.monthly_offset(self, kind: IncomeKind, monthly: Amount) -> Amount {
   claim if not @subtracts.has(kind) { result == 0 }
   claim result <= monthly
+  claim result.units == @listed_share(kind, monthly.units, 1, 1)
 
   percent = @subtracts.get(kind) else return 0
   money.share_rounded_down(monthly, percent.units, 100_00)

@@ -35,6 +35,7 @@ pub data Settlement {
 
 pub fn recalculate(case: Case) -> Statement uses nothing {
   spec its_months = case.months()
+  spec last_month = its_months[its_months.size - 1]
 
   // There's a row for each month from the first payment or day of the lump sum to the last.
   claim if succeeds {
@@ -64,6 +65,16 @@ pub fn recalculate(case: Case) -> Statement uses nothing {
 
   claim if succeeds {
     every step in result.future { futures.follows_policy(step, case) }
+  }
+
+  // The future gives the right benefit for each month that's left of the policy.
+  claim if succeeds { futures.lists_only_changes(result.future, case, last_month) }
+  claim if succeeds {
+    every month: YearMonth {
+      if futures.is_ahead(case, last_month, month) {
+        futures.is_right_for(result.future, case, month)
+      }
+    }
   }
 
   // The exempt increases come out at their face value, and the rest is spread in proportion to what
