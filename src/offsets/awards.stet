@@ -48,7 +48,13 @@ pub spec fn Award.exempt_cents(self, policy: Policy, month: YearMonth) -> Int {
   })
 }
 
+pub spec fn Award.all_increases(self) -> Int { @increases.sum(increase => increase.amount.units) }
+
+// The monthly amount with all of its increases fits in 64-bit cents.
+pub spec fn Award.rates_fit(self) -> Bool { @monthly.units + @all_increases() <= Int.max_value() }
+
 pub fn Award.rate(self, policy: Policy, month: YearMonth) -> Rate {
+  claim if fails { fails Refusal.too_large and not @rates_fit() }
   claim if succeeds { result.exempt.units == @exempt_cents(policy, month) }
   claim if succeeds { result.countable.units == @countable_cents(policy, month) }
 
@@ -127,6 +133,10 @@ pub spec fn Award.is_fair_portion(
   -whole < portion.units * whole - rest * @weight(policy, month) < whole
 }
 
+pub spec fn Award.excludes_too_much(self, policy: Policy, months: [YearMonth]) -> Bool {
+  @legal_fees.units + @total_exemption(policy, months) > @lump_sum.units
+}
+
 // Takes out the legal fees and exempt increases, and divides the rest in proportion to what the
 // award pays for each month. `months` has to include each month that the award covers, once.
 internal fn Award.spread(self, policy: Policy, months: [YearMonth]) -> Spread {
@@ -144,6 +154,12 @@ internal fn Award.spread(self, policy: Policy, months: [YearMonth]) -> Spread {
 
   claim if succeeds {
     every at, month in months { @is_fair_portion(policy, months, month, result.portions[at]) }
+  }
+
+  claim if fails Refusal.too_much_excluded { @excludes_too_much(policy, months) }
+  claim if fails Refusal.award_pays_nothing { @total_weight(policy, months) == 0 }
+  claim if fails Refusal.too_large {
+    not @rates_fit() or @total_exemption(policy, months) > Int.max_value()
   }
 
   // A month that the award doesn't cover gets nothing.

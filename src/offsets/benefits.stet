@@ -7,6 +7,7 @@ import ./cases { Case }
 import ./money { Amount }
 import ./periods { Period }
 import ./policies { Income }
+import ./refusals { Refusal }
 
 pub data Benefit {
   full: Amount = 0,                  // for the days that the policy covers, with nothing subtracted
@@ -116,6 +117,13 @@ proof fn monthly_award_share_is_for_later_days(offset: Amount, case: Case, month
 }
 
 internal fn for_month(case: Case, month: YearMonth, portion: Amount) -> Benefit {
+  claim if fails { fails Refusal.too_large }
+  claim if case.award.rates_fit()
+      and case.other_income.sum(income => income.amount.units) <= Int.max_value() {
+    succeeds
+  }
+
+  claim if succeeds { result.due <= case.policy.monthly_benefit }
   claim if succeeds { follows_policy(result, case, month, portion) }
   claim if succeeds { subtracts_only_same_days(result, case, month, portion) }
 
@@ -144,12 +152,24 @@ internal fn for_month(case: Case, month: YearMonth, portion: Amount) -> Benefit 
 }
 
 fn offset_for_other_income(case: Case, days: Period) -> Amount {
+  claim if fails {
+    fails Refusal.too_large
+      and case.other_income.sum(income => income.amount.units) > Int.max_value()
+  }
+
   claim if succeeds {
     result.units == case.other_income.sum(income => case.policy.offset(income, days).units)
   }
 
   var sum: Amount = 0
-  for income in case.other_income { sum = money.total([sum, case.policy.offset(income, days)]) }
+  for at, income in case.other_income {
+    invariant sum.units <= case.other_income[..at].sum(done => done.amount.units)
+
+    prove case.other_income[..at + 1].sum(done => done.amount.units)
+      <= case.other_income.sum(each => each.amount.units)
+    sum = money.total([sum, case.policy.offset(income, days)])
+  }
+
   sum
 }
 

@@ -8,6 +8,7 @@ import ./awards { Award }
 import ./money { Amount }
 import ./periods
 import ./policies { Income, IncomeKind, Policy }
+import ./refusals { Refusal }
 
 pub data Case {
   policy: Policy,
@@ -47,6 +48,17 @@ pub spec fn Case.cents_paid_for(self, month: YearMonth) -> Int {
   @payments.sum(payment => if payment.month == month { payment.amount.units } else { 0 })
 }
 
+// Each total that a statement over these months may need fits in 64-bit cents.
+pub spec fn Case.totals_fit(self, months: [YearMonth]) -> Bool {
+  most = Int.max_value()
+  @payments.sum(payment => payment.amount.units) <= most
+    and @other_income.sum(income => income.amount.units) <= most
+    and @expected_income.sum(income => income.monthly.units) <= most
+    and @policy.monthly_benefit.units * months.size <= most
+    and @award.rates_fit()
+    and @award.total_exemption(@policy, months) <= most
+}
+
 // Lists the months from the first that has a payment or a day of the lump sum, to the last.
 internal fn Case.months(self) -> List<YearMonth> {
   claim @runs_through(result)
@@ -66,6 +78,10 @@ internal fn Case.months(self) -> List<YearMonth> {
 // Adds up the payments for each of `count` months in a row, beginning with `first`.
 internal fn Case.paid_by_month(self, first: YearMonth, count: Size) -> List<Amount> {
   proved require every payment in @payments { 0 <= first.months_until(payment.month) < count }
+  claim if fails {
+    fails Refusal.too_large and @payments.sum(payment => payment.amount.units) > Int.max_value()
+  }
+
   claim if succeeds {
     result.size == count
       and result.sum(paid => paid.units) == @payments.sum(payment => payment.amount.units)

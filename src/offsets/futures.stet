@@ -5,6 +5,7 @@ must only panic explicitly
 import time { YearMonth }
 import ./cases { Case }
 import ./money { Amount }
+import ./refusals { Refusal }
 
 // The benefit for each whole month, from `from` until it next changes or the policy ends.
 pub data FutureBenefit {
@@ -66,6 +67,12 @@ pub spec fn is_right_for(steps: [FutureBenefit], case: Case, month: YearMonth) -
 
 // Lists the next benefit, and each change that the award's known increases will make to it.
 internal fn after(case: Case, last_month: YearMonth) -> List<FutureBenefit> {
+  claim if fails { fails Refusal.too_large }
+  claim if case.award.rates_fit()
+      and case.expected_income.sum(income => income.monthly.units) <= Int.max_value() {
+    succeeds
+  }
+
   claim if succeeds {
     every step in result { follows_policy(step, case) }
   }
@@ -148,6 +155,12 @@ proof fn only_an_increase_changes_it(case: Case, from: YearMonth, month: YearMon
 }
 
 fn benefit_from(case: Case, from: YearMonth) -> FutureBenefit {
+  claim if fails { fails Refusal.too_large }
+  claim if case.award.rates_fit()
+      and case.expected_income.sum(income => income.monthly.units) <= Int.max_value() {
+    succeeds
+  }
+
   claim if succeeds { follows_policy(result, case) }
   claim if succeeds {
     result.from == from and result.monthly.units == cents_due(case, from)

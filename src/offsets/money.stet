@@ -9,6 +9,7 @@ pub type Amount = Money where it >= 0, "can't be negative"
 
 pub fn total(amounts: [Amount]) -> Amount {
   claim fails == (amounts.sum(amount => amount.units) > Int.max_value())
+  claim if fails { fails Refusal.too_large }
   claim if succeeds { result.units == amounts.sum(amount => amount.units) }
 
   var sum: Amount = 0

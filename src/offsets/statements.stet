@@ -9,6 +9,7 @@ import ./cases { Case }
 import ./futures { FutureBenefit }
 import ./money { Amount, Money }
 import ./periods { Period }
+import ./refusals { Refusal }
 
 pub data Statement {
   lump_sum: Amount,
@@ -36,6 +37,11 @@ pub data Settlement {
 pub fn recalculate(case: Case) -> Statement uses nothing {
   spec its_months = case.months()
   spec last_month = its_months[its_months.size - 1]
+
+  // A case is only refused for the reason that's given, so any other gets its statement.
+  claim if fails refusal { is_justified(refusal, case, its_months) }
+  claim never panics
+  claim terminates
 
   // There's a row for each month from the first payment or day of the lump sum to the last.
   claim if succeeds {
@@ -139,6 +145,9 @@ pub fn recalculate(case: Case) -> Statement uses nothing {
     months.push(Month { month, portion, benefit, paid: paid[at] })
   }
 
+  proof sum_bounds(months, row => row.benefit.due.units, 0, case.policy.monthly_benefit.units)
+  prove months.sum(row => row.paid.units) == case.payments.sum(payment => payment.amount.units)
+  prove months.size == its_months.size
   Statement {
     lump_sum: case.award.lump_sum,
     legal_fees: case.award.legal_fees,
@@ -147,6 +156,14 @@ pub fn recalculate(case: Case) -> Statement uses nothing {
     settlement: settle(months, case.award.lump_sum - case.award.legal_fees),
     months,
     future: futures.after(case, calendar[calendar.size - 1]),
+  }
+}
+
+pub spec fn is_justified(refusal: Refusal, case: Case, months: [YearMonth]) -> Bool {
+  match refusal {
+    :too_large => not case.totals_fit(months)
+    :too_much_excluded => case.award.excludes_too_much(case.policy, months)
+    :award_pays_nothing => case.award.total_weight(case.policy, months) == 0
   }
 }
 
@@ -167,12 +184,19 @@ fn Month.lost_to_lump_sum(self) -> Money { @benefit.due_without_lump_sum - @bene
 fn settle(months: [Month], received: Amount) -> Settlement {
   proved require every row in months { 0 <= row.lost_to_lump_sum() <= row.portion }
   proved require months.sum(row => row.portion.units) <= received.units
+  claim if fails {
+    fails Refusal.too_large
+      and max(months.sum(row => row.paid.units), months.sum(row => row.benefit.due.units))
+        > Int.max_value()
+  }
+
   claim if succeeds { is_settled(result, months) }
   claim if succeeds { result.repay_from_lump_sum + result.keep == received }
   claim if succeeds {
     result.repay_from_lump_sum.units <= months.sum(row => row.portion.units)
   }
 
+  proof sum_le(months, row => row.lost_to_lump_sum().units, row => row.portion.units)
   paid = money.total(months.map(row => row.paid))
   due = money.total(months.map(row => row.benefit.due))
   lost = money.total(months.map(row => Amount(row.lost_to_lump_sum())))

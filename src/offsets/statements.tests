@@ -1,6 +1,7 @@
+import ./awards { Increase }
+import ./cases { ExpectedIncome }
 import ./fixtures { payments, period }
 import ./policies { Income }
-import ./refusals { Refusal }
 
 test "the statement runs from the first month of the lump sum or the payments to the last" {
   var case = fixtures.case()
@@ -67,4 +68,50 @@ test "payments that add up to more than can be counted are refused" {
   var case = fixtures.case()
   case.payments = payments("2026-01", "2026-02", Money.units(Int.max_value()))
   expect recalculate(case) fails Refusal.too_large
+}
+
+type Total = benefits | other_income | expected_income | award_rate | exempt_increases
+
+// A case in which this total comes to `cents` more than the largest amount.
+fn case_at_limit(total: Total, cents: Int) -> Case {
+  largest: Amount = Money.units(Int.max_value())
+  halves: List<Amount> = [Money.units(1 << 62), Money.units((1 << 62) - 1 + cents)]
+  january = period("2026-01-01", "2026-01-31")
+  var case = Case { ..fixtures.case(), payments: [] }
+  case.award.covers = period("2026-01-01", "2026-02-28")
+  match total {
+    :benefits => {
+      case.policy.monthly_benefit = halves[0]
+      case.award.lump_sum = Money.units(1 - cents)
+    }
+    :other_income => case.other_income =
+      halves.map(amount => { Income { kind: :public_disability, covers: january, amount } })
+    :expected_income => case.expected_income =
+      halves.map(monthly => { ExpectedIncome { kind: :public_disability, monthly } })
+    :award_rate => {
+      case.award.monthly = halves[0]
+      from = fixtures.month("2030-01")
+      case.award.increases = [Increase { from, amount: halves[1], reason: :other }]
+    }
+    :exempt_increases => {
+      case.award.lump_sum = largest
+      case.award.increases = [("2026-01", (1 << 62) - 1), ("2026-02", 1 + cents)].map(
+        ((from, units)) => {
+          Increase {
+            from: fixtures.month(from),
+            amount: Money.units(units),
+            reason: :cost_of_living,
+          }
+        }
+      )
+    }
+  }
+
+  case
+}
+
+test "any other total may reach the largest amount, and is refused a cent later" {
+  total = each(Total.all)
+  expect recalculate(case_at_limit(total, 0)) succeeds
+  expect recalculate(case_at_limit(total, 1)) fails Refusal.too_large
 }
