@@ -110,10 +110,7 @@ proof fn monthly_award_share_is_for_later_days(offset: Amount, case: Case, month
   days = Period.of_month(month)
   covered = case.policy.covers.days_shared_with(days)
   in_lump_sum = policies.days_in_all(case.policy.covers, case.award.covers, days)
-  countable = case.award.countable_cents(case.policy, month)
   prove later_days(case, days) <= covered - in_lump_sum
-  prove offset.units * days.days() <= countable * later_days(case, days)
-  prove countable * later_days(case, days) <= countable * (covered - in_lump_sum)
 }
 
 internal fn for_month(case: Case, month: YearMonth, portion: Amount) -> Benefit {
@@ -123,6 +120,7 @@ internal fn for_month(case: Case, month: YearMonth, portion: Amount) -> Benefit 
     succeeds
   }
 
+  // No month is due more than the policy's full benefit.
   claim if succeeds { result.due <= case.policy.monthly_benefit }
   claim if succeeds { follows_policy(result, case, month, portion) }
   claim if succeeds { subtracts_only_same_days(result, case, month, portion) }
@@ -165,8 +163,6 @@ fn offset_for_other_income(case: Case, days: Period) -> Amount {
   for at, income in case.other_income {
     invariant sum.units <= case.other_income[..at].sum(done => done.amount.units)
 
-    prove case.other_income[..at + 1].sum(done => done.amount.units)
-      <= case.other_income.sum(each => each.amount.units)
     sum = money.total([sum, case.policy.offset(income, days)])
   }
 

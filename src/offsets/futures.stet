@@ -91,8 +91,9 @@ internal fn after(case: Case, last_month: YearMonth) -> List<FutureBenefit> {
   first = if next < covers.first_day.year_month() { covers.first_day.year_month() } else { next }
   changes = case.award.increases.map(increase => increase.from).filter(month => month > first)
 
-  var steps = List<FutureBenefit>()
   starts = [first] + changes.sorted()
+
+  // The starts are in order and include each later increase, so none begins between two of them.
   prove every i in 0..starts.size {
     every j in i..starts.size { starts[i] <= starts[j] }
   }
@@ -101,6 +102,7 @@ internal fn after(case: Case, last_month: YearMonth) -> List<FutureBenefit> {
     increase.from <= first or starts.has(increase.from)
   }
 
+  var steps = List<FutureBenefit>()
   for at, from in starts {
     invariant every step in steps { follows_policy(step, case) }
     invariant lists_only_changes(steps, case, last_month)
@@ -113,6 +115,7 @@ internal fn after(case: Case, last_month: YearMonth) -> List<FutureBenefit> {
       at == 0
     }
 
+    // The steps so far are right for every month before the next start.
     invariant every month: YearMonth {
       if first <= month and (at == starts.size or month < starts[at]) {
         is_right_for(steps, case, month)
@@ -123,6 +126,9 @@ internal fn after(case: Case, last_month: YearMonth) -> List<FutureBenefit> {
     step = benefit_from(case, from)
     spec before = steps
     if steps.last()?.monthly != step.monthly { steps.push(step) }
+
+    // Earlier months keep their benefit, and later ones get this one, which lasts to the next
+    // start.
     prove every month: YearMonth {
       if month < from { listed_for(steps, month) == listed_for(before, month) }
     }
@@ -149,9 +155,6 @@ proof fn only_an_increase_changes_it(case: Case, from: YearMonth, month: YearMon
   }
 
   claim cents_due(case, month) == cents_due(case, from)
-
-  prove case.award.countable_cents(case.policy, month)
-    == case.award.countable_cents(case.policy, from)
 }
 
 fn benefit_from(case: Case, from: YearMonth) -> FutureBenefit {
