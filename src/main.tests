@@ -36,6 +36,51 @@ test "the programmer's case, to read" with scenarios {
   })
 }
 
+// Other programs read these names, and a round trip wouldn't notice if one changed.
+test "a case with no optional fields, and every field of its JSON" with scenarios {
+  input = """
+    \{"policy": \{"covers": \{"first_day": "2026-01-01", "last_day": "2026-12-31"},
+      "monthly_benefit": 3000, "minimum": 300,
+      "subtracts": \{"public_disability": 80}, "exempt_increases": []},
+    "payments": [\{"month": "2026-02", "amount": 3100}],
+    "award": \{"kind": "public_disability", "lump_sum": 250, "monthly": 1000, "continues": true,
+      "covers": \{"first_day": "2026-02-01", "last_day": "2026-02-07"}}}
+    """
+
+  expected = """
+    \{"lump_sum": 250.00, "legal_fees": 0.00, "exempt_increases": 0.00, "spread": 250.00,
+    "months": [\{"month": "2026-02", "portion": 250.00,
+      "benefit": \{"full": 3000.00, "income_offset": 0.00, "monthly_award_offset": 600.00,
+        "lump_sum_offset": 200.00, "due_without_lump_sum": 2400.00, "due": 2200.00},
+      "paid": 3100.00}],
+    "settlement": \{"paid": 3100.00, "due": 2200.00, "repay": 900.00, "repay_from_lump_sum": 200.00,
+      "owed_to_claimant": 0.00, "keep": 50.00},
+    "future": [\{"from": "2026-03", "award_offset": 800.00, "income_offset": 0.00,
+      "monthly": 2200.00}]}
+    """
+
+  with_tool(() => {
+    printed = run_command("--json", input: input)
+    expect (printed.exit_code, printed.stderr) == (0, "")
+    expect printed.stdout.words().list().join("") == expected.words().list().join("")
+  })
+}
+
+// A default or a second value would silently change what the claimant owes.
+test "a field that's missing or repeated is refused" with scenarios {
+  with_tool(() => {
+    expect_refused(`"minimum": 420,`, "", `"policy.minimum": is needed`)
+    expect_refused(`"monthly": 1800,`, "", `"award.monthly": is needed`)
+    expect_refused(",\n    \"continues\": true", "", `"award.continues": is needed`)
+    expect_refused(
+      ",\n    \"exempt_increases\": [\"cost_of_living\"]",
+      "",
+      `"policy.exempt_increases": is needed`,
+    )
+    expect_refused(": 50", `: 50, "earnings": 100`, `"policy.subtracts.*, line 6": appears twice`)
+  })
+}
+
 test "a mistake in a case is refused, and the message says where it is" with scenarios {
   with_tool(() => {
     expect_refused(
@@ -54,6 +99,16 @@ test "a mistake in a case is refused, and the message says where it is" with sce
       "6300",
       "26300",
       "the legal fees and exempt increases come to more than the lump sum",
+    )
+    expect_refused(
+      "1800",
+      "0",
+      "the award's monthly amount comes to nothing, so it can't guide the spread",
+    )
+    expect_refused(
+      "3750",
+      "90000000000000000",
+      "the amounts add up to more than can be counted in 64-bit cents",
     )
     expect_refused("420,", "9420,", `"policy": minimum is above monthly_benefit`)
     expect_refused("2025-11-01", "2027-11-01", `"award.covers": last_day is before first_day`)
