@@ -39,3 +39,5 @@
 - A payment for a month that the policy doesn't cover is all overpayment.
 - The future benefit is the amount for a whole month, even where the policy begins or ends partway
   through one.
+- The future has a new step only when the benefit changes. A step's offsets are those of its first
+  month, so at the minimum, a later increase in the award isn't shown.

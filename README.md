@@ -70,29 +70,56 @@ payments. `keep` is the lump sum, less the legal fees and `repay_from_lump_sum`.
 
 ## What's proved, and what's tested
 
-Proved, for every statement that `recalculate` returns:
+The main claims are at the top of `recalculate`, in
+[statements.stet](src/offsets/statements.stet). Proved, for every statement that it returns:
 
-- No month that the policy covers is due less than the minimum, and no future benefit is less.
-- Nothing is subtracted for a kind of income that the policy doesn't list.
-- Other income is subtracted at its listed percentage, for just the days that it shares with the
-  month and the policy. No more of a month's portion is subtracted than its share for such days.
-- The monthly portions, the legal fees and the exempt increases add up exactly to the lump sum, and
-  a month that the lump sum doesn't cover has no portion.
-- The legal fees, what's repaid from the lump sum and what's kept add up exactly to it too, and
-  what's kept is at least the statement's exempt increases.
-- The payments, less what's repaid, plus what the insurer still owes, equal the benefits that were
-  due. Nobody repays more than they were paid.
+- **The months.** There's one row for each month, in order, from the first that has a payment or a
+  day of the lump sum to the last. Each row has just the payments for its own month.
+- **The minimum.** No month that the policy covers is due less than the minimum, and no future
+  benefit is less.
+- **A month's benefit.** It's the full benefit for the days that the policy covers, less the
+  offsets, or else the minimum. `due_without_lump_sum` is the same without the lump sum's offset. A
+  month that the policy doesn't cover has no benefit.
+- **The offsets.** Nothing is subtracted for a kind of income that the policy doesn't list. Other
+  income, the lump sum's portion and the award's later monthly payments are each subtracted at the
+  listed percentage, rounded down, for just the days that they share with the month and the policy.
+  The monthly payments are subtracted without their exempt increases, and for no day of the lump
+  sum's.
+- **The lump sum.** The monthly portions, the legal fees and the exempt increases add up exactly to
+  it. The exempt increases are their face value for its days, to the nearest cent in each month.
+  Each portion is less than a cent from its share of the rest, in proportion to what the award pays
+  for those days, and a month that the lump sum doesn't cover has none.
+- **The settlement.** The payments, less what's repaid, plus what the insurer still owes, equal the
+  benefits that were due. Nobody repays more than they were paid. What's repaid from the lump sum is
+  the benefit that it took away, or all that's repaid if that's less. That, the legal fees and
+  what's kept add up exactly to the lump sum, and what's kept is at least the exempt increases.
+- **The future.** It gives the right benefit for every later month of the policy, and lists no other
+  month. Its steps are in order, each changes the benefit, and each has the exact offsets for the
+  month in which it begins.
 
-It's also proved that no amount or date in a case can make this project's own code overflow or index
-out of range.
+Proved, for every case:
 
-Only tested, by examples and against a model that counts days one at a time:
+- `recalculate` ends and never panics, unless memory runs out.
+- It refuses a case for its exclusions only if they come to more than the lump sum, and for its
+  monthly amount only if that rounds to nothing in each month of the lump sum.
+- It refuses a case as too large only if one of these doesn't fit in 64-bit cents: the sum of the
+  payments, of the other income, of the expected income or of the exempt increases; the award's
+  monthly amount with all its increases; or the monthly benefit times the number of months.
+- No amount or date can make this project's own code overflow or index out of range.
 
-- the amount of the exempt increases, of each month's portion, and of a part month's full benefit
-- the exact offsets for the award, both the lump sum and the later monthly payments, and the dates
-  of the future benefit
-- that a case is refused only for the reasons above
+The proofs begin at a `Case` and end at a `Statement`, and rely on what Stet's own library claims of
+dates and decimals. That an amount isn't negative, a period's days are in order, a percentage is at
+most 100 and the minimum is at most the benefit is checked at run time. The command refuses a case
+that breaks one of those, and code that builds such a value panics.
 
-Reading JSON and laying out the report are tested by examples. The time taken grows with the number
-of months times the number of incomes and increases. A script runs the longest case that dates
-allow, 120,000 months, with 480 incomes, which takes about a second.
+Only tested:
+
+- which months get the lump sum's spare cents, by an example and against a model that counts days
+  one at a time. That model also checks every other figure of a statement.
+- that the report shows each figure of the statement in its place, and marks just the months that
+  the minimum raised, by examples and on random cases
+- reading and writing JSON, the refusals' wording and the exit codes, by examples
+
+The time taken grows with the number of months times the number of incomes and increases. A script
+runs the longest case that dates allow, 120,000 months, with 480 incomes, which takes about a
+second.
