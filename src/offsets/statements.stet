@@ -171,13 +171,13 @@ pub spec fn is_justified(refusal: Refusal, case: Case, months: [YearMonth]) -> B
 
 // Afterward the claimant has had just what was due, and money has only gone one way.
 pub spec fn is_settled(settlement: Settlement, months: [Month]) -> Bool {
+  taken_away = months.sum(row => row.benefit.due_without_lump_sum.units - row.benefit.due.units)
   settlement.paid.units == months.sum(row => row.paid.units)
     and settlement.due.units == months.sum(row => row.benefit.due.units)
     and settlement.paid - settlement.repay + settlement.owed_to_claimant == settlement.due
     and (settlement.repay == 0 or settlement.owed_to_claimant == 0)
     and settlement.repay <= settlement.paid
-    and settlement.repay_from_lump_sum.units
-      == min(settlement.repay.units, months.sum(row => row.lost_to_lump_sum().units))
+    and settlement.repay_from_lump_sum.units == min(settlement.repay.units, taken_away)
 }
 
 fn Month.lost_to_lump_sum(self) -> Money { @benefit.due_without_lump_sum - @benefit.due }
