@@ -58,3 +58,20 @@ test "there's a future benefit only while the policy runs" {
   expect after_march(case) == ["2026-09 2000.00"]
   expect after(case, fixtures.month("9999-12")).is_empty()
 }
+
+test "a month in which the policy ends or begins is paid, and offset, for just its covered days" {
+  var case = fixtures.case()
+  case.expected_income = [ExpectedIncome { kind: :earnings, monthly: 600 }]
+  case.policy.covers = period("2026-01-01", "2026-04-06")
+  expect after(case, fixtures.month("2026-03")) == [
+    FutureBenefit {
+      from: fixtures.month("2026-04"),
+      award_offset: 200,
+      income_offset: 60,
+      monthly: 340,
+    },
+  ]
+
+  case.policy.covers = period("2026-09-16", "2027-06-06")
+  expect after_march(case) == ["2026-09 850.00", "2026-10 1700.00", "2027-06 340.00"]
+}
