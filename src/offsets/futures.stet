@@ -5,6 +5,8 @@ must only panic explicitly
 import time { YearMonth }
 import ./cases { Case }
 import ./money { Amount }
+import ./periods { Period }
+import ./policies { IncomeKind }
 import ./refusals { Refusal }
 
 // The benefit for each whole month, from `from` until it next changes or the policy ends.
@@ -17,28 +19,39 @@ pub data FutureBenefit {
 
 pub spec fn follows_policy(step: FutureBenefit, case: Case) -> Bool {
   policy = case.policy
-  step.monthly
-      == max(policy.monthly_benefit - step.award_offset - step.income_offset, policy.minimum)
+  step.monthly.units == cents_due(case, step.from)
     and step.award_offset.units == award_share(case, step.from)
     and (step.award_offset == 0 or (case.award.continues and policy.subtracts.has(case.award.kind)))
-    and step.income_offset.units == case.expected_income.sum(
-      income => policy.monthly_offset(income.kind, income.monthly).units
-    )
+    and step.income_offset.units == income_share(case, step.from)
 }
 
-// The listed share of what the award pays for a whole month, without its exempt increases.
+// The listed share of a whole month's cents, for those of its days that the policy covers.
+pub spec fn covered_share(case: Case, kind: IncomeKind, cents: Int, month: YearMonth) -> Int {
+  days = Period.of_month(month)
+  case.policy.listed_share(kind, cents, case.policy.covers.days_shared_with(days), days.days())
+}
+
+// That share of what the award pays, without its exempt increases.
 pub spec fn award_share(case: Case, month: YearMonth) -> Int {
   countable = case.award.countable_cents(case.policy, month)
-  if case.award.continues { case.policy.listed_share(case.award.kind, countable, 1, 1) } else { 0 }
+  if case.award.continues { covered_share(case, case.award.kind, countable, month) } else { 0 }
 }
 
-// The benefit for any whole month of the future.
+pub spec fn income_share(case: Case, month: YearMonth) -> Int {
+  case.expected_income.sum(income => covered_share(case, income.kind, income.monthly.units, month))
+}
+
+// The benefit for the days that the policy covers in any month of the future.
 pub spec fn cents_due(case: Case, month: YearMonth) -> Int {
   opaque
+
+  claim result >= case.policy.minimum.units
+
   policy = case.policy
-  for_income =
-    case.expected_income.sum(income => policy.monthly_offset(income.kind, income.monthly).units)
-  max(policy.monthly_benefit.units - award_share(case, month) - for_income, policy.minimum.units)
+  days = Period.of_month(month)
+  covered = policy.covers.days_shared_with(days)
+  full = money.prorated(policy.monthly_benefit.units, covered, days.days())
+  max(full - award_share(case, month) - income_share(case, month), policy.minimum.units)
 }
 
 // Whether the month is after the statement's last, and the policy covers a day of it.

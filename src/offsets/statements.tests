@@ -1,7 +1,9 @@
+import random
 import ./awards { Increase }
-import ./cases { ExpectedIncome }
+import ./cases { ExpectedIncome, Payment }
 import ./fixtures { payments, period }
 import ./policies { Income }
+import ./samples
 
 test "the statement runs from the first month of the lump sum or the payments to the last" {
   var case = fixtures.case()
@@ -114,4 +116,32 @@ test "any other total may reach the largest amount, and is refused a cent later"
   total = each(Total.all)
   expect recalculate(case_at_limit(total, 0)) succeeds
   expect recalculate(case_at_limit(total, 1)) fails Refusal.too_large
+}
+
+// The same case once this month has come, and the expected income with it.
+fn when_it_comes(take case: Case, month: YearMonth) -> Case {
+  case.payments.push(Payment { month, amount: 0 })
+  case.other_income = case.expected_income.map(income => {
+    Income { kind: income.kind, covers: Period.of_month(month), amount: income.monthly }
+  })
+
+  case
+}
+
+test "the future promises for each month just what's due when it comes" (seed: u32) {
+  var rng = random.new(seed)
+  for case in [samples.some_case(edit rng), samples.some_case_with_a_future(edit rng)] {
+    statement = recalculate(case) catch _ { continue }
+    covers = case.policy.covers
+    for month in covers.first_day.year_month().through(covers.last_day.year_month()) {
+      if statement.months.any(row => row.month >= month) { continue }
+      step = statement.future.last_where(it => it.from <= month) else panic("it has a step")
+      row = recalculate(when_it_comes(case, month)).months.last() else panic("it has a row")
+      expect step.monthly == row.benefit.due
+      if step.from == month {
+        expect step.award_offset == row.benefit.monthly_award_offset
+        expect step.income_offset == row.benefit.income_offset
+      }
+    }
+  }
 }
