@@ -37,7 +37,7 @@
 - Payments may come in any order, and those for the same month are added together.
 - Months that were paid too little are set against months that were paid too much, with no interest.
 - A payment for a month that the policy doesn't cover is all overpayment.
-- The future benefit is the amount for a whole month, even where the policy begins or ends partway
-  through one.
+- A future month that the policy covers only in part is paid and offset for just those days, as a
+  month of the statement is.
 - The future has a new step only when the benefit changes. A step's offsets are those of its first
   month, so at the minimum, a later increase in the award isn't shown.

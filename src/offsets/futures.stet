@@ -9,7 +9,7 @@ import ./periods { Period }
 import ./policies { IncomeKind }
 import ./refusals { Refusal }
 
-// The benefit for each whole month, from `from` until it next changes or the policy ends.
+// The benefit for each month, from `from` until it next changes or the policy ends.
 pub data FutureBenefit {
   from: YearMonth,
   award_offset: Amount,
@@ -78,7 +78,7 @@ pub spec fn is_right_for(steps: [FutureBenefit], case: Case, month: YearMonth) -
   listed_for(steps, month) is some(monthly) and monthly.units == cents_due(case, month)
 }
 
-// Lists the next benefit, and each change that the award's known increases will make to it.
+// Lists the next benefit, and each change that an increase or a part month will make to it.
 internal fn after(case: Case, last_month: YearMonth) -> List<FutureBenefit> {
   claim if fails { fails Refusal.too_large }
   claim if case.award.rates_fit()
@@ -102,11 +102,14 @@ internal fn after(case: Case, last_month: YearMonth) -> List<FutureBenefit> {
   covers = case.policy.covers
   next = last_month.plus_months(1) else return []
   first = if next < covers.first_day.year_month() { covers.first_day.year_month() } else { next }
-  changes = case.award.increases.map(increase => increase.from).filter(month => month > first)
+  last = covers.last_day.year_month()
 
-  starts = [first] + changes.sorted()
+  // The policy may cover only part of the first month, or of the last.
+  second = first.plus_months(1) else first
+  changes = case.award.increases.map(increase => increase.from) + [second, last]
+  starts = [first] + changes.filter(month => month > first).sorted()
 
-  // The starts are in order and include each later increase, so none begins between two of them.
+  // The starts are in order and include each later change, so none falls between two of them.
   prove every i in 0..starts.size {
     every j in i..starts.size { starts[i] <= starts[j] }
   }
@@ -115,11 +118,14 @@ internal fn after(case: Case, last_month: YearMonth) -> List<FutureBenefit> {
     increase.from <= first or starts.has(increase.from)
   }
 
+  prove starts.has(second)
+  prove last <= first or starts.has(last)
+
   var steps = List<FutureBenefit>()
   for at, from in starts {
     invariant every step in steps { follows_policy(step, case) }
     invariant lists_only_changes(steps, case, last_month)
-    invariant at == 0 or starts[at - 1] <= covers.last_day.year_month()
+    invariant at == 0 or starts[at - 1] <= last
     invariant if steps.last() is some(latest) {
       at > 0
         and latest.from <= starts[at - 1]
@@ -130,12 +136,12 @@ internal fn after(case: Case, last_month: YearMonth) -> List<FutureBenefit> {
 
     // The steps so far are right for every month before the next start.
     invariant every month: YearMonth {
-      if first <= month and (at == starts.size or month < starts[at]) {
+      if first <= month <= last and (at == starts.size or month < starts[at]) {
         is_right_for(steps, case, month)
       }
     }
 
-    if from > covers.last_day.year_month() { break }
+    if from > last { break }
     step = benefit_from(case, from)
     spec before = steps
     if steps.last()?.monthly != step.monthly { steps.push(step) }
@@ -151,7 +157,7 @@ internal fn after(case: Case, last_month: YearMonth) -> List<FutureBenefit> {
     }
 
     prove every month: YearMonth {
-      if from <= month and (at + 1 == starts.size or month < starts[at + 1]) {
+      if from < month <= last and (at + 1 == starts.size or month < starts[at + 1]) {
         cents_due(case, month) == cents_due(case, from)
       }
     } by {
@@ -163,11 +169,51 @@ internal fn after(case: Case, last_month: YearMonth) -> List<FutureBenefit> {
 }
 
 proof fn only_an_increase_changes_it(case: Case, from: YearMonth, month: YearMonth) {
+  require case.policy.covers.first_day.year_month() < from < month
+  require month < case.policy.covers.last_day.year_month()
   require every increase in case.award.increases {
     (increase.from <= from) == (increase.from <= month)
   }
 
   claim cents_due(case, month) == cents_due(case, from)
+
+  whole_month_is_not_prorated(case, from)
+  whole_month_is_not_prorated(case, month)
+}
+
+// Between the policy's first month and its last, a month's length makes no difference.
+proof fn whole_month_is_not_prorated(case: Case, month: YearMonth) {
+  spec policy = case.policy
+  spec countable = case.award.countable_cents(policy, month)
+  spec for_award = if case.award.continues {
+    policy.listed_share(case.award.kind, countable, 1, 1)
+  } else {
+    0
+  }
+
+  spec for_income =
+    case.expected_income.sum(income => policy.listed_share(income.kind, income.monthly.units, 1, 1))
+
+  require policy.covers.first_day.year_month() < month < policy.covers.last_day.year_month()
+
+  claim cents_due(case, month)
+    == max(policy.monthly_benefit.units - for_award - for_income, policy.minimum.units)
+
+  days = Period.of_month(month)
+  time.epoch_day_is_monotonic(policy.covers.first_day, days.first_day)
+  time.epoch_day_is_monotonic(days.last_day, policy.covers.last_day)
+  prove policy.covers.days_shared_with(days) == days.days()
+  prove money.prorated(policy.monthly_benefit.units, days.days(), days.days())
+    == policy.monthly_benefit.units
+  prove award_share(case, month) == for_award by { cases days.days() }
+  prove every income in case.expected_income {
+    covered_share(case, income.kind, income.monthly.units, month)
+      == policy.listed_share(income.kind, income.monthly.units, 1, 1)
+  } by {
+    cases days.days()
+  }
+
+  prove income_share(case, month) == for_income
 }
 
 fn benefit_from(case: Case, from: YearMonth) -> FutureBenefit {
@@ -185,10 +231,33 @@ fn benefit_from(case: Case, from: YearMonth) -> FutureBenefit {
   policy = case.policy
   award = case.award
   award_rate: Amount = if award.continues { award.rate(policy, from).countable } else { 0 }
-  award_offset = policy.monthly_offset(award.kind, award_rate)
-  income_offset = money.total(
-    case.expected_income.map(income => policy.monthly_offset(income.kind, income.monthly))
-  )
-  monthly = policy.reduce(policy.reduce(policy.monthly_benefit, award_offset), income_offset)
+  award_offset = policy.monthly_offset(award.kind, award_rate, from)
+  income_offset = offset_for_expected_income(case, from)
+
+  days = Period.of_month(from)
+  full =
+    money.nearest_share(policy.monthly_benefit, policy.covers.days_shared_with(days), days.days())
+  monthly = policy.reduce(policy.reduce(full, award_offset), income_offset)
   FutureBenefit { from, award_offset, income_offset, monthly }
+}
+
+fn offset_for_expected_income(case: Case, month: YearMonth) -> Amount {
+  claim if fails {
+    fails Refusal.too_large
+      and case.expected_income.sum(income => income.monthly.units) > Int.max_value()
+  }
+
+  claim if succeeds { result.units == income_share(case, month) }
+
+  var sum: Amount = 0
+  for at, income in case.expected_income {
+    invariant sum.units <= case.expected_income[..at].sum(done => done.monthly.units)
+    invariant sum.units == case.expected_income[..at].sum(
+      done => covered_share(case, done.kind, done.monthly.units, month)
+    )
+
+    sum = money.total([sum, case.policy.monthly_offset(income.kind, income.monthly, month)])
+  }
+
+  sum
 }

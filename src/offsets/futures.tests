@@ -35,7 +35,7 @@ test "later increases change it in order, unless they're exempt or the minimum i
 
 test "every change is listed, with its offset, up to the month in which the policy ends" {
   var case = fixtures.case()
-  case.policy.covers = period("2026-01-01", "2040-01-01")
+  case.policy.covers = period("2026-01-01", "2040-01-31")
   for year in 2027..=2041 {
     raise = Increase { from: YearMonth { year, month: 1 }, amount: 50, reason: :other }
     case.award.increases.append([raise, raise])
@@ -44,6 +44,10 @@ test "every change is listed, with its offset, up to the month in which the poli
   steps = after(case, fixtures.month("2026-03"))
   expect steps.map(step => step.award_offset.units) == List.filled_by(15, n => 1000_00 + n * 100_00)
   expect after_march(case).last() == "2040-01 600.00"
+
+  case.policy.covers = period("2026-01-01", "2040-01-01")
+  expect after(case, fixtures.month("2026-03")).last()?.award_offset == 77.41  // a day of 2,400
+  expect after_march(case).last() == "2040-01 300.00"
 }
 
 test "there's a future benefit only while the policy runs" {
@@ -52,10 +56,10 @@ test "there's a future benefit only while the policy runs" {
   expect after_march(case).is_empty()
 
   case.policy.covers = period("2026-01-01", "2026-04-01")
-  expect after_march(case) == ["2026-04 2000.00"]
+  expect after_march(case) == ["2026-04 300.00"]
 
   case.policy.covers = period("2026-09-15", "9999-12-31")
-  expect after_march(case) == ["2026-09 2000.00"]
+  expect after_march(case) == ["2026-09 1066.67", "2026-10 2000.00"]
   expect after(case, fixtures.month("9999-12")).is_empty()
 }
 

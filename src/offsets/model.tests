@@ -140,14 +140,18 @@ fn model_settlement(case: Case, rows: [Month]) -> Settlement {
 // Works out every month that's left of the policy, and keeps those in which the benefit changes.
 fn model_future(case: Case, last: YearMonth) -> List<FutureBenefit> {
   policy = case.policy
-  for_income = case.expected_income.sum(it => subtracted(case, it.kind, it.monthly.units, 1, 1))
-
   var steps = List<FutureBenefit>()
   for month in policy.covers.first_day.year_month().through(policy.covers.last_day.year_month()) {
     if month <= last { continue }
     rate = if case.award.continues { countable_in(case, month) } else { 0 }
-    for_award = subtracted(case, case.award.kind, rate, 1, 1)
-    monthly = max(policy.monthly_benefit.units - for_award - for_income, policy.minimum.units)
+    days = days_of(month)
+    covered = days.count(day => is_in(day, policy.covers))
+    for_award = subtracted(case, case.award.kind, rate, covered, days.size)
+    for_income = case.expected_income.sum(
+      it => subtracted(case, it.kind, it.monthly.units, covered, days.size)
+    )
+    full = prorated(policy.monthly_benefit.units, month, policy.covers)
+    monthly = max(full - for_award - for_income, policy.minimum.units)
     if steps.last() is some(step) and step.monthly.units == monthly { continue }
     steps.push(FutureBenefit {
       from: month,

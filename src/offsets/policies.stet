@@ -2,6 +2,7 @@
 
 must only panic explicitly
 
+import time { YearMonth }
 import ./money { Amount }
 import ./periods { Period }
 
@@ -84,14 +85,17 @@ pub spec fn days_in_all(a: Period, b: Period, c: Period) -> Int {
   max(last - first + 1, 0)
 }
 
-// Returns the offset for income that covers the whole of a month that the policy covers too.
-pub fn Policy.monthly_offset(self, kind: IncomeKind, monthly: Amount) -> Amount {
+// Returns a month's offset for income that covers the whole of that month.
+pub fn Policy.monthly_offset(self, kind: IncomeKind, monthly: Amount, month: YearMonth) -> Amount {
+  spec whole = Period.of_month(month)
+
   claim if not @subtracts.has(kind) { result == 0 }
   claim result <= monthly
-  claim result.units == @listed_share(kind, monthly.units, 1, 1)
+  claim result.units
+    == @listed_share(kind, monthly.units, @covers.days_shared_with(whole), whole.days())
 
-  percent = @subtracts.get(kind) else return 0
-  money.share_rounded_down(monthly, percent.units, 100_00)
+  covers = Period.of_month(month)
+  @offset(Income { kind, covers, amount: monthly }, covers)
 }
 
 // Subtracts an offset from a month's benefit, as far as the minimum allows.
