@@ -7,9 +7,9 @@ keep and the future monthly benefit.
 
 ## The command
 
-    stet build
-    tmp/main examples/programmer.json
-    tmp/main --json < examples/programmer.json
+    stet build src/offsets/main.stet -o tmp/offsets
+    tmp/offsets examples/programmer.json
+    tmp/offsets --json < examples/programmer.json
 
 The first prints [a statement](examples/programmer.txt) with a row for each month, which ends:
 
@@ -27,8 +27,11 @@ output couldn't be written.
 
 ## The library
 
-The library is src/offsets/, and it does no input or output. Build a `Case`, and pass it to
-`statements.recalculate`, as [examples/demo.stet](examples/demo.stet) does. That returns a
+Add this folder to your project with `stet add DIR SCOPE/offsets`, and write `import SCOPE/offsets`.
+[offsets.stet](offsets.stet) lists what you can use, and the rules behind it are in rules/.
+
+The library does no input or output. Build a `Case`, and pass it to
+`offsets.recalculate`, as [examples/demo.stet](examples/demo.stet) does. That returns a
 `Statement`, or fails with a `Refusal`: the exclusions come to more than the lump sum, the award's
 monthly amount comes to nothing, or a total doesn't fit in 64-bit cents.
 
@@ -71,7 +74,7 @@ payments. `keep` is the lump sum, less the legal fees and `repay_from_lump_sum`.
 ## What's proved, and what's tested
 
 The main claims are at the top of `recalculate`, in
-[statements.stet](src/offsets/statements.stet). Proved, for every statement that it returns:
+[statements.stet](rules/statements.stet). Proved, for every statement that it returns:
 
 - **The months.** There's one row for each month, in order, from the first that has a payment or a
   day of the lump sum to the last. Each row has just the payments for its own month.

@@ -1,11 +1,7 @@
 // Calls the library directly, for a quarter's backdated benefit.
 
+import offsets { Award, Case, Payment, Period, Policy }
 import time { Date, YearMonth }
-import /src/offsets/awards { Award }
-import /src/offsets/cases { Case, Payment }
-import /src/offsets/periods { Period }
-import /src/offsets/policies { Policy }
-import /src/offsets/statements
 
 fn main() {
   new_year = Date { year: 2026, month: 1, day: 1 }
@@ -29,7 +25,7 @@ fn main() {
   quarter = new_year.year_month().through(YearMonth { year: 2026, month: 3 })
   payments = quarter.map(month => Payment { month, amount: 3000 })
 
-  statement = statements.recalculate(Case { policy, payments, award })
+  statement = offsets.recalculate(Case { policy, payments, award })
   Console.print("repay {statement.settlement.repay}, keep {statement.settlement.keep}")
   for step in statement.future { Console.print("{step.monthly} a month from {step.from}") }
 }

@@ -2,6 +2,11 @@
 # Runs the built program, $PROGRAM, on the longest case that dates allow.
 set -eu
 
+# A package's scripts start in the project's own folder.
+work=$(mktemp -d)
+trap 'rm -rf "$work"' EXIT
+cd "$work"
+
 # A payment for each of the 120,000 months, and earnings for each month of one 40-year career.
 awk 'BEGIN {
   always = "{\"first_day\": \"0000-01-01\", \"last_day\": \"9999-12-31\"}"

@@ -1,9 +1,9 @@
 // These tests run the real main on a simulated machine.
+import offsets { Statement }
 import server/scenarios { CommandResult, run_command }
-import ./offsets/statements { Statement }
 
-const example: [u8] = embed "../examples/programmer.json"
-const example_statement: [u8] = embed "../examples/programmer.txt"
+const example: [u8] = embed "../../examples/programmer.json"
+const example_statement: [u8] = embed "../../examples/programmer.txt"
 
 fn example_text() -> Text { example.utf8_lossy() }
 

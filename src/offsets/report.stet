@@ -2,10 +2,8 @@
 
 must only panic explicitly
 
+import offsets { Amount, FutureBenefit, Month, Settlement, Statement }
 import unicode
-import ./offsets/futures { FutureBenefit }
-import ./offsets/money { Amount }
-import ./offsets/statements { Month, Settlement, Statement }
 
 pub fn text(statement: Statement) -> Text {
   [

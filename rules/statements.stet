@@ -1,4 +1,4 @@
-// The library's entry point: `recalculate` turns a case into a statement.
+// `recalculate` turns a case into a statement, and has the library's main claims.
 
 must only panic explicitly
 

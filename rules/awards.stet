@@ -22,7 +22,7 @@ pub data Award {
 pub data Increase { from: YearMonth, amount: Amount, reason: IncreaseReason }
 
 // What an award pays for a whole month, in two parts.
-pub data Rate { countable: Amount, exempt: Amount }
+internal data Rate { countable: Amount, exempt: Amount }
 
 // An increase counts only once it has begun, and never if the policy exempts it.
 pub spec fn Award.countable_cents(self, policy: Policy, month: YearMonth) -> Int {
@@ -53,7 +53,7 @@ pub spec fn Award.all_increases(self) -> Int { @increases.sum(increase => increa
 // The monthly amount with all of its increases fits in 64-bit cents.
 pub spec fn Award.rates_fit(self) -> Bool { @monthly.units + @all_increases() <= Int.max_value() }
 
-pub fn Award.rate(self, policy: Policy, month: YearMonth) -> Rate {
+internal fn Award.rate(self, policy: Policy, month: YearMonth) -> Rate {
   claim if fails { fails Refusal.too_large and not @rates_fit() }
   claim if succeeds { result.exempt.units == @exempt_cents(policy, month) }
   claim if succeeds { result.countable.units == @countable_cents(policy, month) }

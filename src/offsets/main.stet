@@ -7,8 +7,7 @@ must only panic explicitly
 import cli
 import io
 import json
-import ./offsets/cases { Case }
-import ./offsets/statements
+import offsets { Case }
 import ./report
 
 // Recalculates disability payments after a backdated award. Reads a case as JSON, from FILE or
@@ -28,7 +27,7 @@ fn main() -> u8 {
 
   // Strict, because a misspelled "legal_fees" would otherwise count as no fees.
   case = json.decode_strict<Case>(input) catch e { return io.report(1, "offsets: {e}") }
-  statement = statements.recalculate(case) catch e { return io.report(1, "offsets: {e}") }
+  statement = offsets.recalculate(case) catch e { return io.report(1, "offsets: {e}") }
 
   output = if options.is_json {
     json.pretty(json.encode(statement)) + "\n"

@@ -1,13 +1,11 @@
+import offsets { Case, Income, Money }
 import random
-import ./offsets/cases { Case }
-import ./offsets/fixtures
-import ./offsets/money { Money }
-import ./offsets/policies { Income }
-import ./offsets/samples
+import ../../rules/fixtures
+import ../../rules/samples
 
 // The report's lines, with single spaces between their words.
 fn lines_for(case: Case) -> List<Text> {
-  text(statements.recalculate(case)).lines().map(line => line.words().list().join(" "))
+  text(offsets.recalculate(case)).lines().map(line => line.words().list().join(" "))
 }
 
 test "a month is marked only if the minimum raised it" {
@@ -112,7 +110,7 @@ test "a report has each figure of its statement, in its place, and nothing else"
   var rng = random.new(seed)
   for _ in 0..5 {
     for case in [samples.some_case(edit rng), samples.some_case_with_a_future(edit rng)] {
-      statement = statements.recalculate(case) catch _ { continue }
+      statement = offsets.recalculate(case) catch _ { continue }
       printed = lines_for(case).filter(line => line != "").map(line => line.replace(",", ""))
       expect printed == expected_lines(statement)
     }
