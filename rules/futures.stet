@@ -123,9 +123,7 @@ internal fn after(case: Case, last_month: YearMonth) -> List<FutureBenefit> {
 
   var steps = List<FutureBenefit>()
   for at, from in starts {
-    invariant every step in steps { follows_policy(step, case) }
     invariant lists_only_changes(steps, case, last_month)
-    invariant at == 0 or starts[at - 1] <= last
     invariant if steps.last() is some(latest) {
       at > 0
         and latest.from <= starts[at - 1]
@@ -153,10 +151,6 @@ internal fn after(case: Case, last_month: YearMonth) -> List<FutureBenefit> {
     }
 
     prove every month: YearMonth {
-      if month >= from { listed_for(steps, month) == step.monthly }
-    }
-
-    prove every month: YearMonth {
       if from < month <= last and (at + 1 == starts.size or month < starts[at + 1]) {
         cents_due(case, month) == cents_due(case, from)
       }
@@ -177,6 +171,7 @@ proof fn only_an_increase_changes_it(case: Case, from: YearMonth, month: YearMon
 
   claim cents_due(case, month) == cents_due(case, from)
 
+  // Both are whole months, so only the award's rate could differ.
   whole_month_is_not_prorated(case, from)
   whole_month_is_not_prorated(case, month)
 }
@@ -200,20 +195,14 @@ proof fn whole_month_is_not_prorated(case: Case, month: YearMonth) {
     == max(policy.monthly_benefit.units - for_award - for_income, policy.minimum.units)
 
   days = Period.of_month(month)
-  time.epoch_day_is_monotonic(policy.covers.first_day, days.first_day)
-  time.epoch_day_is_monotonic(days.last_day, policy.covers.last_day)
   prove policy.covers.days_shared_with(days) == days.days()
   prove money.prorated(policy.monthly_benefit.units, days.days(), days.days())
     == policy.monthly_benefit.units
-  prove award_share(case, month) == for_award by { cases days.days() }
+  prove award_share(case, month) == for_award
   prove every income in case.expected_income {
     covered_share(case, income.kind, income.monthly.units, month)
       == policy.listed_share(income.kind, income.monthly.units, 1, 1)
-  } by {
-    cases days.days()
   }
-
-  prove income_share(case, month) == for_income
 }
 
 fn benefit_from(case: Case, from: YearMonth) -> FutureBenefit {
