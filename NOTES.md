@@ -10,7 +10,27 @@
    increases, count the earlier ones in the award's `monthly` amount.
 3. **What if the lump sum isn't what the award's monthly amounts add up to?** It's accepted, since
    agencies round, withhold and add interest. Exempt increases still come out at their face value,
-   and the monthly amounts only set the proportions in which the rest is spread.
+   and the monthly amounts only set the proportions in which the rest is spread. But a lump sum
+   that's ten times too large passes too. And a part month's amount is rounded to the cent first, so
+   a stand-in such as a `monthly` of 1.00 can put a few dollars in the wrong month, and 0.01 can
+   leave a covered month with no portion. The alternative is to refuse a large mismatch.
+4. **Is a month with no listed payment unpaid, or just not paid yet?** Here it's unpaid, and its
+   benefit comes off the repayment. If the example's lump sum ran a week into January, that month's
+   2,500.01 would be credited, and paid twice if the insurer then paid it as usual. With 2062-03
+   typed for 2026-03, the insurer owes 687,000.00. The alternative is to refuse a case unless each
+   covered month of its statement has a payment, even of 0.
+5. **Does "the same days" also limit an offset to the benefit for those days?** Here it doesn't:
+   offsets are set against the month's benefit as a whole. In the example, 3,000.00 earned on one
+   day of September takes 1,500.00, though that day's benefit is 140.00. The alternative is to take
+   at most the 140.00.
+6. **Should `other_income` for days after the statement lower the future benefit?** Here it's
+   ignored, and only `expected_income` counts, which never ends. So the future is wrong for a job
+   that's known to stop. The alternative is to subtract both, which counts an income twice if it's
+   listed in both.
+7. **What was an insurer holding back, when it paid less than in full?** A case doesn't say, so it's
+   set against other income first. If the insurer subtracted the award and missed the earnings, the
+   repayment is still shown as coming out of the lump sum. That changes `keep`, but not `repay`. The
+   alternative is for each payment to say what was subtracted from it.
 
 ## Rules that must always hold
 
@@ -32,8 +52,7 @@
   that, the earliest first.
 - Legal fees lower every month's portion in proportion, including months that the policy doesn't
   cover.
-- Offsets are set against the month's benefit as a whole. What the minimum stops from being
-  subtracted isn't carried into another month.
+- What the minimum stops from being subtracted isn't carried into another month.
 - Payments may come in any order, and those for the same month are added together.
 - Months that were paid too little are set against months that were paid too much, with no interest.
 - A payment for a month that the policy doesn't cover is all overpayment.
@@ -41,3 +60,4 @@
   month of the statement is.
 - The future has a new step only when the benefit changes. A step's offsets are those of its first
   month, so at the minimum, a later increase in the award isn't shown.
+- The report doesn't mark a future benefit that the minimum raised, or say when the policy ends.

@@ -91,14 +91,14 @@ The main claims are at the top of `recalculate`, in
 - **The lump sum.** The monthly portions, the legal fees and the exempt increases add up exactly to
   it. The exempt increases are their face value for its days, to the nearest cent in each month.
   Each portion is less than a cent from its share of the rest, in proportion to what the award pays
-  for those days, and a month that the lump sum doesn't cover has none.
+  for those days, also to the nearest cent. A month that the lump sum doesn't cover has none.
 - **The settlement.** The payments, less what's repaid, plus what the insurer still owes, equal the
   benefits that were due. Nobody repays more than they were paid. What's repaid from the lump sum is
   the benefit that it took away, or all that's repaid if that's less. That, the legal fees and
   what's kept add up exactly to the lump sum, and what's kept is at least the exempt increases.
-- **The future.** It gives the right benefit for every later month of the policy, and lists no other
-  month. Its steps are in order, each changes the benefit, and each has the exact offsets for the
-  month in which it begins.
+- **The future.** For every later month of the policy, it gives the benefit for the covered days,
+  less those days' offsets for the award and `expected_income`, or else the minimum. Its steps are
+  in order, and each begins in such a month, changes the benefit, and has that month's exact offsets.
 
 Proved, for every case:
 
@@ -119,10 +119,13 @@ Only tested:
 
 - which months get the lump sum's spare cents, by an example and against a model that counts days
   one at a time. That model also checks every other figure of a statement.
-- that the report shows each figure of the statement in its place, and marks just the months that
+- that a future month's benefit is what a statement finds due once that month has come, on random
+  cases
+- that the report shows each figure of the statement in its place, and marks just the rows that
   the minimum raised, by examples and on random cases
 - reading and writing JSON, the refusals' wording and the exit codes, by examples
+- that another project can add the library and call it, by a script
 
-The time taken grows with the number of months times the number of incomes and increases. A script
-runs the longest case that dates allow, 120,000 months, with 480 incomes, which takes about a
-second.
+The time taken grows with the number of months and future increases, times the number of incomes and
+increases. A script runs the longest case that dates allow, 120,000 months, with 480 incomes, which
+takes about a second.
