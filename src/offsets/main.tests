@@ -7,6 +7,8 @@ const example_statement: [u8] = embed "../../examples/programmer.txt"
 
 fn example_text() -> Text { example.utf8_lossy() }
 
+fn example_case() -> Case { json.decode_strict<Case>(example) }
+
 fn with_tool(scene: fn()) {
   scenarios.run(main, autostart: false, files: [("case.json", example_text())], scene)
 }
@@ -118,6 +120,38 @@ test "a mistake in a case is refused, and the message says where it is" with sce
       `"kind": "public_disabilty"`,
       `"award.kind": must be a kind of income, such as earnings or public_disability`,
     )
+  })
+}
+
+const march = `{ "month": "2026-03", "amount": 4200 }`
+
+test "a mistyped month is refused, and the message names the month that's left out" with scenarios {
+  with_tool(() => {
+    expect_refused(
+      march,
+      `{ "month": "2062-03", "amount": 4200 }`,
+      "no payment is listed for 2026-03. List it, as 0 if nothing was paid",
+    )
+  })
+}
+
+test "a case with no payments is refused" with scenarios {
+  var case = example_case()
+  case.payments = []
+  with_tool(() => {
+    expect run_command("", input: json.encode(case)) == CommandResult {
+      exit_code: 1,
+      stderr: "offsets: no payments are listed. List each month, as 0 if nothing was paid\n",
+    }
+  })
+}
+
+// The policy doesn't cover the lump sum's first two months, so they need no payment.
+test "a month that's listed as 0 is settled as arrears" with scenarios {
+  with_tool(() => {
+    input = example_text().replace(march, `{ "month": "2026-03", "amount": 0 }`)
+    statement = json.decode_strict<Statement>(run_command("--json", input: input).stdout)
+    expect (statement.settlement.repay, statement.settlement.keep) == (12_000, 7170)
   })
 }
 
