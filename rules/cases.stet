@@ -6,7 +6,7 @@ import json { Json }
 import time { YearMonth }
 import ./awards { Award }
 import ./money { Amount }
-import ./periods
+import ./periods { Period }
 import ./policies { Income, IncomeKind, Policy }
 import ./refusals { Refusal }
 
@@ -42,6 +42,21 @@ pub spec fn Case.runs_through(self, months: [YearMonth]) -> Bool {
     and @award.covers.last_day.year_month() <= last
     and (every payment in @payments { first <= payment.month <= last })
     and every i, month in months { first.months_until(month) == i }
+}
+
+// Whether the month is after the last paid one, which is the latest with a listed payment.
+pub spec fn Case.is_not_paid_yet(self, month: YearMonth) -> Bool {
+  every payment in @payments { payment.month < month }
+}
+
+// The policy covers the month, and it's between the statement's first and the last paid one, but it
+// has no listed payment.
+pub spec fn Case.leaves_out(self, month: YearMonth) -> Bool {
+  @policy.covers.days_shared_with(Period.of_month(month)) > 0
+    and (@award.covers.first_day.year_month() <= month
+      or any payment in @payments { payment.month <= month })
+    and not @is_not_paid_yet(month)
+    and every payment in @payments { payment.month != month }
 }
 
 pub spec fn Case.cents_paid_for(self, month: YearMonth) -> Int {

@@ -48,6 +48,11 @@ pub fn recalculate(case: Case) -> Statement uses nothing {
     result.months.map(row => row.month) == its_months and case.runs_through(its_months)
   }
 
+  // Nobody is credited with arrears just because a payment wasn't listed.
+  claim if succeeds {
+    case.payments.size > 0 and every month: YearMonth { not case.leaves_out(month) }
+  }
+
   // No month that the policy covers is due less than the minimum.
   claim if succeeds {
     every row in result.months {
