@@ -2,12 +2,7 @@
 
 ## Open questions about the spec
 
-1. **Is a month with no listed payment unpaid, or just not paid yet?** Here it's unpaid, and its
-   benefit comes off the repayment. If the example's lump sum ran a week into January, that month's
-   2,500.01 would be credited, and paid twice if the insurer then paid it as usual. With 2062-03
-   typed for 2026-03, the insurer owes 687,000.00. The alternative is to refuse a case unless each
-   covered month of its statement has a payment, even of 0.
-2. **Should `other_income` for days after the statement lower the future benefit?** Here it's
+1. **Should `other_income` for days after the statement lower the future benefit?** Here it's
    ignored, and only `expected_income` counts, which never ends. So the future is wrong for a job
    that's known to stop. The alternative is to subtract both, which counts an income twice if it's
    listed in both.
@@ -39,6 +34,7 @@
 - Legal fees lower every month's portion in proportion, including months that the policy doesn't
   cover.
 - What the minimum stops from being subtracted isn't carried into another month.
+- A missing payment is reported before any other reason to refuse a well-formed case.
 - Payments may come in any order, and those for the same month are added together.
 - Months that were paid too little are set against months that were paid too much, with no interest.
 - What an insurer held back is set against other income first, and then against the lump sum. That

@@ -32,8 +32,9 @@ Add this folder to your project with `stet add DIR SCOPE/offsets`, and write `im
 
 The library does no input or output. Build a `Case`, and pass it to
 `offsets.recalculate`, as [examples/demo.stet](examples/demo.stet) does. That returns a
-`Statement`, or fails with a `Refusal`: the exclusions come to more than the lump sum, the award's
-monthly amount comes to nothing, or a total doesn't fit in 64-bit cents.
+`Statement`, or fails with a `Refusal`: there are no payments, a month's payment is missing, the
+exclusions come to more than the lump sum, the award's monthly amount comes to nothing, or a total
+doesn't fit in 64-bit cents.
 
 ## A case
 
@@ -62,8 +63,11 @@ The kinds of income are `earnings`, `public_disability`, `public_pension`, `depe
 and `other`.
 
 The statement runs from the first month that has a payment or a day of the lump sum to the last,
-and the future begins after that. **List every payment in that time,** since a month with none
-counts as unpaid.
+and the future begins after that.
+
+**List a payment for each month that the policy covers,** from the statement's first to the last
+paid one, as 0 if nothing was paid. A case that leaves one out is refused, and so is one with no
+payments. **Arrears are settled only if their months are listed.**
 
 `repay` is all that the insurer overpaid. `repay_from_lump_sum` is the part that the lump sum
 caused. The rest may come from earnings that weren't subtracted, or from the award's later monthly
@@ -77,7 +81,8 @@ The main claims are at the top of `recalculate`, in
 [statements.stet](rules/statements.stet). Proved, for every statement that it returns:
 
 - **The months.** There's one row for each month, in order, from the first that has a payment or a
-  day of the lump sum to the last. Each row has just the payments for its own month.
+  day of the lump sum to the last. Each row has just the payments for its own month. Up to the last
+  paid one, each month that the policy covers has a listed payment.
 - **The minimum.** No month that the policy covers is due less than the minimum, and no future
   benefit is less.
 - **A month's benefit.** It's the full benefit for the days that the policy covers, less the
@@ -103,6 +108,8 @@ The main claims are at the top of `recalculate`, in
 Proved, for every case:
 
 - `recalculate` ends and never panics, unless memory runs out.
+- It refuses a case for having no payments only if it has none, and for a missing payment only by
+  naming the earliest month that needs one and has none.
 - It refuses a case for its exclusions only if they come to more than the lump sum, and for its
   monthly amount only if that rounds to nothing in each month of the lump sum.
 - It refuses a case as too large only if one of these doesn't fit in 64-bit cents: the sum of the

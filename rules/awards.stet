@@ -156,6 +156,10 @@ internal fn Award.spread(self, policy: Policy, months: [YearMonth]) -> Spread {
     every at, month in months { @is_fair_portion(policy, months, month, result.portions[at]) }
   }
 
+  claim if fails refusal {
+    refusal is :too_much_excluded | :award_pays_nothing | :too_large
+  }
+
   claim if fails Refusal.too_much_excluded { @excludes_too_much(policy, months) }
   claim if fails Refusal.award_pays_nothing { @total_weight(policy, months) == 0 }
   claim if fails Refusal.too_large {

@@ -59,6 +59,12 @@ pub spec fn Case.leaves_out(self, month: YearMonth) -> Bool {
     and every payment in @payments { payment.month != month }
 }
 
+pub spec fn Case.first_leaves_out(self, month: YearMonth) -> Bool {
+  @leaves_out(month) and every other: YearMonth {
+    if @leaves_out(other) { month <= other }
+  }
+}
+
 pub spec fn Case.cents_paid_for(self, month: YearMonth) -> Int {
   @payments.sum(payment => if payment.month == month { payment.amount.units } else { 0 })
 }
@@ -88,6 +94,35 @@ internal fn Case.months(self) -> List<YearMonth> {
   first = named.min() else never
   last = named.max() else never
   periods.months_between(first, last)
+}
+
+// Refuses a case that leaves out a payment. That month would be credited as arrears, though it's
+// more likely to be a slip, such as a mistyped year.
+internal fn Case.check_payments(self) {
+  claim if @payments.is_empty() {
+    fails Refusal.no_payments
+  } else if fails refusal {
+    refusal is :missing_payment(month) and @first_leaves_out(month)
+  }
+
+  claim if succeeds {
+    every month: YearMonth { not @leaves_out(month) }
+  }
+
+  paid_for = @payments.map(payment => payment.month)
+  last_paid = paid_for.max() else fail Refusal.no_payments
+  listed = Set.of(paid_for)
+  months = @months()
+  for at, month in months {
+    invariant every other: YearMonth {
+      if @leaves_out(other) { months[0].months_until(other) >= at }
+    }
+
+    is_covered = @policy.covers.days_shared_with(Period.of_month(month)) > 0
+    if is_covered and month < last_paid and not listed.has(month) {
+      fail Refusal.missing_payment(month)
+    }
+  }
 }
 
 // Adds up the payments for each of `count` months in a row, beginning with `first`.

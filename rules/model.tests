@@ -60,6 +60,15 @@ fn model(case: Case) -> Statement {
   last = named.sorted()[named.size - 1]
   months = named.sorted()[0].through(last)
 
+  if case.payments.is_empty() { fail Refusal.no_payments }
+  for month in months {
+    is_covered = days_of(month).any(day => is_in(day, case.policy.covers))
+    is_past = case.payments.any(it => it.month >= month)
+    if is_covered and is_past and not case.payments.any(it => it.month == month) {
+      fail Refusal.missing_payment(month)
+    }
+  }
+
   exempt = months.sum(month => prorated(increases_in(case, month, true), month, award.covers))
   rest = award.lump_sum.units - award.legal_fees.units - exempt
   weights = months.map(month => prorated(countable_in(case, month), month, award.covers))

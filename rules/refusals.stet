@@ -1,11 +1,24 @@
 // The reasons why a well-formed case can't be recalculated.
 
-pub table Refusal    | message: LogLine {
-  too_large          | "the amounts add up to more than can be counted in 64-bit cents"
-  too_much_excluded  | "the legal fees and exempt increases come to more than the lump sum"
-  award_pays_nothing | "the award's monthly amount comes to nothing, so it can't guide the spread"
-}
+import time { YearMonth }
+
+pub type Refusal =
+  | no_payments
+  | missing_payment(YearMonth)  // the earliest month that needs a payment and has none
+  | too_large
+  | too_much_excluded
+  | award_pays_nothing
 
 pub Refusal is Shown {
-  fn text(self) -> LogLine { @message }
+  fn text(self) -> LogLine {
+    match self {
+      :no_payments => "no payments are listed. List each month, as 0 if nothing was paid"
+      :missing_payment(month) =>
+        "no payment is listed for {month}. List it, as 0 if nothing was paid"
+      :too_large => "the amounts add up to more than can be counted in 64-bit cents"
+      :too_much_excluded => "the legal fees and exempt increases come to more than the lump sum"
+      :award_pays_nothing =>
+        "the award's monthly amount comes to nothing, so it can't guide the spread"
+    }
+  }
 }

@@ -1,7 +1,7 @@
 // Draws random cases, for the tests that compare a statement or a report with what it should be.
 
 import random
-import time { Date }
+import time { Date, YearMonth }
 import ./awards { Award, Increase }
 import ./cases { Case, ExpectedIncome, Payment }
 import ./money { Amount, Money }
@@ -48,7 +48,32 @@ fn some_policy(edit rng: random.Rng) -> Policy {
   }
 }
 
+// Lists a payment of 0 for this month and each earlier one that needs a payment, if it has none.
+pub fn list_months_through(edit case: Case, last: YearMonth) {
+  named = case.payments.map(it => it.month) + [case.award.covers.first_day.year_month(), last]
+  covers = case.policy.covers
+  for month in named.sorted()[0].through(last) {
+    is_covered = covers.first_day.year_month() <= month <= covers.last_day.year_month()
+    if case.payments.any(it => it.month == month) { continue }
+    if is_covered or month == last { case.payments.push(Payment { month, amount: 0 }) }
+  }
+}
+
+// Most of these list every payment that they need, since the rest are only refused.
+fn with_payments_listed(edit rng: random.Rng, take case: Case) -> Case {
+  if rng.below(8) > 0 and case.payments.map(it => it.month).max() is some(last) {
+    list_months_through(edit case, last)
+  }
+
+  case
+}
+
 pub fn some_case(edit rng: random.Rng) -> Case {
+  case = some_facts(edit rng)
+  with_payments_listed(edit rng, case)
+}
+
+fn some_facts(edit rng: random.Rng) -> Case {
   Case {
     policy: some_policy(edit rng),
     payments: List.filled_by(rng.below(15), _ => Payment {
@@ -82,7 +107,7 @@ pub fn some_case(edit rng: random.Rng) -> Case {
 
 // The policy runs on for years after the statement, and the award rises many times meanwhile.
 pub fn some_case_with_a_future(edit rng: random.Rng) -> Case {
-  var case = some_case(edit rng)
+  var case = some_facts(edit rng)
   case.policy.covers = Period { ..case.policy.covers, last_day: some_later_day(edit rng) }
   for _ in 0..rng.below(25) {
     case.award.increases.push(Increase {
@@ -92,7 +117,7 @@ pub fn some_case_with_a_future(edit rng: random.Rng) -> Case {
     })
   }
 
-  case
+  with_payments_listed(edit rng, case)
 }
 
 fn some_later_day(edit rng: random.Rng) -> Date {

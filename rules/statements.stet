@@ -139,6 +139,7 @@ pub fn recalculate(case: Case) -> Statement uses nothing {
       and result.settlement.keep >= result.exempt_increases
   }
 
+  case.check_payments()
   calendar = case.months()
   spread = case.award.spread(case.policy, calendar)
   paid = case.paid_by_month(calendar[0], calendar.size)
@@ -168,6 +169,8 @@ pub fn recalculate(case: Case) -> Statement uses nothing {
 
 pub spec fn is_justified(refusal: Refusal, case: Case, months: [YearMonth]) -> Bool {
   match refusal {
+    :no_payments => case.payments.is_empty()
+    :missing_payment(month) => case.first_leaves_out(month)
     :too_large => not case.totals_fit(months)
     :too_much_excluded => case.award.excludes_too_much(case.policy, months)
     :award_pays_nothing => case.award.total_weight(case.policy, months) == 0

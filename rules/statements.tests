@@ -1,6 +1,6 @@
 import random
 import ./awards { Increase }
-import ./cases { ExpectedIncome, Payment }
+import ./cases { ExpectedIncome }
 import ./fixtures { payments, period }
 import ./policies { Income }
 import ./samples
@@ -8,7 +8,7 @@ import ./samples
 test "the statement runs from the first month of the lump sum or the payments to the last" {
   var case = fixtures.case()
   case.award.covers = period("2025-12-01", "2026-02-28")
-  case.payments = payments("2026-04", "2026-04", 3000)
+  case.payments = payments("2026-01", "2026-03", 0) + payments("2026-04", "2026-04", 3000)
   months = recalculate(case).months
   expect months.map(row => "{row.month}") == ["2025-12", "2026-01", "2026-02", "2026-03", "2026-04"]
   expect months.map(row => row.portion) == [1000, 1000, 1000, 0, 0]
@@ -20,6 +20,27 @@ test "payments may come in any order, and several may be for one month" {
   var case = fixtures.case()
   case.payments = payments("2026-02", "2026-03", 100) + payments("2025-12", "2026-02", 2000)
   expect recalculate(case).months.map(row => row.paid) == [2000, 2000, 2100, 100]
+}
+
+test "a refusal names the earliest covered month that has no payment" {
+  var case = fixtures.case()
+  case.payments = payments("2026-06", "2026-06", 3000) + payments("2026-02", "2026-03", 3000)
+  expect recalculate(case) fails Refusal.missing_payment(fixtures.month("2026-01"))
+
+  case.policy.covers = period("2026-02-01", "2026-04-01")
+  expect recalculate(case) fails Refusal.missing_payment(fixtures.month("2026-04"))
+
+  case.policy.covers = period("2026-02-01", "2026-03-31")
+  expect recalculate(case) succeeds
+
+  case.payments = []
+  expect recalculate(case) fails Refusal.no_payments
+}
+
+test "a month before the statement's first needs no payment" {
+  var case = fixtures.case()
+  case.policy.covers = period("2020-01-01", "2050-12-31")
+  expect recalculate(case) == recalculate(fixtures.case())
 }
 
 test "the claimant repays the offsets, and keeps what the minimum protects" {
@@ -79,7 +100,7 @@ fn case_at_limit(total: Total, cents: Int) -> Case {
   largest: Amount = Money.units(Int.max_value())
   halves: List<Amount> = [Money.units(1 << 62), Money.units((1 << 62) - 1 + cents)]
   january = period("2026-01-01", "2026-01-31")
-  var case = Case { ..fixtures.case(), payments: [] }
+  var case = Case { ..fixtures.case(), payments: payments("2026-01", "2026-02", 0) }
   case.award.covers = period("2026-01-01", "2026-02-28")
   match total {
     :benefits => {
@@ -120,7 +141,7 @@ test "any other total may reach the largest amount, and is refused a cent later"
 
 // The same case once this month has come, and the expected income with it.
 fn when_it_comes(take case: Case, month: YearMonth) -> Case {
-  case.payments.push(Payment { month, amount: 0 })
+  samples.list_months_through(edit case, month)
   case.other_income = case.expected_income.map(income => {
     Income { kind: income.kind, covers: Period.of_month(month), amount: income.monthly }
   })

@@ -57,7 +57,7 @@ test "a repayment that the lump sum didn't cause is shown apart" {
 
 test "an underpayment and the end of the policy are both reported" {
   var case = fixtures.case()
-  case.payments = []
+  case.payments = fixtures.payments("2026-01", "2026-03", 0)
   case.policy.covers = fixtures.period("2026-01-01", "2026-03-31")
   lines = lines_for(case)
   expect lines.has("The insurer owes you 6,000.00")
