@@ -1,6 +1,7 @@
 // These tests run the real main on a simulated machine.
-import offsets { Statement }
+import offsets { Award, Statement }
 import server/scenarios { CommandResult, run_command }
+import ../../rules/fixtures { payments, period }
 
 const example: [u8] = embed "../../examples/programmer.json"
 const example_statement: [u8] = embed "../../examples/programmer.txt"
@@ -152,6 +153,63 @@ test "a month that's listed as 0 is settled as arrears" with scenarios {
     input = example_text().replace(march, `{ "month": "2026-03", "amount": 0 }`)
     statement = json.decode_strict<Statement>(run_command("--json", input: input).stdout)
     expect (statement.settlement.repay, statement.settlement.keep) == (12_000, 7170)
+  })
+}
+
+fn run_case(options: Str, case: Case) -> Text {
+  run_command(options, input: json.encode(case)).stdout
+}
+
+fn statement_for(case: Case) -> Statement {
+  json.decode_strict<Statement>(run_case("--json", case))
+}
+
+fn steps(statement: Statement) -> List<Text> {
+  statement.future.map(step => "{step.monthly} from {step.from}")
+}
+
+test "a settlement for five years, with one year paid, lowers the other four" with scenarios {
+  var case = Case { ..example_case(), other_income: [], expected_income: [] }
+  case.policy.subtracts[:workers_compensation] = 100
+  case.payments = payments("2026-01", "2026-12", 4200)
+  case.award = Award {
+    kind: :workers_compensation,
+    covers: period("2026-01-01", "2030-12-31"),
+    lump_sum: 60_000,
+    legal_fees: 12_000,
+    monthly: 1000,
+    continues: false,
+  }
+
+  with_tool(() => {
+    statement = statement_for(case)
+    end = statement.settlement
+    expect (end.owed_to_claimant, end.due, end.repay, end.keep) == (0, 40_800, 9600, 38_400)
+    expect statement.months.size == 12
+    expect steps(statement) == ["3400.00 from 2027-01", "4200.00 from 2031-01"]
+  })
+}
+
+test "a lump sum that runs a week past the last paid month" with scenarios {
+  var case = example_case()
+  case.award.lump_sum = 25_886.61
+  case.award.covers = period("2025-11-01", "2027-01-07")
+  with_tool(() => {
+    statement = statement_for(case)
+    expect (statement.settlement.repay, statement.settlement.keep) == (16_285.70, 3300.91)
+    expect statement.months.last()?.month == fixtures.month("2026-12")
+    expect steps(statement) == ["2050.01 from 2027-01", "1950.00 from 2027-02"]
+  })
+}
+
+test "the lump sum's last month isn't paid yet" with scenarios {
+  var case = example_case()
+  case.payments.truncate(11)
+  with_tool(() => {
+    statement = statement_for(case)
+    expect (statement.settlement.repay, statement.settlement.keep) == (14_850, 4320)
+    expect statement.months.last()?.month == fixtures.month("2026-11")
+    expect steps(statement) == ["2400.00 from 2026-12", "1950.00 from 2027-01"]
   })
 }
 
