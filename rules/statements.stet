@@ -48,6 +48,11 @@ pub fn recalculate(case: Case) -> Statement uses nothing {
     result.months.map(row => row.month) == its_months and case.runs_through(its_months)
   }
 
+  // Nobody is credited or charged for a month that isn't paid yet, since only rows are settled.
+  claim if succeeds {
+    every row in result.months { not case.is_not_paid_yet(row.month) }
+  }
+
   // Nobody is credited with arrears just because a payment wasn't listed.
   claim if succeeds {
     case.payments.size > 0 and every month: YearMonth { not case.leaves_out(month) }
