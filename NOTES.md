@@ -12,11 +12,14 @@
 1. No month that my policy covers pays me less than its minimum, now or in the future.
 2. Only income of a kind that my policy lists is subtracted, and only the part of it that's for days
    the policy covers.
-3. The monthly portions, the legal fees and the exempt increases add up to my lump sum, to the cent.
+3. The rows' portions, the later portions, the legal fees and the exempt increases add up to my lump
+   sum, to the cent.
 4. What I repay from my lump sum never comes out of the legal fees or the exempt increases, and the
    rest of it is mine to keep.
-5. Once I've settled, I've had exactly the benefit that I was due. Each payment counts once, and I
-   never repay more than I was paid.
+5. Once I've settled, I've had exactly the benefit that I was due through the last paid month. Each
+   payment counts once, and I never repay more than I was paid.
+6. I'm never credited or charged for a month that isn't paid yet, and no portion is subtracted both
+   in my settlement and from my future benefit.
 
 ## Other rules
 
@@ -33,6 +36,7 @@
   that, the earliest first.
 - Legal fees lower every month's portion in proportion, including months that the policy doesn't
   cover.
+- A later portion is listed even if it's 0, or the policy doesn't cover its month.
 - What the minimum stops from being subtracted isn't carried into another month.
 - A missing payment is reported before any other reason to refuse a well-formed case.
 - Payments may come in any order, and those for the same month are added together.

@@ -62,8 +62,11 @@ The kinds of income are `earnings`, `public_disability`, `public_pension`, `depe
 `private_insurance` and `other`. The reasons for an increase are `cost_of_living`, `recalculation`
 and `other`.
 
-The statement runs from the first month that has a payment or a day of the lump sum to the last,
-and the future begins after that.
+The statement runs from the first month that has a payment or a day of the lump sum to the last
+paid month, which is the latest with a listed payment, even of 0. The future begins with the next
+month that the policy covers. The lump sum's months after the last paid one aren't settled. They're
+listed in `later_portions`, and each lowers its month's future benefit as it would in a row, by that
+step's `lump_sum_offset`.
 
 **List a payment for each month that the policy covers,** from the statement's first to the last
 paid one, as 0 if nothing was paid. A case that leaves one out is refused, and so is one with no
@@ -71,7 +74,8 @@ payments. **Arrears are settled only if their months are listed.**
 
 `repay` is all that the insurer overpaid. `repay_from_lump_sum` is the part that the lump sum
 caused. The rest may come from earnings that weren't subtracted, or from the award's later monthly
-payments. `keep` is the lump sum, less the legal fees and `repay_from_lump_sum`.
+payments. `keep` is the lump sum, less the legal fees and `repay_from_lump_sum`, so it includes
+the later portions.
 
 [NOTES.md](NOTES.md) has the rules for rounding and part months, and the open questions.
 
@@ -81,8 +85,9 @@ The main claims are at the top of `recalculate`, in
 [statements.stet](rules/statements.stet). Proved, for every statement that it returns:
 
 - **The months.** There's one row for each month, in order, from the first that has a payment or a
-  day of the lump sum to the last. Each row has just the payments for its own month. Up to the last
-  paid one, each month that the policy covers has a listed payment.
+  day of the lump sum to the last paid one, and none for a later month. Each row has just the
+  payments for its own month, and has at least one if the policy covers it. There's one later
+  portion for each of the lump sum's months after the last paid one, in order, and for no other.
 - **The minimum.** No month that the policy covers is due less than the minimum, and no future
   benefit is less.
 - **A month's benefit.** It's the full benefit for the days that the policy covers, less the
@@ -93,16 +98,18 @@ The main claims are at the top of `recalculate`, in
   listed percentage, rounded down, for just the days that they share with the month and the policy.
   The monthly payments are subtracted without their exempt increases, and for no day of the lump
   sum's.
-- **The lump sum.** The monthly portions, the legal fees and the exempt increases add up exactly to
-  it. The exempt increases are their face value for its days, to the nearest cent in each month.
-  Each portion is less than a cent from its share of the rest, in proportion to what the award pays
-  for those days, also to the nearest cent. A month that the lump sum doesn't cover has none.
+- **The lump sum.** The rows' portions, the later portions, the legal fees and the exempt increases
+  add up exactly to it. The exempt increases are their face value for its days, to the nearest cent
+  in each month. Each portion is less than a cent from its share of the rest, in proportion to what
+  the award pays for those days, also to the nearest cent. A month that the lump sum doesn't cover
+  has none.
 - **The settlement.** The payments, less what's repaid, plus what the insurer still owes, equal the
   benefits that were due. Nobody repays more than they were paid. What's repaid from the lump sum is
   the benefit that it took away, or all that's repaid if that's less. That, the legal fees and
   what's kept add up exactly to the lump sum, and what's kept is at least the exempt increases.
 - **The future.** For every later month of the policy, it gives the benefit for the covered days,
-  less those days' offsets for the award and `expected_income`, or else the minimum. Its steps are
+  less those days' offsets, or else the minimum. The award's monthly payments and the month's later
+  portion are subtracted by the same rules as in a row, and so is `expected_income`. Its steps are
   in order, and each begins in such a month, changes the benefit, and has that month's exact offsets.
 
 Proved, for every case:

@@ -30,6 +30,7 @@ pub type IncreaseReason = policies.IncreaseReason
 
 pub type Statement = statements.Statement
 pub type Month = statements.Month
+pub type LaterPortion = futures.LaterPortion
 pub type Benefit = benefits.Benefit
 pub type Settlement = statements.Settlement
 pub type FutureBenefit = futures.FutureBenefit

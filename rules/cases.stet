@@ -44,7 +44,9 @@ pub spec fn Case.runs_through(self, months: [YearMonth]) -> Bool {
     and every i, month in months { first.months_until(month) == i }
 }
 
-// Whether the month is after the last paid one, which is the latest with a listed payment.
+// The latest month with a listed payment, even of 0.
+pub spec fn Case.last_paid(self) -> YearMonth? { @payments.map(payment => payment.month).max() }
+
 pub spec fn Case.is_not_paid_yet(self, month: YearMonth) -> Bool {
   every payment in @payments { payment.month < month }
 }
@@ -96,9 +98,9 @@ internal fn Case.months(self) -> List<YearMonth> {
   periods.months_between(first, last)
 }
 
-// Refuses a case that leaves out a payment. That month would be credited as arrears, though it's
-// more likely to be a slip, such as a mistyped year.
-internal fn Case.check_payments(self) {
+// Returns the last paid month, but refuses a case that leaves out a payment. That month would be
+// credited as arrears, though it's more likely to be a slip, such as a mistyped year.
+internal fn Case.check_payments(self) -> YearMonth {
   claim if @payments.is_empty() {
     fails Refusal.no_payments
   } else if fails refusal {
@@ -108,6 +110,8 @@ internal fn Case.check_payments(self) {
   claim if succeeds {
     every month: YearMonth { not @leaves_out(month) }
   }
+
+  claim if succeeds { @last_paid() == result }
 
   paid_for = @payments.map(payment => payment.month)
   last_paid = paid_for.max() else fail Refusal.no_payments
@@ -123,6 +127,8 @@ internal fn Case.check_payments(self) {
       fail Refusal.missing_payment(month)
     }
   }
+
+  last_paid
 }
 
 // Adds up the payments for each of `count` months in a row, beginning with `first`.

@@ -1,27 +1,49 @@
-// The benefit for the months after a statement.
+// The benefit for the months after the last paid one.
 
 must only panic explicitly
 
 import time { YearMonth }
+import ./benefits
 import ./cases { Case }
 import ./money { Amount }
 import ./periods { Period }
 import ./policies { IncomeKind }
 import ./refusals { Refusal }
 
+// The lump sum's portion for a month that isn't paid yet.
+pub data LaterPortion { month: YearMonth, portion: Amount }
+
 // The benefit for each month, from `from` until it next changes or the policy ends.
 pub data FutureBenefit {
   from: YearMonth,
-  award_offset: Amount,
+  award_offset: Amount,         // for what the award pays after the lump sum's last day
+  lump_sum_offset: Amount = 0,  // for this month's portion of the lump sum
   income_offset: Amount,
   monthly: Amount,
 }
 
-pub spec fn follows_policy(step: FutureBenefit, case: Case) -> Bool {
+// There's a portion for each of the lump sum's months after the last paid one, in order.
+pub spec fn lists_later_months(later: [LaterPortion], case: Case, last_paid: YearMonth) -> Bool {
+  covers = case.award.covers
+  first = max(last_paid.months_until(covers.first_day.year_month()), 1)
+  last = last_paid.months_until(covers.last_day.year_month())
+  later.size == max(last - first + 1, 0)
+    and every i, entry in later { last_paid.months_until(entry.month) == first + i }
+}
+
+pub spec fn portion_for(later: [LaterPortion], month: YearMonth) -> Amount {
+  later.first_where(entry => entry.month == month)?.portion else 0
+}
+
+pub spec fn follows_policy(step: FutureBenefit, case: Case, later: [LaterPortion]) -> Bool {
   policy = case.policy
-  step.monthly.units == cents_due(case, step.from)
-    and step.award_offset.units == award_share(case, step.from)
+  portion = portion_for(later, step.from)
+  step.monthly.units == cents_due(case, portion, step.from)
+    and step.award_offset.units == benefits.monthly_award_share(case, step.from)
     and (step.award_offset == 0 or (case.award.continues and policy.subtracts.has(case.award.kind)))
+    and benefits.charges_no_day_twice(step.award_offset, case, step.from)
+    and step.lump_sum_offset.units == benefits.portion_share(case, step.from, portion)
+    and step.lump_sum_offset <= portion
     and step.income_offset.units == income_share(case, step.from)
 }
 
@@ -31,18 +53,12 @@ pub spec fn covered_share(case: Case, kind: IncomeKind, cents: Int, month: YearM
   case.policy.listed_share(kind, cents, case.policy.covers.days_shared_with(days), days.days())
 }
 
-// That share of what the award pays, without its exempt increases.
-pub spec fn award_share(case: Case, month: YearMonth) -> Int {
-  countable = case.award.countable_cents(case.policy, month)
-  if case.award.continues { covered_share(case, case.award.kind, countable, month) } else { 0 }
-}
-
 pub spec fn income_share(case: Case, month: YearMonth) -> Int {
   case.expected_income.sum(income => covered_share(case, income.kind, income.monthly.units, month))
 }
 
 // The benefit for the days that the policy covers in any month of the future.
-pub spec fn cents_due(case: Case, month: YearMonth) -> Int {
+pub spec fn cents_due(case: Case, portion: Amount, month: YearMonth) -> Int {
   opaque
 
   claim result >= case.policy.minimum.units
@@ -51,18 +67,20 @@ pub spec fn cents_due(case: Case, month: YearMonth) -> Int {
   days = Period.of_month(month)
   covered = policy.covers.days_shared_with(days)
   full = money.prorated(policy.monthly_benefit.units, covered, days.days())
-  max(full - award_share(case, month) - income_share(case, month), policy.minimum.units)
+  for_award =
+    benefits.monthly_award_share(case, month) + benefits.portion_share(case, month, portion)
+  max(full - for_award - income_share(case, month), policy.minimum.units)
 }
 
-// Whether the month is after the statement's last, and the policy covers a day of it.
-pub spec fn is_ahead(case: Case, last_month: YearMonth, month: YearMonth) -> Bool {
+// Whether the month is after the last paid one, and the policy covers a day of it.
+pub spec fn is_ahead(case: Case, last_paid: YearMonth, month: YearMonth) -> Bool {
   covers = case.policy.covers
-  month > last_month and covers.first_day.year_month() <= month <= covers.last_day.year_month()
+  month > last_paid and covers.first_day.year_month() <= month <= covers.last_day.year_month()
 }
 
 // The steps are in order, each begins in a month that's ahead, and each changes the benefit.
-pub spec fn lists_only_changes(steps: [FutureBenefit], case: Case, last_month: YearMonth) -> Bool {
-  (every step in steps { is_ahead(case, last_month, step.from) }) and every i in 1..steps.size {
+pub spec fn lists_only_changes(steps: [FutureBenefit], case: Case, last_paid: YearMonth) -> Bool {
+  (every step in steps { is_ahead(case, last_paid, step.from) }) and every i in 1..steps.size {
     steps[i - 1].from < steps[i].from and steps[i - 1].monthly != steps[i].monthly
   }
 }
@@ -74,12 +92,19 @@ pub spec fn listed_for(steps: [FutureBenefit], month: YearMonth) -> Amount? {
 }
 
 // The steps give the right benefit for this month.
-pub spec fn is_right_for(steps: [FutureBenefit], case: Case, month: YearMonth) -> Bool {
-  listed_for(steps, month) is some(monthly) and monthly.units == cents_due(case, month)
+pub spec fn is_right_for(
+  steps: [FutureBenefit],
+  case: Case,
+  later: [LaterPortion],
+  month: YearMonth,
+) -> Bool {
+  listed_for(steps, month) is some(monthly)
+    and monthly.units == cents_due(case, portion_for(later, month), month)
 }
 
-// Lists the next benefit, and each change that an increase or a part month will make to it.
-internal fn after(case: Case, last_month: YearMonth) -> List<FutureBenefit> {
+// Lists the next benefit, and each change to it.
+internal fn after(case: Case, last_paid: YearMonth, later: [LaterPortion]) -> List<FutureBenefit> {
+  proved require lists_later_months(later, case, last_paid)
   claim if fails { fails Refusal.too_large }
   claim if case.award.rates_fit()
       and case.expected_income.sum(income => income.monthly.units) <= Int.max_value() {
@@ -87,26 +112,29 @@ internal fn after(case: Case, last_month: YearMonth) -> List<FutureBenefit> {
   }
 
   claim if succeeds {
-    every step in result { follows_policy(step, case) }
+    every step in result { follows_policy(step, case, later) }
   }
 
-  claim if succeeds { lists_only_changes(result, case, last_month) }
+  claim if succeeds { lists_only_changes(result, case, last_paid) }
 
   // No month is left out, and no change is missed.
   claim if succeeds {
     every month: YearMonth {
-      if is_ahead(case, last_month, month) { is_right_for(result, case, month) }
+      if is_ahead(case, last_paid, month) { is_right_for(result, case, later, month) }
     }
   }
 
   covers = case.policy.covers
-  next = last_month.plus_months(1) else return []
+  next = last_paid.plus_months(1) else return []
   first = if next < covers.first_day.year_month() { covers.first_day.year_month() } else { next }
   last = covers.last_day.year_month()
 
-  // The policy may cover only part of the first month, or of the last.
-  second = first.plus_months(1) else first
-  changes = case.award.increases.map(increase => increase.from) + [second, last]
+  // Until `steady`, each month may differ from the one before. After it, only an increase changes
+  // the benefit, or the policy's ending in mid-month.
+  steady = first_steady_month(case, first)
+  changes = periods.months_between(first, steady)
+    + case.award.increases.map(increase => increase.from)
+    + [last]
   starts = [first] + changes.filter(month => month > first).sorted()
 
   // The starts are in order and include each later change, so none falls between two of them.
@@ -118,16 +146,20 @@ internal fn after(case: Case, last_month: YearMonth) -> List<FutureBenefit> {
     increase.from <= first or starts.has(increase.from)
   }
 
-  prove starts.has(second)
+  prove every month: YearMonth {
+    if first <= month <= steady { starts.has(month) }
+  }
+
   prove last <= first or starts.has(last)
 
   var steps = List<FutureBenefit>()
   for at, from in starts {
-    invariant lists_only_changes(steps, case, last_month)
+    invariant lists_only_changes(steps, case, last_paid)
     invariant if steps.last() is some(latest) {
       at > 0
         and latest.from <= starts[at - 1]
-        and latest.monthly.units == cents_due(case, starts[at - 1])
+        and latest.monthly.units
+          == cents_due(case, portion_for(later, starts[at - 1]), starts[at - 1])
     } else {
       at == 0
     }
@@ -135,12 +167,12 @@ internal fn after(case: Case, last_month: YearMonth) -> List<FutureBenefit> {
     // The steps so far are right for every month before the next start.
     invariant every month: YearMonth {
       if first <= month <= last and (at == starts.size or month < starts[at]) {
-        is_right_for(steps, case, month)
+        is_right_for(steps, case, later, month)
       }
     }
 
     if from > last { break }
-    step = benefit_from(case, from)
+    step = benefit_from(case, later, from)
     spec before = steps
     if steps.last()?.monthly != step.monthly { steps.push(step) }
 
@@ -152,9 +184,15 @@ internal fn after(case: Case, last_month: YearMonth) -> List<FutureBenefit> {
 
     prove every month: YearMonth {
       if from < month <= last and (at + 1 == starts.size or month < starts[at + 1]) {
-        cents_due(case, month) == cents_due(case, from)
+        cents_due(case, portion_for(later, month), month)
+          == cents_due(case, portion_for(later, from), from)
       }
     } by {
+      prove starts.has(steady)
+      prove not starts.has(month)
+      prove steady <= from
+      prove is_steady(case, from)
+      prove portion_for(later, month) == 0 and portion_for(later, from) == 0
       only_an_increase_changes_it(case, from, month)
     }
   }
@@ -162,21 +200,37 @@ internal fn after(case: Case, last_month: YearMonth) -> List<FutureBenefit> {
   steps
 }
 
+// Whether the month is after the policy's first, and after the lump sum.
+spec fn is_steady(case: Case, month: YearMonth) -> Bool {
+  case.policy.covers.first_day.year_month() < month
+    and case.award.covers.last_day.year_month() < month
+}
+
+// Returns the first steady month after `first`, or else the last month that dates allow.
+fn first_steady_month(case: Case, first: YearMonth) -> YearMonth {
+  proved require case.policy.covers.first_day.year_month() <= first
+  claim result >= first
+  claim is_steady(case, result) or every month: YearMonth { month <= result }
+
+  latest = max(first, case.award.covers.last_day.year_month())
+  latest.plus_months(1) else latest
+}
+
 proof fn only_an_increase_changes_it(case: Case, from: YearMonth, month: YearMonth) {
-  require case.policy.covers.first_day.year_month() < from < month
+  require is_steady(case, from), from < month
   require month < case.policy.covers.last_day.year_month()
   require every increase in case.award.increases {
     (increase.from <= from) == (increase.from <= month)
   }
 
-  claim cents_due(case, month) == cents_due(case, from)
+  claim cents_due(case, 0, month) == cents_due(case, 0, from)
 
   // Both are whole months, so only the award's rate could differ.
   whole_month_is_not_prorated(case, from)
   whole_month_is_not_prorated(case, month)
 }
 
-// Between the policy's first month and its last, a month's length makes no difference.
+// In a steady month before the policy's last, the month's length makes no difference.
 proof fn whole_month_is_not_prorated(case: Case, month: YearMonth) {
   spec policy = case.policy
   spec countable = case.award.countable_cents(policy, month)
@@ -189,45 +243,54 @@ proof fn whole_month_is_not_prorated(case: Case, month: YearMonth) {
   spec for_income =
     case.expected_income.sum(income => policy.listed_share(income.kind, income.monthly.units, 1, 1))
 
-  require policy.covers.first_day.year_month() < month < policy.covers.last_day.year_month()
+  require is_steady(case, month), month < policy.covers.last_day.year_month()
 
-  claim cents_due(case, month)
+  claim cents_due(case, 0, month)
     == max(policy.monthly_benefit.units - for_award - for_income, policy.minimum.units)
 
   days = Period.of_month(month)
   prove policy.covers.days_shared_with(days) == days.days()
   prove money.prorated(policy.monthly_benefit.units, days.days(), days.days())
     == policy.monthly_benefit.units
-  prove award_share(case, month) == for_award
+  prove benefits.later_days(case, days) == if case.award.continues { days.days() } else { 0 }
+  prove benefits.monthly_award_share(case, month) == for_award
+  prove benefits.portion_share(case, month, 0) == 0
   prove every income in case.expected_income {
     covered_share(case, income.kind, income.monthly.units, month)
       == policy.listed_share(income.kind, income.monthly.units, 1, 1)
   }
 }
 
-fn benefit_from(case: Case, from: YearMonth) -> FutureBenefit {
+fn portion_in(later: [LaterPortion], month: YearMonth) -> Amount {
+  proved require every i, entry in later { later[0].month.months_until(entry.month) == i }
+  claim result == portion_for(later, month)
+
+  first = later.first() else return 0
+  later.get(first.month.months_until(month))?.portion else 0
+}
+
+fn benefit_from(case: Case, later: [LaterPortion], from: YearMonth) -> FutureBenefit {
+  proved require every i, entry in later { later[0].month.months_until(entry.month) == i }
   claim if fails { fails Refusal.too_large }
   claim if case.award.rates_fit()
       and case.expected_income.sum(income => income.monthly.units) <= Int.max_value() {
     succeeds
   }
 
-  claim if succeeds { follows_policy(result, case) }
-  claim if succeeds {
-    result.from == from and result.monthly.units == cents_due(case, from)
-  }
+  claim if succeeds { result.from == from and follows_policy(result, case, later) }
 
   policy = case.policy
-  award = case.award
-  award_rate: Amount = if award.continues { award.rate(policy, from).countable } else { 0 }
-  award_offset = policy.monthly_offset(award.kind, award_rate, from)
+  award_offset = benefits.offset_for_monthly_award(case, from)
+  proof benefits.monthly_award_share_is_for_later_days(award_offset, case, from)
+  lump_sum_offset = benefits.offset_for_portion(case, from, portion_in(later, from))
   income_offset = offset_for_expected_income(case, from)
 
   days = Period.of_month(from)
   full =
     money.nearest_share(policy.monthly_benefit, policy.covers.days_shared_with(days), days.days())
-  monthly = policy.reduce(policy.reduce(full, award_offset), income_offset)
-  FutureBenefit { from, award_offset, income_offset, monthly }
+  monthly =
+    policy.reduce(policy.reduce(policy.reduce(full, award_offset), lump_sum_offset), income_offset)
+  FutureBenefit { from, award_offset, lump_sum_offset, income_offset, monthly }
 }
 
 fn offset_for_expected_income(case: Case, month: YearMonth) -> Amount {

@@ -3,7 +3,7 @@ import ./cases { ExpectedIncome }
 import ./fixtures { period }
 
 fn after_march(case: Case) -> List<Text> {
-  after(case, fixtures.month("2026-03")).map(step => "{step.from} {step.monthly}")
+  after(case, fixtures.month("2026-03"), []).map(step => "{step.from} {step.monthly}")
 }
 
 test "a continuing award and expected earnings lower the future benefit" {
@@ -41,12 +41,12 @@ test "every change is listed, with its offset, up to the month in which the poli
     case.award.increases.append([raise, raise])
   }
 
-  steps = after(case, fixtures.month("2026-03"))
+  steps = after(case, fixtures.month("2026-03"), [])
   expect steps.map(step => step.award_offset.units) == List.filled_by(15, n => 1000_00 + n * 100_00)
   expect after_march(case).last() == "2040-01 600.00"
 
   case.policy.covers = period("2026-01-01", "2040-01-01")
-  expect after(case, fixtures.month("2026-03")).last()?.award_offset == 77.41  // a day of 2,400
+  expect after(case, fixtures.month("2026-03"), []).last()?.award_offset == 77.41  // a day of 2,400
   expect after_march(case).last() == "2040-01 300.00"
 }
 
@@ -60,14 +60,14 @@ test "there's a future benefit only while the policy runs" {
 
   case.policy.covers = period("2026-09-15", "9999-12-31")
   expect after_march(case) == ["2026-09 1066.67", "2026-10 2000.00"]
-  expect after(case, fixtures.month("9999-12")).is_empty()
+  expect after(case, fixtures.month("9999-12"), []).is_empty()
 }
 
 test "a month in which the policy ends or begins is paid, and offset, for just its covered days" {
   var case = fixtures.case()
   case.expected_income = [ExpectedIncome { kind: :earnings, monthly: 600 }]
   case.policy.covers = period("2026-01-01", "2026-04-06")
-  expect after(case, fixtures.month("2026-03")) == [
+  expect after(case, fixtures.month("2026-03"), []) == [
     FutureBenefit {
       from: fixtures.month("2026-04"),
       award_offset: 200,

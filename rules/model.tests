@@ -5,7 +5,7 @@ import random
 import time { Date, YearMonth }
 import ./benefits { Benefit }
 import ./cases { Case }
-import ./futures { FutureBenefit }
+import ./futures { FutureBenefit, LaterPortion }
 import ./money { Amount, Money }
 import ./periods { Period }
 import ./policies { IncomeKind }
@@ -57,14 +57,12 @@ fn model(case: Case) -> Statement {
   award = case.award
   named = case.payments.map(it => it.month)
     + [award.covers.first_day.year_month(), award.covers.last_day.year_month()]
-  last = named.sorted()[named.size - 1]
-  months = named.sorted()[0].through(last)
+  months = named.sorted()[0].through(named.sorted()[named.size - 1])
 
-  if case.payments.is_empty() { fail Refusal.no_payments }
+  last_paid = case.payments.map(it => it.month).max() else fail Refusal.no_payments
   for month in months {
     is_covered = days_of(month).any(day => is_in(day, case.policy.covers))
-    is_past = case.payments.any(it => it.month >= month)
-    if is_covered and is_past and not case.payments.any(it => it.month == month) {
+    if is_covered and month <= last_paid and not case.payments.any(it => it.month == month) {
       fail Refusal.missing_payment(month)
     }
   }
@@ -76,12 +74,16 @@ fn model(case: Case) -> Statement {
   if weights.sum() == 0 { fail Refusal.award_pays_nothing }
   portions = divide(rest, weights)
 
-  rows = List.filled_by(months.size, at => Month {
+  rows = List.filled_by(months.count(month => month <= last_paid), at => Month {
     month: months[at],
     portion: amount(portions[at]),
     benefit: model_benefit(case, months[at], portions[at]),
     paid: amount(case.payments.filter(it => it.month == months[at]).sum(it => it.amount.units)),
   })
+
+  later_portions = List
+    .filled_by(months.size, at => LaterPortion { month: months[at], portion: amount(portions[at]) })
+    .filter(it => it.month > last_paid and days_of(it.month).any(day => is_in(day, award.covers)))
 
   Statement {
     lump_sum: award.lump_sum,
@@ -90,7 +92,8 @@ fn model(case: Case) -> Statement {
     spread: amount(rest),
     settlement: model_settlement(case, rows),
     months: rows,
-    future: model_future(case, last),
+    future: model_future(case, last_paid, later_portions),
+    later_portions,
   }
 }
 
@@ -147,24 +150,28 @@ fn model_settlement(case: Case, rows: [Month]) -> Settlement {
 }
 
 // Works out every month that's left of the policy, and keeps those in which the benefit changes.
-fn model_future(case: Case, last: YearMonth) -> List<FutureBenefit> {
+fn model_future(case: Case, last_paid: YearMonth, later: [LaterPortion]) -> List<FutureBenefit> {
   policy = case.policy
   var steps = List<FutureBenefit>()
   for month in policy.covers.first_day.year_month().through(policy.covers.last_day.year_month()) {
-    if month <= last { continue }
-    rate = if case.award.continues { countable_in(case, month) } else { 0 }
+    if month <= last_paid { continue }
+    row = model_benefit(
+      case,
+      month,
+      later.filter(it => it.month == month).sum(it => it.portion.units),
+    )
     days = days_of(month)
     covered = days.count(day => is_in(day, policy.covers))
-    for_award = subtracted(case, case.award.kind, rate, covered, days.size)
+    for_award = row.monthly_award_offset.units + row.lump_sum_offset.units
     for_income = case.expected_income.sum(
       it => subtracted(case, it.kind, it.monthly.units, covered, days.size)
     )
-    full = prorated(policy.monthly_benefit.units, month, policy.covers)
-    monthly = max(full - for_award - for_income, policy.minimum.units)
+    monthly = max(row.full.units - for_award - for_income, policy.minimum.units)
     if steps.last() is some(step) and step.monthly.units == monthly { continue }
     steps.push(FutureBenefit {
       from: month,
-      award_offset: amount(for_award),
+      award_offset: row.monthly_award_offset,
+      lump_sum_offset: row.lump_sum_offset,
       income_offset: amount(for_income),
       monthly: amount(monthly),
     })

@@ -51,6 +51,11 @@ pub fn months_between(first: YearMonth, last: YearMonth) -> List<YearMonth> {
   require first.months_until(last) >= 0
   claim result.size == first.months_until(last) + 1
   claim every i, month in result { first.months_until(month) == i }
+  claim every month: YearMonth {
+    if first <= month <= last { result.has(month) }
+  } by {
+    prove if first <= month <= last { result[first.months_until(month)] == month }
+  }
 
   List.filled_by(first.months_until(last) + 1, i => {
     since_january = first.month - 1 + i

@@ -105,10 +105,15 @@ fn some_facts(edit rng: random.Rng) -> Case {
   }
 }
 
-// The policy runs on for years after the statement, and the award rises many times meanwhile.
+// The policy runs on for years after the statement, and the award rises many times meanwhile. The
+// lump sum may run on too.
 pub fn some_case_with_a_future(edit rng: random.Rng) -> Case {
   var case = some_facts(edit rng)
   case.policy.covers = Period { ..case.policy.covers, last_day: some_later_day(edit rng) }
+  if rng.below(3) == 0 {
+    case.award.covers = Period { ..case.award.covers, last_day: some_later_day(edit rng) }
+  }
+
   for _ in 0..rng.below(25) {
     case.award.increases.push(Increase {
       from: some_later_day(edit rng).year_month(),

@@ -6,7 +6,7 @@ import json { Json }
 import time { YearMonth }
 import ./benefits { Benefit }
 import ./cases { Case }
-import ./futures { FutureBenefit }
+import ./futures { FutureBenefit, LaterPortion }
 import ./money { Amount, Money }
 import ./periods { Period }
 import ./refusals { Refusal }
@@ -15,8 +15,9 @@ pub data Statement {
   lump_sum: Amount,
   legal_fees: Amount,
   exempt_increases: Amount,
-  spread: Amount,  // the rest of the lump sum, which the months' portions add up to
-  months: List<Month>,
+  spread: Amount,  // the rest of the lump sum, which all the portions add up to
+  months: List<Month>,  // through the last paid one
+  later_portions: List<LaterPortion> = [],  // for the lump sum's months after that, in order
   settlement: Settlement,
   future: List<FutureBenefit>,  // in order, and empty if the policy has ended
 }
@@ -36,16 +37,23 @@ pub data Settlement {
 
 pub fn recalculate(case: Case) -> Statement uses nothing {
   spec its_months = case.months()
-  spec last_month = its_months[its_months.size - 1]
+  spec last_paid = case.last_paid() else its_months[0]
 
   // A case is only refused for the reason that's given, so any other gets its statement.
   claim if fails refusal { is_justified(refusal, case, its_months) }
   claim never panics
   claim terminates
 
-  // There's a row for each month from the first payment or day of the lump sum to the last.
+  // There's a row for each month from the first payment or day of the lump sum to the last paid
+  // month. Each later month of the lump sum has a later portion instead, so none has both.
+  claim case.runs_through(its_months)
   claim if succeeds {
-    result.months.map(row => row.month) == its_months and case.runs_through(its_months)
+    result.months.size == its_months[0].months_until(last_paid) + 1
+      and every at, row in result.months { its_months[0].months_until(row.month) == at }
+  }
+
+  claim if succeeds {
+    futures.lists_later_months(result.later_portions, case, last_paid)
   }
 
   // Nobody is credited or charged for a month that isn't paid yet, since only rows are settled.
@@ -80,15 +88,15 @@ pub fn recalculate(case: Case) -> Statement uses nothing {
   }
 
   claim if succeeds {
-    every step in result.future { futures.follows_policy(step, case) }
+    every step in result.future { futures.follows_policy(step, case, result.later_portions) }
   }
 
   // The future gives the right benefit for each month that's left of the policy.
-  claim if succeeds { futures.lists_only_changes(result.future, case, last_month) }
+  claim if succeeds { futures.lists_only_changes(result.future, case, last_paid) }
   claim if succeeds {
     every month: YearMonth {
-      if futures.is_ahead(case, last_month, month) {
-        futures.is_right_for(result.future, case, month)
+      if futures.is_ahead(case, last_paid, month) {
+        futures.is_right_for(result.future, case, result.later_portions, month)
       }
     }
   }
@@ -105,6 +113,12 @@ pub fn recalculate(case: Case) -> Statement uses nothing {
     }
   }
 
+  claim if succeeds {
+    every later in result.later_portions {
+      case.award.is_fair_portion(case.policy, its_months, later.month, later.portion)
+    }
+  }
+
   // A month that the lump sum doesn't cover has no portion of it.
   claim if succeeds {
     every row in result.months {
@@ -112,18 +126,21 @@ pub fn recalculate(case: Case) -> Statement uses nothing {
     }
   }
 
-  // The monthly portions and the excluded amounts add up to the lump sum.
+  // The rows' portions, the later ones and the excluded amounts add up to the lump sum.
   claim if succeeds {
     result.lump_sum == case.award.lump_sum
       and result.legal_fees == case.award.legal_fees
       and result.months.sum(row => row.portion.units)
+          + result.later_portions.sum(later => later.portion.units)
           + result.legal_fees.units
           + result.exempt_increases.units
         == result.lump_sum.units
   }
 
   claim if succeeds {
-    result.spread.units == result.months.sum(row => row.portion.units)
+    result.spread.units
+      == result.months.sum(row => row.portion.units)
+        + result.later_portions.sum(later => later.portion.units)
   }
 
   // Each payment is in its own month's row, and none is lost or counted twice.
@@ -144,22 +161,26 @@ pub fn recalculate(case: Case) -> Statement uses nothing {
       and result.settlement.keep >= result.exempt_increases
   }
 
-  case.check_payments()
+  last_row = case.check_payments()
   calendar = case.months()
   spread = case.award.spread(case.policy, calendar)
-  paid = case.paid_by_month(calendar[0], calendar.size)
+  paid = case.paid_by_month(calendar[0], calendar[0].months_until(last_row) + 1)
 
   var months = List<Month>()
-  for at, month in calendar {
+  for at, month in calendar[..paid.size] {
     portion = spread.portions[at]
     benefit = benefits.for_month(case, month, portion)
     months.push(Month { month, portion, benefit, paid: paid[at] })
   }
 
+  later_portions = portions_after(case, last_row, calendar, spread.portions)
+
   // The settlement's totals are bounded by the case's own, so it only fails if those don't fit.
   proof sum_bounds(months, row => row.benefit.due.units, 0, case.policy.monthly_benefit.units)
   prove months.sum(row => row.paid.units) == case.payments.sum(payment => payment.amount.units)
-  prove months.size == its_months.size
+  prove months.size <= its_months.size
+  prove months.sum(row => row.portion.units)
+    == spread.portions[..paid.size].sum(portion => portion.units)
 
   Statement {
     lump_sum: case.award.lump_sum,
@@ -168,8 +189,41 @@ pub fn recalculate(case: Case) -> Statement uses nothing {
     spread: money.total(spread.portions),
     settlement: settle(months, case.award.lump_sum - case.award.legal_fees),
     months,
-    future: futures.after(case, calendar[calendar.size - 1]),
+    future: futures.after(case, last_row, later_portions),
+    later_portions,
   }
+}
+
+// Lists the portions for the lump sum's months after the last paid one. It may begin later still.
+fn portions_after(
+  case: Case,
+  last_paid: YearMonth,
+  calendar: [YearMonth],
+  portions: [Amount],
+) -> List<LaterPortion> {
+  proved require case.runs_through(calendar), case.last_paid() == last_paid
+  proved require portions.size == calendar.size
+  proved require every at, month in calendar {
+    if case.award.covers.days_shared_with(Period.of_month(month)) == 0 { portions[at] == 0 }
+  }
+
+  claim futures.lists_later_months(result, case, last_paid)
+  claim every later in result {
+    at = calendar[0].months_until(later.month)
+    0 <= at < calendar.size and calendar[at] == later.month and portions[at] == later.portion
+  }
+
+  claim result.sum(later => later.portion.units)
+    == portions[calendar[0].months_until(last_paid) + 1..].sum(portion => portion.units)
+
+  start = max(
+    calendar[0].months_until(last_paid) + 1,
+    calendar[0].months_until(case.award.covers.first_day.year_month()),
+  )
+  List.filled_by(calendar.size - start, i => LaterPortion {
+    month: calendar[start + i],
+    portion: portions[start + i],
+  })
 }
 
 pub spec fn is_justified(refusal: Refusal, case: Case, months: [YearMonth]) -> Bool {

@@ -5,7 +5,7 @@ import ./fixtures { payments, period }
 import ./policies { Income }
 import ./samples
 
-test "the statement runs from the first month of the lump sum or the payments to the last" {
+test "the statement runs from the first month of the lump sum or the payments to the last paid" {
   var case = fixtures.case()
   case.award.covers = period("2025-12-01", "2026-02-28")
   case.payments = payments("2026-01", "2026-03", 0) + payments("2026-04", "2026-04", 3000)
@@ -14,6 +14,18 @@ test "the statement runs from the first month of the lump sum or the payments to
   expect months.map(row => row.portion) == [1000, 1000, 1000, 0, 0]
   expect months.map(row => row.benefit.due) == [0, 2000, 2000, 2000, 2000]
   expect months.map(row => row.paid) == [0, 0, 0, 0, 3000]
+}
+
+test "later portions are for just the lump sum's months, even those after the policy ends" {
+  var case = fixtures.case()
+  case.policy.covers = period("2026-01-01", "2026-07-31")
+  case.award.covers = period("2026-06-01", "2026-08-31")
+  statement = recalculate(case)
+  expect statement.later_portions.map(it => "{it.month} {it.portion}")
+    == ["2026-06 1000.00", "2026-07 1000.00", "2026-08 1000.00"]
+  expect statement.future.map(it => "{it.from} {it.monthly}")
+    == ["2026-04 3000.00", "2026-06 2000.00"]
+  expect (statement.settlement.repay, statement.settlement.keep) == (0, 3000)
 }
 
 test "payments may come in any order, and several may be for one month" {
@@ -161,6 +173,7 @@ test "the future promises for each month just what's due when it comes" (seed: u
       expect step.monthly == row.benefit.due
       if step.from == month {
         expect step.award_offset == row.benefit.monthly_award_offset
+        expect step.lump_sum_offset == row.benefit.lump_sum_offset
         expect step.income_offset == row.benefit.income_offset
       }
     }

@@ -1,5 +1,5 @@
 // These tests run the real main on a simulated machine.
-import offsets { Award, Statement }
+import offsets { Amount, Award, FutureBenefit, Statement }
 import server/scenarios { CommandResult, run_command }
 import ../../rules/fixtures { payments, period }
 
@@ -29,6 +29,7 @@ test "the programmer's case, as JSON" with scenarios {
     expect statement.exempt_increases == 270
     expect statement.months.map(row => row.portion.units) == List.filled(14, 1350_00)
     expect (statement.settlement.repay, statement.settlement.keep) == (16_200, 2970)
+    expect statement.later_portions.is_empty()
     expect statement.future.map(step => step.monthly) == [1950]
   })
 }
@@ -56,10 +57,11 @@ test "a case with no optional fields, and every field of its JSON" with scenario
       "benefit": \{"full": 3000.00, "income_offset": 0.00, "monthly_award_offset": 600.00,
         "lump_sum_offset": 200.00, "due_without_lump_sum": 2400.00, "due": 2200.00},
       "paid": 3100.00}],
+    "later_portions": [],
     "settlement": \{"paid": 3100.00, "due": 2200.00, "repay": 900.00, "repay_from_lump_sum": 200.00,
       "owed_to_claimant": 0.00, "keep": 50.00},
-    "future": [\{"from": "2026-03", "award_offset": 800.00, "income_offset": 0.00,
-      "monthly": 2200.00}]}
+    "future": [\{"from": "2026-03", "award_offset": 800.00, "lump_sum_offset": 0.00,
+      "income_offset": 0.00, "monthly": 2200.00}]}
     """
 
   with_tool(() => {
@@ -168,6 +170,10 @@ fn steps(statement: Statement) -> List<Text> {
   statement.future.map(step => "{step.monthly} from {step.from}")
 }
 
+fn offsets_of(step: FutureBenefit) -> (Amount, Amount, Amount) {
+  (step.award_offset, step.lump_sum_offset, step.income_offset)
+}
+
 test "a settlement for five years, with one year paid, lowers the other four" with scenarios {
   var case = Case { ..example_case(), other_income: [], expected_income: [] }
   case.policy.subtracts[:workers_compensation] = 100
@@ -186,7 +192,9 @@ test "a settlement for five years, with one year paid, lowers the other four" wi
     end = statement.settlement
     expect (end.owed_to_claimant, end.due, end.repay, end.keep) == (0, 40_800, 9600, 38_400)
     expect statement.months.size == 12
+    expect statement.later_portions.map(later => later.portion.units) == List.filled(48, 800_00)
     expect steps(statement) == ["3400.00 from 2027-01", "4200.00 from 2031-01"]
+    expect statement.future.map(step => step.lump_sum_offset) == [800, 0]
   })
 }
 
@@ -199,6 +207,9 @@ test "a lump sum that runs a week past the last paid month" with scenarios {
     expect (statement.settlement.repay, statement.settlement.keep) == (16_285.70, 3300.91)
     expect statement.months.last()?.month == fixtures.month("2026-12")
     expect steps(statement) == ["2050.01 from 2027-01", "1950.00 from 2027-02"]
+    expect offsets_of(statement.future[0]) == (1393.54, 306.45, 450)
+    expect json.encode(statement)
+      .contains(`"later_portions":[{"month":"2027-01","portion":306.45}]`)
   })
 }
 
@@ -210,6 +221,13 @@ test "the lump sum's last month isn't paid yet" with scenarios {
     expect (statement.settlement.repay, statement.settlement.keep) == (14_850, 4320)
     expect statement.months.last()?.month == fixtures.month("2026-11")
     expect steps(statement) == ["2400.00 from 2026-12", "1950.00 from 2027-01"]
+    expect offsets_of(statement.future[0]) == (0, 1350, 450)
+    expect json.encode(statement)
+      .contains(`"later_portions":[{"month":"2026-12","portion":1350.00}]`)
+
+    printed = run_case("", case)
+    expect printed.contains("3,750.00\n\nPortions for months not paid yet\n  2026-12 ")
+    expect printed.contains("\n  offset for the lump sum          1,350.00\n")
   })
 }
 

@@ -2,16 +2,17 @@
 
 must only panic explicitly
 
-import offsets { Amount, FutureBenefit, Month, Settlement, Statement }
+import offsets { Amount, FutureBenefit, LaterPortion, Month, Settlement, Statement }
 import unicode
 
 pub fn text(statement: Statement) -> Text {
-  [
-    lump_sum_section(statement),
-    months_section(statement.months),
-    settlement_section(statement.settlement),
-    future_section(statement.future),
-  ].join("\n")
+  var sections: List<Text> = [lump_sum_section(statement), months_section(statement.months)]
+  if not statement.later_portions.is_empty() {
+    sections.push(later_portions_section(statement.later_portions))
+  }
+
+  sections.append([settlement_section(statement.settlement), future_section(statement.future)])
+  sections.join("\n")
 }
 
 fn lump_sum_section(statement: Statement) -> Text {
@@ -59,6 +60,11 @@ fn is_raised_to_minimum(row: Month) -> Bool {
   benefit.full.units - offsets < benefit.due.units
 }
 
+fn later_portions_section(portions: [LaterPortion]) -> Text {
+  "Portions for months not paid yet\n"
+    + totals(portions.map(later => ("  {later.month}", later.portion)))
+}
+
 fn settlement_section(settlement: Settlement) -> Text {
   var lines: List<(Text, Amount)> = [
     ("The insurer paid", settlement.paid),
@@ -84,13 +90,21 @@ fn future_section(future: [FutureBenefit]) -> Text {
     return "The policy covers no later month, so there's no future benefit.\n"
   }
 
-  future
-    .map(step => totals([
-      ("Monthly benefit from {step.from}", step.monthly),
-      ("  offset for the award", step.award_offset),
-      ("  offset for expected income", step.income_offset),
-    ]))
-    .join("\n")
+  future.map(step_lines).join("\n")
+}
+
+fn step_lines(step: FutureBenefit) -> Text {
+  var lines: List<(Text, Amount)> = [
+    ("Monthly benefit from {step.from}", step.monthly),
+    ("  offset for the award", step.award_offset),
+  ]
+
+  if step.lump_sum_offset > 0 {
+    lines.push(("  offset for the lump sum", step.lump_sum_offset))
+  }
+
+  lines.push(("  offset for expected income", step.income_offset))
+  totals(lines)
 }
 
 fn totals(lines: [(Text, Amount)]) -> Text {

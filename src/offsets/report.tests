@@ -83,6 +83,9 @@ fn expected_lines(statement: Statement) -> List<Text> {
     lines.push("{row.month} {row.portion} {it.full} {offsets} {it.due} {row.paid}{mark}")
   }
 
+  if statement.later_portions.size > 0 { lines.push("Portions for months not paid yet") }
+  for later in statement.later_portions { lines.push("{later.month} {later.portion}") }
+
   end = statement.settlement
   lines.append(["The insurer paid {end.paid}", "You were due {end.due}", "You repay {end.repay}"])
   if end.repay != end.repay_from_lump_sum {
@@ -96,6 +99,7 @@ fn expected_lines(statement: Statement) -> List<Text> {
   for step in statement.future {
     lines.push("Monthly benefit from {step.from} {step.monthly}")
     lines.push("offset for the award {step.award_offset}")
+    if step.lump_sum_offset != 0 { lines.push("offset for the lump sum {step.lump_sum_offset}") }
     lines.push("offset for expected income {step.income_offset}")
   }
 
