@@ -1,5 +1,5 @@
 // These tests run the real main on a simulated machine.
-import offsets { Amount, Award, FutureBenefit, Statement }
+import offsets { Amount, Award, FutureBenefit, Income, Statement }
 import server/scenarios { CommandResult, run_command }
 import ../../rules/fixtures { payments, period }
 
@@ -228,6 +228,51 @@ test "the lump sum's last month isn't paid yet" with scenarios {
     printed = run_case("", case)
     expect printed.contains("3,750.00\n\nPortions for months not paid yet\n  2026-12 ")
     expect printed.contains("\n  offset for the lump sum          1,350.00\n")
+  })
+}
+
+fn case_with_sick_pay() -> Case {
+  var case = example_case()
+  case.policy.subtracts[:sick_pay] = 100
+  case.other_income.push(Income {
+    kind: :sick_pay,
+    covers: period("2026-12-17", "2027-02-14"),
+    amount: 3000,
+  })
+
+  case
+}
+
+test "sick pay that runs past the last paid month lowers the future benefit" with scenarios {
+  with_tool(() => {
+    statement = statement_for(case_with_sick_pay())
+    expect (statement.settlement.repay, statement.settlement.repay_from_lump_sum)
+      == (16_950, 16_200)
+    expect steps(statement)
+      == ["420.00 from 2027-01", "1250.00 from 2027-02", "1950.00 from 2027-03"]
+    expect statement.future.map(offsets_of) == [(1800, 0, 2000), (1800, 0, 1150), (1800, 0, 450)]
+  })
+}
+
+fn case_ending_in_march() -> Case {
+  var case = example_case()
+  case.policy.covers = period("2026-01-01", "2027-03-10")
+  case.other_income.push(Income {
+    kind: :earnings,
+    covers: period("2027-01-01", "2027-01-10"),
+    amount: 600,
+  })
+
+  case
+}
+
+// January's offset is 300.00 for the earnings, and 304.83 for 21 days of expected income.
+test "known earnings take the place of expected ones, for just their own days" with scenarios {
+  with_tool(() => {
+    statement = statement_for(case_ending_in_march())
+    expect steps(statement)
+      == ["1795.17 from 2027-01", "1950.00 from 2027-02", "629.04 from 2027-03"]
+    expect statement.future[0].income_offset == 604.83
   })
 }
 
