@@ -4,7 +4,7 @@ must only panic explicitly
 
 import time { YearMonth }
 import ./benefits
-import ./cases { Case }
+import ./cases { Case, ExpectedIncome }
 import ./money { Amount }
 import ./periods { Period }
 import ./policies { IncomeKind }
@@ -47,14 +47,33 @@ pub spec fn follows_policy(step: FutureBenefit, case: Case, later: [LaterPortion
     and step.income_offset.units == income_share(case, step.from)
 }
 
-// The listed share of a whole month's cents, for those of its days that the policy covers.
-pub spec fn covered_share(case: Case, kind: IncomeKind, cents: Int, month: YearMonth) -> Int {
-  days = Period.of_month(month)
-  case.policy.listed_share(kind, cents, case.policy.covers.days_shared_with(days), days.days())
+// Whether some `other_income` of this kind covers the day, which is given by its number.
+pub spec fn is_known(case: Case, kind: IncomeKind, day: Int) -> Bool {
+  any income in case.other_income {
+    income.kind == kind
+      and income.covers.first_day.day_number() <= day <= income.covers.last_day.day_number()
+  }
 }
 
+// How many of the month's days the policy covers, and no `other_income` of this kind does.
+pub spec fn expected_days(case: Case, kind: IncomeKind, month: YearMonth) -> Int {
+  covers = case.policy.covers
+  days = Period.of_month(month)
+  first = max(covers.first_day.day_number(), days.first_day.day_number())
+  last = min(covers.last_day.day_number(), days.last_day.day_number())
+  range_list(first, last + 1).count(day => not is_known(case, kind, day))
+}
+
+// The listed share of an expected income's monthly amount, for those days.
+pub spec fn expected_share(case: Case, income: ExpectedIncome, month: YearMonth) -> Int {
+  days = expected_days(case, income.kind, month)
+  case.policy.listed_share(income.kind, income.monthly.units, days, Period.of_month(month).days())
+}
+
+// Other income is subtracted as in a row, and expected income for the days that are left.
 pub spec fn income_share(case: Case, month: YearMonth) -> Int {
-  case.expected_income.sum(income => covered_share(case, income.kind, income.monthly.units, month))
+  case.other_income.sum(income => case.policy.offset(income, Period.of_month(month)).units)
+    + case.expected_income.sum(income => expected_share(case, income, month))
 }
 
 // The benefit for the days that the policy covers in any month of the future.
@@ -256,7 +275,7 @@ proof fn whole_month_is_not_prorated(case: Case, month: YearMonth) {
   prove benefits.monthly_award_share(case, month) == for_award
   prove benefits.portion_share(case, month, 0) == 0
   prove every income in case.expected_income {
-    covered_share(case, income.kind, income.monthly.units, month)
+    expected_share(case, income, month)
       == policy.listed_share(income.kind, income.monthly.units, 1, 1)
   }
 }
@@ -304,9 +323,7 @@ fn offset_for_expected_income(case: Case, month: YearMonth) -> Amount {
   var sum: Amount = 0
   for at, income in case.expected_income {
     invariant sum.units <= case.expected_income[..at].sum(done => done.monthly.units)
-    invariant sum.units == case.expected_income[..at].sum(
-      done => covered_share(case, done.kind, done.monthly.units, month)
-    )
+    invariant sum.units == case.expected_income[..at].sum(done => expected_share(case, done, month))
 
     sum = money.total([sum, case.policy.monthly_offset(income.kind, income.monthly, month)])
   }

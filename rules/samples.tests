@@ -106,12 +106,22 @@ fn some_facts(edit rng: random.Rng) -> Case {
 }
 
 // The policy runs on for years after the statement, and the award rises many times meanwhile. The
-// lump sum may run on too.
+// lump sum and other income may run on too.
 pub fn some_case_with_a_future(edit rng: random.Rng) -> Case {
   var case = some_facts(edit rng)
   case.policy.covers = Period { ..case.policy.covers, last_day: some_later_day(edit rng) }
   if rng.below(3) == 0 {
     case.award.covers = Period { ..case.award.covers, last_day: some_later_day(edit rng) }
+  }
+
+  for _ in 0..rng.below(5) {
+    first_day = some_later_day(edit rng)
+    last_day = first_day.plus_days(rng.below(150)) else panic("it's in range")
+    case.other_income.push(Income {
+      kind: kinds[rng.below(3)],
+      covers: Period { first_day, last_day },
+      amount: some_amount(edit rng, 4000),
+    })
   }
 
   for _ in 0..rng.below(25) {

@@ -1,8 +1,9 @@
 import random
+import time { Date }
 import ./awards { Increase }
 import ./cases { ExpectedIncome }
 import ./fixtures { payments, period }
-import ./policies { Income }
+import ./policies { Income, IncomeKind }
 import ./samples
 
 test "the statement runs from the first month of the lump sum or the payments to the last paid" {
@@ -151,25 +152,66 @@ test "any other total may reach the largest amount, and is refused a cent later"
   expect recalculate(case_at_limit(total, 1)) fails Refusal.too_large
 }
 
-// The same case once this month has come, and the expected income with it.
-fn when_it_comes(take case: Case, month: YearMonth) -> Case {
-  samples.list_months_through(edit case, month)
-  case.other_income = case.expected_income.map(income => {
-    Income { kind: income.kind, covers: Period.of_month(month), amount: income.monthly }
+// Lists the month's days that the policy covers, and no other income of this kind does.
+fn open_days(case: Case, kind: IncomeKind, month: YearMonth) -> List<Date> {
+  month.first_day().through(month.last_day()).filter(day => {
+    case.policy.covers.has(day)
+      and not case.other_income.any(it => it.kind == kind and it.covers.has(day))
+  })
+}
+
+fn has_known_income(case: Case, kind: IncomeKind, month: YearMonth) -> Bool {
+  case.other_income.any(
+    it => it.kind == kind and it.covers.days_shared_with(Period.of_month(month)) > 0
+  )
+}
+
+// Nobody is paid a fraction of a cent, so income that's expected for only some of the month's days
+// can come just as it was said only if it's a whole number of cents a day.
+fn with_payable_expectations(case: Case, month: YearMonth) -> Case {
+  length = Period.of_month(month).days()
+  expected_income = case.expected_income.map(income => {
+    if not has_known_income(case, income.kind, month) { return income }
+    ExpectedIncome { ..income, monthly: Money.units(income.monthly.units / length * length) }
   })
 
-  case
+  Case { ..case, expected_income }
+}
+
+// The same case once this month is paid, and the expected income has come beside the known.
+fn when_it_comes(case: Case, month: YearMonth) -> Case {
+  var later = copy case
+  samples.list_months_through(edit later, month)
+  whole = Period.of_month(month)
+  for income in case.expected_income {
+    kind = income.kind
+    days = open_days(case, kind, month)
+    if not has_known_income(case, kind, month) {
+      later.other_income.push(Income { kind, covers: whole, amount: income.monthly })
+    } else if days.first() is some(payday) {
+      amount: Amount = Money.units(income.monthly.units / whole.days() * days.size)
+      later.other_income.push(Income {
+        kind,
+        covers: Period { first_day: payday, last_day: payday },
+        amount,
+      })
+    }
+  }
+
+  later
 }
 
 test "the future promises for each month just what's due when it comes" (seed: u32) {
   var rng = random.new(seed)
-  for case in [samples.some_case(edit rng), samples.some_case_with_a_future(edit rng)] {
-    statement = recalculate(case) catch _ { continue }
-    covers = case.policy.covers
+  for drawn in [samples.some_case(edit rng), samples.some_case_with_a_future(edit rng)] {
+    covers = drawn.policy.covers
     for month in covers.first_day.year_month().through(covers.last_day.year_month()) {
-      if statement.months.any(row => row.month >= month) { continue }
+      if drawn.payments.any(payment => payment.month >= month) { continue }
+      case = with_payable_expectations(drawn, month)
+      statement = recalculate(case) catch _ { break }
       step = statement.future.last_where(it => it.from <= month) else panic("it has a step")
       row = recalculate(when_it_comes(case, month)).months.last() else panic("it has a row")
+      expect row.month == month
       expect step.monthly == row.benefit.due
       if step.from == month {
         expect step.award_offset == row.benefit.monthly_award_offset
