@@ -2,10 +2,10 @@
 
 ## Open questions about the spec
 
-1. **Should `other_income` for days after the statement lower the future benefit?** Here it's
-   ignored, and only `expected_income` counts, which never ends. So the future is wrong for a job
-   that's known to stop. The alternative is to subtract both, which counts an income twice if it's
-   listed in both.
+1. **May a promise be a cent out when expected income counts for only part of a month?** Its offset
+   is rounded once, but what really comes in is whole cents. Of 900.00 a month, 21 days of January
+   are 609.677..., which is offset by 304.83 at 50%. Listed later as 609.67 it's the same, but as
+   609.68 it's 304.84. Here that isn't taken as "my income is as I said" in rule 7.
 
 ## Rules that must always hold
 
@@ -20,10 +20,14 @@
    payment counts once, and I never repay more than I was paid.
 6. I'm never credited or charged for a month that isn't paid yet, and no portion is subtracted both
    in my settlement and from my future benefit.
+7. A future month is promised just what a statement finds due once it's paid, if my income is as I
+   said.
 
 ## Other rules
 
 - Income is earned evenly over the days that it covers.
+- An `other_income` takes the place of expected income of its kind even if its amount is 0, so a
+  job that's known to stop can be listed as 0 from then on.
 - Offsets are set against the month's benefit as a whole, so one day's income can take more than
   that day's benefit.
 - Each offset is rounded down for each month, so a fraction of a cent stays with the claimant.

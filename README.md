@@ -20,7 +20,7 @@ The first prints [a statement](examples/programmer.txt) with a row for each mont
 
     Monthly benefit from 2027-01       1,950.00
       offset for the award             1,800.00
-      offset for expected income         450.00
+      offset for other income            450.00
 
 It exits with 1 if the case is refused, 2 for a wrong option or an unreadable file, and 3 if the
 output couldn't be written.
@@ -49,13 +49,13 @@ its `first_day` and its `last_day`. An unknown field is refused.
 | `policy.subtracts` | The kinds of income that may be subtracted, each with its percentage |
 | `policy.exempt_increases` | The reasons for which an increase in the award isn't subtracted |
 | `payments` | What the insurer paid, by the month that it was for |
-| `other_income` (optional) | Part-time earnings and any other income, with the days that each amount covers |
+| `other_income` (optional) | Part-time earnings and any other income, with the days that each amount covers, past or future |
 | `award.kind`, `.covers`, `.lump_sum` | The backdated award. The lump sum is the amount before legal fees |
 | `award.legal_fees` (optional) | What the claimant's lawyer got |
 | `award.monthly` | What the award pays for a whole month, before its increases |
 | `award.increases` (optional) | What's added to that, from which month, and why |
 | `award.continues` | Whether it goes on being paid monthly after the lump sum's last day |
-| `expected_income` (optional) | Other income in each future month. The future benefit uses this, and not `other_income` |
+| `expected_income` (optional) | Other income in each future month. It counts only for the days that no `other_income` of its kind covers, and never in a row, so list it there once its month is paid |
 
 The kinds of income are `earnings`, `public_disability`, `public_pension`, `dependents_benefit`,
 `workers_compensation`, `veterans_benefit`, `unemployment`, `sick_pay`, `employer_pension`,
@@ -108,9 +108,11 @@ The main claims are at the top of `recalculate`, in
   the benefit that it took away, or all that's repaid if that's less. That, the legal fees and
   what's kept add up exactly to the lump sum, and what's kept is at least the exempt increases.
 - **The future.** For every later month of the policy, it gives the benefit for the covered days,
-  less those days' offsets, or else the minimum. The award's monthly payments and the month's later
-  portion are subtracted by the same rules as in a row, and so is `expected_income`. Its steps are
-  in order, and each begins in such a month, changes the benefit, and has that month's exact offsets.
+  less those days' offsets, or else the minimum. The award's monthly payments, the month's later
+  portion and `other_income` are subtracted by the same rules as in a row. An expected income is
+  subtracted at the listed percentage, rounded down, for just the covered days that no
+  `other_income` of its kind covers. The steps are in order, and each begins in such a month,
+  changes the benefit, and has that month's exact offsets.
 
 Proved, for every case:
 
@@ -120,8 +122,9 @@ Proved, for every case:
 - It refuses a case for its exclusions only if they come to more than the lump sum, and for its
   monthly amount only if that rounds to nothing in each month of the lump sum.
 - It refuses a case as too large only if one of these doesn't fit in 64-bit cents: the sum of the
-  payments, of the other income, of the expected income or of the exempt increases; the award's
-  monthly amount with all its increases; or the monthly benefit times the number of months.
+  payments, of the other and expected income together, or of the exempt increases; the award's
+  monthly amount with all its increases; or the monthly benefit times the number of months, paid or
+  not, from the first payment or day of the lump sum to the last.
 - No amount or date can make this project's own code overflow or index out of range.
 
 The proofs begin at a `Case` and end at a `Statement`, and rely on what Stet's own library claims of
@@ -133,7 +136,7 @@ Only tested:
 
 - which months get the lump sum's spare cents, by an example and against a model that counts days
   one at a time. That model also checks every other figure of a statement.
-- that a future month's benefit is what a statement finds due once that month has come, on random
+- that a future month's benefit is what a statement finds due once that month is paid, on random
   cases
 - that the report shows each figure of the statement in its place, and marks just the rows that
   the minimum raised, by examples and on random cases

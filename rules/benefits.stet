@@ -103,11 +103,7 @@ pub spec fn charges_no_day_twice(offset: Amount, case: Case, month: YearMonth) -
     <= case.award.countable_cents(case.policy, month) * (covered - in_lump_sum)
 }
 
-internal proof fn monthly_award_share_is_for_later_days(
-  offset: Amount,
-  case: Case,
-  month: YearMonth,
-) {
+proof fn monthly_award_share_is_for_later_days(offset: Amount, case: Case, month: YearMonth) {
   require offset.units == monthly_award_share(case, month)
   claim charges_no_day_twice(offset, case, month)
 
@@ -173,15 +169,14 @@ fn offset_for_other_income(case: Case, days: Period) -> Amount {
   sum
 }
 
-internal fn offset_for_portion(case: Case, month: YearMonth, portion: Amount) -> Amount {
+fn offset_for_portion(case: Case, month: YearMonth, portion: Amount) -> Amount {
   claim result.units == portion_share(case, month, portion)
 
   covers = case.award.covers.overlap(Period.of_month(month)) else return 0
   case.policy.offset(Income { kind: case.award.kind, covers, amount: portion }, covers)
 }
 
-internal fn offset_for_monthly_award(case: Case, month: YearMonth) -> Amount {
-  claim if fails { fails Refusal.too_large and not case.award.rates_fit() }
+fn offset_for_monthly_award(case: Case, month: YearMonth) -> Amount {
   claim if succeeds { result.units == monthly_award_share(case, month) }
 
   covers = Period.of_month(month)

@@ -15,7 +15,7 @@ pub data Case {
   payments: List<Payment>,
   other_income: List<Income> = [],  // part-time earnings, and anything else but the award
   award: Award,
-  expected_income: List<ExpectedIncome> = [],  // other income in each future month
+  expected_income: List<ExpectedIncome> = [],  // for future days that no other_income covers
 }
 
 pub Case is Json
@@ -71,12 +71,18 @@ pub spec fn Case.cents_paid_for(self, month: YearMonth) -> Int {
   @payments.sum(payment => if payment.month == month { payment.amount.units } else { 0 })
 }
 
+// A future month may subtract both sorts of income, so they have to fit in 64-bit cents together.
+pub spec fn Case.incomes_fit(self) -> Bool {
+  @other_income.sum(income => income.amount.units)
+      + @expected_income.sum(income => income.monthly.units)
+    <= Int.max_value()
+}
+
 // Each total that a statement over these months may need fits in 64-bit cents.
 pub spec fn Case.totals_fit(self, months: [YearMonth]) -> Bool {
   most = Int.max_value()
   @payments.sum(payment => payment.amount.units) <= most
-    and @other_income.sum(income => income.amount.units) <= most
-    and @expected_income.sum(income => income.monthly.units) <= most
+    and @incomes_fit()
     and @policy.monthly_benefit.units * months.size <= most
     and @award.rates_fit()
     and @award.total_exemption(@policy, months) <= most

@@ -2,7 +2,7 @@
 
 must only panic explicitly
 
-import time { YearMonth }
+import time { Date, YearMonth }
 import ./benefits
 import ./cases { Case, ExpectedIncome }
 import ./money { Amount }
@@ -18,7 +18,7 @@ pub data FutureBenefit {
   from: YearMonth,
   award_offset: Amount,         // for what the award pays after the lump sum's last day
   lump_sum_offset: Amount = 0,  // for this month's portion of the lump sum
-  income_offset: Amount,
+  income_offset: Amount,        // for other income, both known and expected
   monthly: Amount,
 }
 
@@ -125,10 +125,7 @@ pub spec fn is_right_for(
 internal fn after(case: Case, last_paid: YearMonth, later: [LaterPortion]) -> List<FutureBenefit> {
   proved require lists_later_months(later, case, last_paid)
   claim if fails { fails Refusal.too_large }
-  claim if case.award.rates_fit()
-      and case.expected_income.sum(income => income.monthly.units) <= Int.max_value() {
-    succeeds
-  }
+  claim if case.award.rates_fit() and case.incomes_fit() { succeeds }
 
   claim if succeeds {
     every step in result { follows_policy(step, case, later) }
@@ -219,10 +216,11 @@ internal fn after(case: Case, last_paid: YearMonth, later: [LaterPortion]) -> Li
   steps
 }
 
-// Whether the month is after the policy's first, and after the lump sum.
+// Whether the month is after the policy's first, the lump sum and all of `other_income`.
 spec fn is_steady(case: Case, month: YearMonth) -> Bool {
   case.policy.covers.first_day.year_month() < month
     and case.award.covers.last_day.year_month() < month
+    and every income in case.other_income { income.covers.last_day.year_month() < month }
 }
 
 // Returns the first steady month after `first`, or else the last month that dates allow.
@@ -231,7 +229,9 @@ fn first_steady_month(case: Case, first: YearMonth) -> YearMonth {
   claim result >= first
   claim is_steady(case, result) or every month: YearMonth { month <= result }
 
-  latest = max(first, case.award.covers.last_day.year_month())
+  ends = case.other_income.map(income => income.covers.last_day.year_month())
+    + [case.award.covers.last_day.year_month(), first]
+  latest = ends.max() else never
   latest.plus_months(1) else latest
 }
 
@@ -274,6 +274,8 @@ proof fn whole_month_is_not_prorated(case: Case, month: YearMonth) {
   prove benefits.later_days(case, days) == if case.award.continues { days.days() } else { 0 }
   prove benefits.monthly_award_share(case, month) == for_award
   prove benefits.portion_share(case, month, 0) == 0
+  prove every income in case.other_income { policy.offset(income, days) == 0 }
+  prove every kind: IncomeKind { expected_days(case, kind, month) == days.days() }
   prove every income in case.expected_income {
     expected_share(case, income, month)
       == policy.listed_share(income.kind, income.monthly.units, 1, 1)
@@ -289,27 +291,23 @@ fn portion_in(later: [LaterPortion], month: YearMonth) -> Amount {
 }
 
 fn benefit_from(case: Case, later: [LaterPortion], from: YearMonth) -> FutureBenefit {
+  proved require case.policy.covers.days_shared_with(Period.of_month(from)) > 0
   proved require every i, entry in later { later[0].month.months_until(entry.month) == i }
   claim if fails { fails Refusal.too_large }
-  claim if case.award.rates_fit()
-      and case.expected_income.sum(income => income.monthly.units) <= Int.max_value() {
-    succeeds
-  }
+  claim if case.award.rates_fit() and case.incomes_fit() { succeeds }
 
   claim if succeeds { result.from == from and follows_policy(result, case, later) }
 
-  policy = case.policy
-  award_offset = benefits.offset_for_monthly_award(case, from)
-  proof benefits.monthly_award_share_is_for_later_days(award_offset, case, from)
-  lump_sum_offset = benefits.offset_for_portion(case, from, portion_in(later, from))
-  income_offset = offset_for_expected_income(case, from)
-
-  days = Period.of_month(from)
-  full =
-    money.nearest_share(policy.monthly_benefit, policy.covers.days_shared_with(days), days.days())
-  monthly =
-    policy.reduce(policy.reduce(policy.reduce(full, award_offset), lump_sum_offset), income_offset)
-  FutureBenefit { from, award_offset, lump_sum_offset, income_offset, monthly }
+  // It's the month's row, less the expected income.
+  row = benefits.for_month(case, from, portion_in(later, from))
+  for_expected = offset_for_expected_income(case, from)
+  FutureBenefit {
+    from,
+    award_offset: row.monthly_award_offset,
+    lump_sum_offset: row.lump_sum_offset,
+    income_offset: money.total([row.income_offset, for_expected]),
+    monthly: case.policy.reduce(row.due, for_expected),
+  }
 }
 
 fn offset_for_expected_income(case: Case, month: YearMonth) -> Amount {
@@ -318,15 +316,43 @@ fn offset_for_expected_income(case: Case, month: YearMonth) -> Amount {
       and case.expected_income.sum(income => income.monthly.units) > Int.max_value()
   }
 
-  claim if succeeds { result.units == income_share(case, month) }
+  claim if succeeds {
+    result.units == case.expected_income.sum(income => expected_share(case, income, month))
+  }
+
+  claim if succeeds {
+    result.units <= case.expected_income.sum(income => income.monthly.units)
+  }
 
   var sum: Amount = 0
   for at, income in case.expected_income {
     invariant sum.units <= case.expected_income[..at].sum(done => done.monthly.units)
     invariant sum.units == case.expected_income[..at].sum(done => expected_share(case, done, month))
 
-    sum = money.total([sum, case.policy.monthly_offset(income.kind, income.monthly, month)])
+    days = count_expected_days(case, income.kind, month)
+    sum = money.total([sum, case.policy.monthly_offset(income.kind, income.monthly, month, days)])
   }
 
   sum
+}
+
+fn count_expected_days(case: Case, kind: IncomeKind, month: YearMonth) -> Int {
+  claim result == expected_days(case, kind, month)
+  claim 0 <= result <= Period.of_month(month).days()
+
+  covered = case.policy.covers.overlap(Period.of_month(month)) else return 0
+  known = case.other_income.filter(
+    income => income.kind == kind and income.covers.days_shared_with(covered) > 0
+  )
+
+  var count = 0
+  first = covered.first_day.day_number()
+  for day in first..covered.last_day.day_number() + 1 {
+    invariant count == range_list(first, day).count(done => not is_known(case, kind, done))
+
+    date = Date.from_day_number(day)
+    if not known.any(income => income.covers.has(date)) { count += 1 }
+  }
+
+  count
 }

@@ -1,6 +1,7 @@
 import ./awards { Increase }
 import ./cases { ExpectedIncome }
 import ./fixtures { period }
+import ./policies { Income }
 
 fn after_march(case: Case) -> List<Text> {
   after(case, fixtures.month("2026-03"), []).map(step => "{step.from} {step.monthly}")
@@ -78,4 +79,18 @@ test "a month in which the policy ends or begins is paid, and offset, for just i
 
   case.policy.covers = period("2026-09-16", "2027-06-06")
   expect after_march(case) == ["2026-09 850.00", "2026-10 1700.00", "2027-06 340.00"]
+}
+
+test "expected income skips each day that income of its kind covers, once, even if that's 0" {
+  var case = fixtures.case()
+  case.expected_income = [ExpectedIncome { kind: :earnings, monthly: 600 }]
+  case.other_income = [
+    Income { kind: :earnings, covers: period("2026-06-06", "2026-06-15"), amount: 0 },
+    Income { kind: :earnings, covers: period("2026-06-01", "2026-06-10"), amount: 100 },
+    Income { kind: :sick_pay, covers: period("2026-06-01", "2026-06-30"), amount: 900 },
+    Income { kind: :earnings, covers: period("2030-01-01", "9999-12-31"), amount: 0 },
+  ]
+
+  expect after_march(case)
+    == ["2026-04 1700.00", "2026-06 1800.00", "2026-07 1700.00", "2030-01 2000.00"]
 }

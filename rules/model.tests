@@ -161,11 +161,17 @@ fn model_future(case: Case, last_paid: YearMonth, later: [LaterPortion]) -> List
       later.filter(it => it.month == month).sum(it => it.portion.units),
     )
     days = days_of(month)
-    covered = days.count(day => is_in(day, policy.covers))
     for_award = row.monthly_award_offset.units + row.lump_sum_offset.units
-    for_income = case.expected_income.sum(
-      it => subtracted(case, it.kind, it.monthly.units, covered, days.size)
-    )
+    var for_income = row.income_offset.units
+    for income in case.expected_income {
+      counted = days.count(day => {
+        is_in(day, policy.covers)
+          and not case.other_income.any(it => it.kind == income.kind and is_in(day, it.covers))
+      })
+
+      for_income += subtracted(case, income.kind, income.monthly.units, counted, days.size)
+    }
+
     monthly = max(row.full.units - for_award - for_income, policy.minimum.units)
     if steps.last() is some(step) and step.monthly.units == monthly { continue }
     steps.push(FutureBenefit {

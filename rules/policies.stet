@@ -85,17 +85,21 @@ pub spec fn days_in_all(a: Period, b: Period, c: Period) -> Int {
   max(last - first + 1, 0)
 }
 
-// Returns a month's offset for income that covers the whole of that month.
-pub fn Policy.monthly_offset(self, kind: IncomeKind, monthly: Amount, month: YearMonth) -> Amount {
-  spec whole = Period.of_month(month)
-
+// Returns the offset for `days` of a month, for income that's the same in every month.
+pub fn Policy.monthly_offset(
+  self,
+  kind: IncomeKind,
+  monthly: Amount,
+  month: YearMonth,
+  days: Int,
+) -> Amount {
+  require 0 <= days <= Period.of_month(month).days()
   claim if not @subtracts.has(kind) { result == 0 }
   claim result <= monthly
-  claim result.units
-    == @listed_share(kind, monthly.units, @covers.days_shared_with(whole), whole.days())
+  claim result.units == @listed_share(kind, monthly.units, days, Period.of_month(month).days())
 
-  covers = Period.of_month(month)
-  @offset(Income { kind, covers, amount: monthly }, covers)
+  percent = @subtracts.get(kind) else return 0
+  money.share_rounded_down(monthly, percent.units * days, 100_00 * Period.of_month(month).days())
 }
 
 // Subtracts an offset from a month's benefit, as far as the minimum allows.

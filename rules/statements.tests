@@ -106,7 +106,13 @@ test "payments that add up to more than can be counted are refused" {
   expect recalculate(case) fails Refusal.too_large
 }
 
-type Total = benefits | other_income | expected_income | award_rate | exempt_increases
+type Total =
+  | benefits
+  | other_income
+  | expected_income
+  | future_income
+  | award_rate
+  | exempt_increases
 
 // A case in which this total comes to `cents` more than the largest amount.
 fn case_at_limit(total: Total, cents: Int) -> Case {
@@ -124,6 +130,12 @@ fn case_at_limit(total: Total, cents: Int) -> Case {
       halves.map(amount => { Income { kind: :public_disability, covers: january, amount } })
     :expected_income => case.expected_income =
       halves.map(monthly => { ExpectedIncome { kind: :public_disability, monthly } })
+    :future_income => {
+      march = period("2026-03-01", "2026-03-31")
+      case.policy.subtracts[:earnings] = 100
+      case.other_income = [Income { kind: :earnings, covers: march, amount: halves[0] }]
+      case.expected_income = [ExpectedIncome { kind: :public_disability, monthly: halves[1] }]
+    }
     :award_rate => {
       case.award.monthly = halves[0]
       from = fixtures.month("2030-01")

@@ -103,7 +103,7 @@ fn step_lines(step: FutureBenefit) -> Text {
     lines.push(("  offset for the lump sum", step.lump_sum_offset))
   }
 
-  lines.push(("  offset for expected income", step.income_offset))
+  lines.push(("  offset for other income", step.income_offset))
   totals(lines)
 }
 

@@ -100,7 +100,7 @@ fn expected_lines(statement: Statement) -> List<Text> {
     lines.push("Monthly benefit from {step.from} {step.monthly}")
     lines.push("offset for the award {step.award_offset}")
     if step.lump_sum_offset != 0 { lines.push("offset for the lump sum {step.lump_sum_offset}") }
-    lines.push("offset for expected income {step.income_offset}")
+    lines.push("offset for other income {step.income_offset}")
   }
 
   if statement.future.is_empty() {
