@@ -52,4 +52,5 @@
   month of the statement is.
 - The future has a new step only when the benefit changes. A step's offsets are those of its first
   month, so at the minimum, a later increase in the award isn't shown.
-- The report doesn't mark a future benefit that the minimum raised, or say when the policy ends.
+- The report's mark on a future step is for its first month too. If there's no future benefit, the
+  report says so, and doesn't give the policy's last day.

@@ -21,6 +21,7 @@ The first prints [a statement](examples/programmer.txt) with a row for each mont
     Monthly benefit from 2027-01       1,950.00
       offset for the award             1,800.00
       offset for other income            450.00
+    The policy's last day is 2051-05-31.
 
 It exits with 1 if the case is refused, 2 for a wrong option or an unreadable file, and 3 if the
 output couldn't be written.
@@ -138,8 +139,8 @@ Only tested:
   one at a time. That model also checks every other figure of a statement.
 - that a future month's benefit is what a statement finds due once that month is paid, on random
   cases
-- that the report shows each figure of the statement in its place, and marks just the rows that
-  the minimum raised, by examples and on random cases
+- that the report shows each figure of the statement in its place, and marks just the rows and
+  future steps that the minimum raised, by examples and on random cases
 - reading and writing JSON, the refusals' wording and the exit codes, by examples
 - that another project can add the library and call it, by a script
 

@@ -28,3 +28,4 @@ You keep of the lump sum           2,970.00
 Monthly benefit from 2027-01       1,950.00
   offset for the award             1,800.00
   offset for other income            450.00
+The policy's last day is 2051-05-31.

@@ -130,9 +130,9 @@ internal fn for_month(case: Case, month: YearMonth, portion: Amount) -> Benefit 
 
   policy = case.policy
   days = Period.of_month(month)
-  covered = policy.covers.overlap(days) else return Benefit {}
+  if policy.covers.overlap(days) is none { return Benefit {} }
 
-  full = money.nearest_share(policy.monthly_benefit, covered.days(), days.days())
+  full = policy.full_benefit(month)
   income_offset = offset_for_other_income(case, days)
   monthly_award_offset = offset_for_monthly_award(case, month)
   proof monthly_award_share_is_for_later_days(monthly_award_offset, case, month)

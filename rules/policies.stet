@@ -54,6 +54,18 @@ pub spec fn Policy.listed_share(self, kind: IncomeKind, cents: Int, part: Int, w
   if part > 0 and whole > 0 { cents * percent.units * part / (100_00 * whole) } else { 0 }
 }
 
+// Returns the benefit for those of a month's days that the policy covers, with nothing subtracted.
+pub fn Policy.full_benefit(self, month: YearMonth) -> Amount {
+  spec whole = Period.of_month(month)
+
+  claim result.units
+    == money.prorated(@monthly_benefit.units, @covers.days_shared_with(whole), whole.days())
+  claim result <= @monthly_benefit
+
+  days = Period.of_month(month)
+  money.nearest_share(@monthly_benefit, @covers.days_shared_with(days), days.days())
+}
+
 // Returns how much of the income is subtracted from the benefit for these days.
 pub fn Policy.offset(self, income: Income, days: Period) -> Amount {
   // It's the listed percentage of what came in for days that the policy covers too, rounded down.

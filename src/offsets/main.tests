@@ -251,6 +251,8 @@ test "sick pay that runs past the last paid month lowers the future benefit" wit
     expect steps(statement)
       == ["420.00 from 2027-01", "1250.00 from 2027-02", "1950.00 from 2027-03"]
     expect statement.future.map(offsets_of) == [(1800, 0, 2000), (1800, 0, 1150), (1800, 0, 450)]
+    expect run_case("", case_with_sick_pay()).lines().filter(line => line.contains("minimum"))
+      == ["Monthly benefit from 2027-01         420.00  raised to the minimum"]
   })
 }
 
@@ -273,6 +275,8 @@ test "known earnings take the place of expected ones, for just their own days" w
     expect steps(statement)
       == ["1795.17 from 2027-01", "1950.00 from 2027-02", "629.04 from 2027-03"]
     expect statement.future[0].income_offset == 604.83
+    expect run_case("", case_ending_in_march())
+      .ends_with("\nThe policy's last day is 2027-03-10.\n")
   })
 }
 

@@ -2,16 +2,21 @@
 
 must only panic explicitly
 
-import offsets { Amount, FutureBenefit, LaterPortion, Month, Settlement, Statement }
+import offsets { Amount, FutureBenefit, LaterPortion, Month, Policy, Settlement, Statement }
 import unicode
 
-pub fn text(statement: Statement) -> Text {
+const minimum_mark = "raised to the minimum"
+
+pub fn text(statement: Statement, policy: Policy) -> Text {
   var sections: List<Text> = [lump_sum_section(statement), months_section(statement.months)]
   if not statement.later_portions.is_empty() {
     sections.push(later_portions_section(statement.later_portions))
   }
 
-  sections.append([settlement_section(statement.settlement), future_section(statement.future)])
+  sections.append([
+    settlement_section(statement.settlement),
+    future_section(statement.future, policy),
+  ])
   sections.join("\n")
 }
 
@@ -44,20 +49,17 @@ fn months_section(months: [Month]) -> Text {
 
     var cells: List<Text> = ["{row.month}"]
     cells.append(amounts.map(written))
-    if is_raised_to_minimum(row) { cells.push("raised to the minimum") }
+    offsets = [benefit.income_offset, benefit.monthly_award_offset, benefit.lump_sum_offset]
+    if is_raised_to_minimum(benefit.full, offsets, benefit.due) { cells.push(minimum_mark) }
     rows.push(cells)
   }
 
   unicode.format_table(rows, [:left, :right, :right, :right, :right, :right, :right, :right])
 }
 
-// The row's own arithmetic would give less than is due, so it needs an explanation.
-fn is_raised_to_minimum(row: Month) -> Bool {
-  benefit = row.benefit
-  offsets = i128(benefit.income_offset.units)
-    + benefit.monthly_award_offset.units
-    + benefit.lump_sum_offset.units
-  benefit.full.units - offsets < benefit.due.units
+// The month's own arithmetic would give less than is due, so it needs an explanation.
+fn is_raised_to_minimum(full: Amount, offsets: [Amount; 3], due: Amount) -> Bool {
+  i128(full.units) - offsets[0].units - offsets[1].units - offsets[2].units < due.units
 }
 
 fn later_portions_section(portions: [LaterPortion]) -> Text {
@@ -85,35 +87,41 @@ fn settlement_section(settlement: Settlement) -> Text {
   totals(lines)
 }
 
-fn future_section(future: [FutureBenefit]) -> Text {
+fn future_section(future: [FutureBenefit], policy: Policy) -> Text {
   if future.is_empty() {
     return "The policy covers no later month, so there's no future benefit.\n"
   }
 
-  future.map(step_lines).join("\n")
+  // Without the last day, a final part month would read as a lasting cut.
+  future.map(step => step_lines(step, policy)).join("\n")
+    + "The policy's last day is {policy.covers.last_day}.\n"
 }
 
-fn step_lines(step: FutureBenefit) -> Text {
-  var lines: List<(Text, Amount)> = [
-    ("Monthly benefit from {step.from}", step.monthly),
-    ("  offset for the award", step.award_offset),
-  ]
+fn step_lines(step: FutureBenefit, policy: Policy) -> Text {
+  var heading = labeled("Monthly benefit from {step.from}", step.monthly)
+  offsets = [step.award_offset, step.lump_sum_offset, step.income_offset]
+  if is_raised_to_minimum(policy.full_benefit(step.from), offsets, step.monthly) {
+    heading.add("  {minimum_mark}")
+  }
 
+  var lines: List<(Text, Amount)> = [("  offset for the award", step.award_offset)]
   if step.lump_sum_offset > 0 {
     lines.push(("  offset for the lump sum", step.lump_sum_offset))
   }
 
   lines.push(("  offset for other income", step.income_offset))
-  totals(lines)
+  "{heading}\n{totals(lines)}"
 }
 
 fn totals(lines: [(Text, Amount)]) -> Text {
   var output = ""
-  for (label, amount) in lines {
-    output.add("{label.pad_end(30)} {written(amount).pad_start(12)}\n")
-  }
+  for (label, amount) in lines { output.add("{labeled(label, amount)}\n") }
 
   output
+}
+
+fn labeled(label: Str, amount: Amount) -> Text {
+  "{label.pad_end(30)} {written(amount).pad_start(12)}"
 }
 
 fn written(amount: Amount) -> Text { amount.text().with_commas() }

@@ -5,7 +5,7 @@ import ../../rules/samples
 
 // The report's lines, with single spaces between their words.
 fn lines_for(case: Case) -> List<Text> {
-  text(offsets.recalculate(case)).lines().map(line => line.words().list().join(" "))
+  text(offsets.recalculate(case), case.policy).lines().map(line => line.words().list().join(" "))
 }
 
 test "a month is marked only if the minimum raised it" {
@@ -16,6 +16,22 @@ test "a month is marked only if the minimum raised it" {
   case.policy.minimum = 2000.01
   expect lines_for(case)
     .has("2026-01 1,000.00 3,000.00 0.00 0.00 1,000.00 2,000.01 3,000.00 raised to the minimum")
+}
+
+test "a future benefit is marked only if the minimum raised it, even in a part month" {
+  var case = fixtures.case()
+  case.policy.minimum = 2000
+  expect lines_for(case).has("Monthly benefit from 2026-04 2,000.00")
+
+  case.policy.minimum = 2000.01
+  expect lines_for(case).has("Monthly benefit from 2026-04 2,000.01 raised to the minimum")
+
+  case.policy.covers = fixtures.period("2026-01-01", "2026-04-06")
+  case.policy.minimum = 400
+  expect lines_for(case).has("Monthly benefit from 2026-04 400.00")
+
+  case.policy.minimum = 400.01
+  expect lines_for(case).has("Monthly benefit from 2026-04 400.01 raised to the minimum")
 }
 
 test "each offset has its own column, and counts toward the mark" {
@@ -65,7 +81,7 @@ test "an underpayment and the end of the policy are both reported" {
 }
 
 // The lines that a statement's report should have, with no blank lines, padding or commas.
-fn expected_lines(statement: Statement) -> List<Text> {
+fn expected_lines(statement: Statement, policy: Policy) -> List<Text> {
   var lines: List<Text> = [
     "Lump sum {statement.lump_sum}",
     "less legal fees {statement.legal_fees}",
@@ -97,7 +113,12 @@ fn expected_lines(statement: Statement) -> List<Text> {
   lines.push("You keep of the lump sum {end.keep}")
 
   for step in statement.future {
-    lines.push("Monthly benefit from {step.from} {step.monthly}")
+    days = step.from.first_day().through(step.from.last_day())
+    covered = days.count(day => policy.covers.has(day))
+    full = Money.units((2 * policy.monthly_benefit.units * covered + days.size) / (2 * days.size))
+    adds_up = full - step.award_offset - step.lump_sum_offset - step.income_offset == step.monthly
+    mark = if adds_up { "" } else { " raised to the minimum" }
+    lines.push("Monthly benefit from {step.from} {step.monthly}{mark}")
     lines.push("offset for the award {step.award_offset}")
     if step.lump_sum_offset != 0 { lines.push("offset for the lump sum {step.lump_sum_offset}") }
     lines.push("offset for other income {step.income_offset}")
@@ -105,6 +126,8 @@ fn expected_lines(statement: Statement) -> List<Text> {
 
   if statement.future.is_empty() {
     lines.push("The policy covers no later month so there's no future benefit.")
+  } else {
+    lines.push("The policy's last day is {policy.covers.last_day}.")
   }
 
   lines
@@ -116,7 +139,7 @@ test "a report has each figure of its statement, in its place, and nothing else"
     for case in [samples.some_case(edit rng), samples.some_case_with_a_future(edit rng)] {
       statement = offsets.recalculate(case) catch _ { continue }
       printed = lines_for(case).filter(line => line != "").map(line => line.replace(",", ""))
-      expect printed == expected_lines(statement)
+      expect printed == expected_lines(statement, case.policy)
     }
   }
 }
