@@ -144,6 +144,7 @@ Only tested:
 - reading and writing JSON, the refusals' wording and the exit codes, by examples
 - that another project can add the library and call it, by a script
 
-The time taken grows with the number of months and future increases, times the number of incomes and
-increases. A script runs the longest case that dates allow, 120,000 months, with 480 incomes, which
-takes about a second.
+The time taken grows with the number of future increases and of months, up to the last that has a
+payment, a portion or other income, times the number of incomes and increases. A script runs the
+longest case that dates allow, 120,000 months with 480 incomes, once with every month paid and once
+with only the first. Each takes about a second.

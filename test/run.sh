@@ -38,6 +38,17 @@ expect_line '^You keep of the lump sum +0\.00$'
 "$PROGRAM" --json < case.json > out
 expect_line '"repay": 108048000\.00,'
 
+# The same case with only its first month paid, so that all the rest are in the future.
+sed -E 's/,\{"month": "[0-9-]+", "amount": 3000\}//g
+  s/\]\}$/], "expected_income": [{"kind": "earnings", "monthly": 620}]}/' case.json > unpaid.json
+"$PROGRAM" unpaid.json > out
+test "$(grep -Ec '^  [0-9]{4}-[0-9]{2} +900\.00$' out)" = 119999
+expect_line '^You repay +900\.00$'
+expect_line '^Monthly benefit from 0000-02 +1,790\.00$'
+expect_line '^Monthly benefit from 2000-01 +1,970\.00$'
+expect_line '^Monthly benefit from 2040-01 +1,790\.00$'
+expect_line "^The policy's last day is 9999-12-31\.$"
+
 # Output that can't be written mustn't look like success.
 if [ -w /dev/full ]; then
   code=0
