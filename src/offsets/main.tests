@@ -71,6 +71,16 @@ test "a case with no optional fields, and every field of its JSON" with scenario
   })
 }
 
+test "a statement that was saved without later portions can still be read" {
+  statement = offsets.recalculate(example_case())
+  saved = json.encode(statement)
+    .replace(`"later_portions":[],`, "")
+    .replace(`"lump_sum_offset":0.00,"income_offset"`, `"income_offset"`)
+  expect not saved.contains("later_portions")
+    and saved.count("lump_sum_offset") == statement.months.size
+  expect json.decode_strict<Statement>(saved) == statement
+}
+
 // A default or a second value would silently change what the claimant owes.
 test "a field that's missing or repeated is refused" with scenarios {
   with_tool(() => {
