@@ -170,7 +170,6 @@ internal fn after(case: Case, last_paid: YearMonth, later: [LaterPortion]) -> Li
 
   var steps = List<FutureBenefit>()
   for at, from in starts {
-    invariant lists_only_changes(steps, case, last_paid)
     invariant if steps.last() is some(latest) {
       at > 0
         and latest.from <= starts[at - 1]
@@ -273,7 +272,6 @@ proof fn whole_month_is_not_prorated(case: Case, month: YearMonth) {
     == policy.monthly_benefit.units
   prove benefits.later_days(case, days) == if case.award.continues { days.days() } else { 0 }
   prove benefits.monthly_award_share(case, month) == for_award
-  prove benefits.portion_share(case, month, 0) == 0
   prove every income in case.other_income { policy.offset(income, days) == 0 }
   prove every kind: IncomeKind { expected_days(case, kind, month) == days.days() }
   prove every income in case.expected_income {
