@@ -2,10 +2,7 @@
 
 ## Open questions about the spec
 
-1. **May a promise be a cent out when expected income counts for only part of a month?** Its offset
-   is rounded once, but what really comes in is whole cents. Of 900.00 a month, 21 days of January
-   are 609.677..., which is offset by 304.83 at 50%. Listed later as 609.67 it's the same, but as
-   609.68 it's 304.84. Here that isn't taken as "my income is as I said" in rule 7.
+None.
 
 ## Rules that must always hold
 
@@ -22,12 +19,21 @@
    in my settlement and from my future benefit.
 7. A future month is promised just what a statement finds due once it's paid, if my income is as I
    said.
+8. My repayments, what's withheld and what's left, less any excess that's owed back to me, add up to
+   my overpayment, to the cent. Nothing is recovered twice.
+9. Withholding never sends me less than the minimum, or takes more than the month's limit.
+10. If I'm paid as planned and my income is as I said, a later statement's balance is just what the
+    plan showed after that month.
 
 ## Other rules
 
 - Income is earned evenly over the days that it covers.
 - An `other_income` takes the place of expected income of its kind even if its amount is 0, so a
   job that's known to stop can be listed as 0 from then on.
+- Expected income that counts for only part of a month has its offset rounded once, so the promise
+  may be a cent from the later statement. Of 900.00 a month, 21 days of January are 609.677...,
+  which is offset by 304.83 at 50%. Listed later as 609.68, it's offset by 304.84. That isn't "my
+  income is as I said" in rules 7 and 10.
 - Offsets are set against the month's benefit as a whole, so one day's income can take more than
   that day's benefit.
 - Each offset is rounded down for each month, so a fraction of a cent stays with the claimant.
@@ -54,3 +60,12 @@
   month, so at the minimum, a later increase in the award isn't shown.
 - The report's mark on a future step is for its first month too. If there's no future benefit, the
   report says so, and doesn't give the policy's last day.
+- A repayment of 0 is still a repayment, so it's listed, and the statement has a `recovery`.
+- Withholding from a month that the policy covers only in part has the whole limit, and leaves the
+  whole minimum.
+- A `by` that's before withholding begins can recover nothing, so it's refused unless the balance
+  is 0. One that's after the policy ends has just the policy's months.
+- Each statement works out the limit for `by` afresh, from its own balance and future.
+- The report lists repayments earliest first, and those of one day as the case lists them.
+- The report says what withholding won't recover only if the case has `withholding`.
+- If the later portions total more than 0, the report gives that total under what's kept.
