@@ -76,7 +76,7 @@ payments. **Arrears are settled only if their months are listed.**
 `repay` is all that the insurer overpaid. `repay_from_lump_sum` is the part that the lump sum
 caused. The rest may come from earnings that weren't subtracted, or from the award's later monthly
 payments. `keep` is the lump sum, less the legal fees and `repay_from_lump_sum`, so it includes
-the later portions.
+the later portions. The report gives their total under it, as "for months not paid yet".
 
 [NOTES.md](NOTES.md) has the rules for rounding and part months, and the open questions.
 

@@ -238,6 +238,9 @@ test "the lump sum's last month isn't paid yet" with scenarios {
     printed = run_case("", case)
     expect printed.contains("3,750.00\n\nPortions for months not paid yet\n  2026-12 ")
     expect printed.contains("\n  offset for the lump sum          1,350.00\n")
+    expect printed.contains(
+      "\nYou keep of the lump sum           4,320.00\n  for months not paid yet          1,350.00\n"
+    )
   })
 }
 

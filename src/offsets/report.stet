@@ -2,7 +2,7 @@
 
 must only panic explicitly
 
-import offsets { Amount, FutureBenefit, LaterPortion, Month, Policy, Settlement, Statement }
+import offsets { Amount, FutureBenefit, LaterPortion, Money, Month, Policy, Statement }
 import unicode
 
 const minimum_mark = "raised to the minimum"
@@ -13,10 +13,7 @@ pub fn text(statement: Statement, policy: Policy) -> Text {
     sections.push(later_portions_section(statement.later_portions))
   }
 
-  sections.append([
-    settlement_section(statement.settlement),
-    future_section(statement.future, policy),
-  ])
+  sections.append([settlement_section(statement), future_section(statement.future, policy)])
   sections.join("\n")
 }
 
@@ -67,7 +64,8 @@ fn later_portions_section(portions: [LaterPortion]) -> Text {
     + totals(portions.map(later => ("  {later.month}", later.portion)))
 }
 
-fn settlement_section(settlement: Settlement) -> Text {
+fn settlement_section(statement: Statement) -> Text {
+  settlement = statement.settlement
   var lines: List<(Text, Amount)> = [
     ("The insurer paid", settlement.paid),
     ("You were due", settlement.due),
@@ -84,7 +82,14 @@ fn settlement_section(settlement: Settlement) -> Text {
   }
 
   lines.push(("You keep of the lump sum", settlement.keep))
+  not_paid_yet = total_of(statement.later_portions)
+  if not_paid_yet > 0 { lines.push(("  for months not paid yet", not_paid_yet)) }
   totals(lines)
+}
+
+fn total_of(portions: [LaterPortion]) -> Amount {
+  cents = portions.sum(later => i128(later.portion.units))
+  Money.units(Int.of(cents) else panic("the portions are parts of one lump sum"))
 }
 
 fn future_section(future: [FutureBenefit], policy: Policy) -> Text {

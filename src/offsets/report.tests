@@ -80,6 +80,16 @@ test "an underpayment and the end of the policy are both reported" {
   expect lines.last() == "The policy covers no later month, so there's no future benefit."
 }
 
+test "what's kept for months not paid yet is shown only if it's more than 0" {
+  var case = fixtures.case()
+  case.payments.truncate(1)
+  expect lines_for(case).has("for months not paid yet 2,000.00")
+
+  case.award.legal_fees = case.award.lump_sum
+  expect lines_for(case).has("2026-02 0.00")
+  expect not lines_for(case).any(line => line.starts_with("for months not paid yet"))
+}
+
 // The lines that a statement's report should have, with no blank lines, padding or commas.
 fn expected_lines(statement: Statement, policy: Policy) -> List<Text> {
   var lines: List<Text> = [
@@ -111,6 +121,8 @@ fn expected_lines(statement: Statement, policy: Policy) -> List<Text> {
 
   if end.paid < end.due { lines.push("The insurer owes you {end.owed_to_claimant}") }
   lines.push("You keep of the lump sum {end.keep}")
+  not_paid_yet = statement.spread - statement.months.sum(row => row.portion)
+  if not_paid_yet != 0 { lines.push("for months not paid yet {not_paid_yet}") }
 
   for step in statement.future {
     days = step.from.first_day().through(step.from.last_day())
