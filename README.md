@@ -49,7 +49,7 @@ its `first_day` and its `last_day`. An unknown field is refused.
 | `policy.monthly_benefit`, `.minimum` | A month's benefit before offsets, and the least that it may be after them |
 | `policy.subtracts` | The kinds of income that may be subtracted, each with its percentage |
 | `policy.exempt_increases` | The reasons for which an increase in the award isn't subtracted |
-| `payments` | What the insurer paid, by the month that it was for |
+| `payments` | What the insurer really sent, by the month that it was for |
 | `other_income` (optional) | Part-time earnings and any other income, with the days that each amount covers, past or future |
 | `award.kind`, `.covers`, `.lump_sum` | The backdated award. The lump sum is the amount before legal fees |
 | `award.legal_fees` (optional) | What the claimant's lawyer got |
@@ -57,6 +57,7 @@ its `first_day` and its `last_day`. An unknown field is refused.
 | `award.increases` (optional) | What's added to that, from which month, and why |
 | `award.continues` | Whether it goes on being paid monthly after the lump sum's last day |
 | `expected_income` (optional) | Other income in each future month. It counts only for the days that no `other_income` of its kind covers, and never in a row, so list it there once its month is paid |
+| `repayments` (optional) | What the claimant has sent back, each with a `day` and an `amount`. All count, whatever their day |
 
 The kinds of income are `earnings`, `public_disability`, `public_pension`, `dependents_benefit`,
 `workers_compensation`, `veterans_benefit`, `unemployment`, `sick_pay`, `employer_pension`,
@@ -78,7 +79,16 @@ caused. The rest may come from earnings that weren't subtracted, or from the awa
 payments. `keep` is the lump sum, less the legal fees and `repay_from_lump_sum`, so it includes
 the later portions. The report gives their total under it, as "for months not paid yet".
 
-[NOTES.md](NOTES.md) has the rules for rounding and part months, and the open questions.
+## Recovering the overpayment
+
+A case with a repayment has a `recovery` in its statement. Its `repaid` is the repayments' total,
+and its `balance` is `repay` less that, or 0. Anything repaid beyond `repay` is added to
+`owed_to_claimant`. Repayments change neither `repay`, `repay_from_lump_sum` nor `keep`.
+
+**Money that was already withheld is never listed as a repayment.** A payment is what the insurer
+really sent, so that money shows as a smaller payment, and would otherwise count twice.
+
+[NOTES.md](NOTES.md) has the rules for rounding and part months.
 
 ## What's proved, and what's tested
 

@@ -10,6 +10,7 @@ import ./rules/futures
 import ./rules/money
 import ./rules/periods
 import ./rules/policies
+import ./rules/recoveries
 import ./rules/refusals
 import ./rules/statements
 
@@ -21,6 +22,7 @@ pub type Case = cases.Case
 pub type Policy = policies.Policy
 pub type Percent = policies.Percent
 pub type Payment = cases.Payment
+pub type Repayment = cases.Repayment
 pub type Income = policies.Income
 pub type IncomeKind = policies.IncomeKind
 pub type ExpectedIncome = cases.ExpectedIncome
@@ -34,6 +36,7 @@ pub type LaterPortion = futures.LaterPortion
 pub type Benefit = benefits.Benefit
 pub type Settlement = statements.Settlement
 pub type FutureBenefit = futures.FutureBenefit
+pub type Recovery = recoveries.Recovery
 pub type Refusal = refusals.Refusal
 
 // Works out what to repay, what to keep and the future benefit, or fails with a Refusal.

@@ -3,7 +3,7 @@
 must only panic explicitly
 
 import json { Json }
-import time { YearMonth }
+import time { Date, YearMonth }
 import ./awards { Award }
 import ./money { Amount }
 import ./periods { Period }
@@ -16,14 +16,18 @@ pub data Case {
   other_income: List<Income> = [],  // part-time earnings, and anything else but the award
   award: Award,
   expected_income: List<ExpectedIncome> = [],  // for future days that no other_income covers
+  repayments: List<Repayment> = [],
 }
 
 pub Case is Json
 
-// What the insurer paid for a month, whenever it was sent.
+// What the insurer really sent for a month, whenever it was sent.
 pub data Payment { month: YearMonth, amount: Amount }
 
 pub data ExpectedIncome { kind: IncomeKind, monthly: Amount }
+
+// What the claimant has sent back. Money that was withheld is a smaller payment instead.
+pub data Repayment { day: Date, amount: Amount }
 
 // Whether the month has a payment, or the lump sum's first or last day.
 pub spec fn Case.mentions(self, month: YearMonth) -> Bool {
@@ -71,6 +75,8 @@ pub spec fn Case.cents_paid_for(self, month: YearMonth) -> Int {
   @payments.sum(payment => if payment.month == month { payment.amount.units } else { 0 })
 }
 
+pub spec fn Case.cents_repaid(self) -> Int { @repayments.sum(repayment => repayment.amount.units) }
+
 // A future month may subtract both sorts of income, so they have to fit in 64-bit cents together.
 pub spec fn Case.incomes_fit(self) -> Bool {
   @other_income.sum(income => income.amount.units)
@@ -78,12 +84,13 @@ pub spec fn Case.incomes_fit(self) -> Bool {
     <= Int.max_value()
 }
 
-// Each total that a statement over these months may need fits in 64-bit cents.
+// Each total that a statement over these months may need fits in 64-bit cents. The insurer may owe
+// every month's benefit and every repayment.
 pub spec fn Case.totals_fit(self, months: [YearMonth]) -> Bool {
   most = Int.max_value()
   @payments.sum(payment => payment.amount.units) <= most
     and @incomes_fit()
-    and @policy.monthly_benefit.units * months.size <= most
+    and @policy.monthly_benefit.units * months.size + @cents_repaid() <= most
     and @award.rates_fit()
     and @award.total_exemption(@policy, months) <= most
 }

@@ -2,7 +2,7 @@
 
 import time { Date, YearMonth }
 import ./awards { Award }
-import ./cases { Case, Payment }
+import ./cases { Case, Payment, Repayment }
 import ./money { Amount }
 import ./periods { Period }
 import ./policies { Policy }
@@ -39,6 +39,8 @@ pub fn award() -> Award {
 pub fn payments(first: Str, last: Str, amount: Amount) -> List<Payment> {
   month(first).through(month(last)).map(paid_for => Payment { month: paid_for, amount })
 }
+
+pub fn repayment(on: Str, amount: Amount) -> Repayment { Repayment { day: day(on), amount } }
 
 // The insurer paid in full for the quarter that the lump sum covers.
 pub fn case() -> Case {

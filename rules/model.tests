@@ -9,6 +9,7 @@ import ./futures { FutureBenefit, LaterPortion }
 import ./money { Amount, Money }
 import ./periods { Period }
 import ./policies { IncomeKind }
+import ./recoveries { Recovery }
 import ./refusals { Refusal }
 import ./samples
 import ./statements { Month, Settlement, Statement }
@@ -85,12 +86,14 @@ fn model(case: Case) -> Statement {
     .filled_by(months.size, at => LaterPortion { month: months[at], portion: amount(portions[at]) })
     .filter(it => it.month > last_paid and days_of(it.month).any(day => is_in(day, award.covers)))
 
+  settlement = model_settlement(case, rows)
   Statement {
     lump_sum: award.lump_sum,
     legal_fees: award.legal_fees,
     exempt_increases: amount(exempt),
     spread: amount(rest),
-    settlement: model_settlement(case, rows),
+    recovery: model_recovery(case, settlement.repay.units),
+    settlement,
     months: rows,
     future: model_future(case, last_paid, later_portions),
     later_portions,
@@ -139,12 +142,13 @@ fn model_settlement(case: Case, rows: [Month]) -> Settlement {
   due = rows.sum(row => row.benefit.due.units)
   lost = rows.sum(row => row.benefit.due_without_lump_sum.units) - due
   from_lump_sum = (paid - due).clamp(0, lost)
+  excess = max(case.repayments.sum(it => it.amount.units) - max(paid - due, 0), 0)
   Settlement {
     paid: amount(paid),
     due: amount(due),
     repay: amount(max(paid - due, 0)),
     repay_from_lump_sum: amount(from_lump_sum),
-    owed_to_claimant: amount(max(due - paid, 0)),
+    owed_to_claimant: amount(max(due - paid, 0) + excess),
     keep: amount(case.award.lump_sum.units - case.award.legal_fees.units - from_lump_sum),
   }
 }
@@ -186,6 +190,13 @@ fn model_future(case: Case, last_paid: YearMonth, later: [LaterPortion]) -> List
   steps
 }
 
+fn model_recovery(case: Case, repay: Int) -> Recovery? {
+  if case.repayments.is_empty() { return none }
+  repaid = case.repayments.sum(it => it.amount.units)
+  balance = max(repay - repaid, 0)
+  Recovery { repaid: amount(repaid), balance: amount(balance), left: amount(balance) }
+}
+
 fn compare(case: Case) {
   expected = model(case) catch refusal {
     expect statements.recalculate(case) fails refusal
@@ -203,6 +214,11 @@ test "statements agree with a model that counts each day" (seed: u32) {
 test "they agree with it through years of later increases" (seed: u32) {
   var rng = random.new(seed)
   for _ in 0..10 { compare(samples.some_case_with_a_future(edit rng)) }
+}
+
+test "they agree with it on how the overpayment is recovered" (seed: u32) {
+  var rng = random.new(seed)
+  for _ in 0..10 { compare(samples.some_case_with_a_recovery(edit rng)) }
 }
 
 test "a case of any size is recalculated or refused, and never panics" (case: Case) {

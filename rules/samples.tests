@@ -3,7 +3,7 @@
 import random
 import time { Date, YearMonth }
 import ./awards { Award, Increase }
-import ./cases { Case, ExpectedIncome, Payment }
+import ./cases { Case, ExpectedIncome, Payment, Repayment }
 import ./money { Amount, Money }
 import ./periods { Period }
 import ./policies { Income, IncomeKind, IncreaseReason, Percent, Policy }
@@ -137,4 +137,21 @@ pub fn some_case_with_a_future(edit rng: random.Rng) -> Case {
 
 fn some_later_day(edit rng: random.Rng) -> Date {
   Date { year: 2028, month: 9, day: 1 }.plus_days(rng.below(1000)) else panic("it's in range")
+}
+
+// The claimant may have repaid some of the overpayment, or too much.
+pub fn some_case_with_a_recovery(edit rng: random.Rng) -> Case {
+  var case = if rng.below(4) == 0 { some_case(edit rng) } else { some_case_with_a_future(edit rng) }
+
+  // Few cases would be overpaid otherwise.
+  if rng.below(4) > 0 {
+    for edit payment in case.payments { payment.amount += case.policy.monthly_benefit }
+  }
+
+  case.repayments = List.filled_by(rng.below(4), _ => Repayment {
+    day: some_day(edit rng),
+    amount: some_amount(edit rng, 3000),
+  })
+
+  case
 }

@@ -9,6 +9,7 @@ import ./cases { Case }
 import ./futures { FutureBenefit, LaterPortion }
 import ./money { Amount, Money }
 import ./periods { Period }
+import ./recoveries { Recovery }
 import ./refusals { Refusal }
 
 pub data Statement {
@@ -20,6 +21,7 @@ pub data Statement {
   later_portions: List<LaterPortion> = [],  // for the lump sum's months after that, in order
   settlement: Settlement,
   future: List<FutureBenefit>,  // in order, and empty if the policy has ended
+  recovery: Recovery? = none,   // only if the case has a repayment
 }
 
 pub Statement is Json
@@ -29,9 +31,9 @@ pub data Month { month: YearMonth, portion: Amount, benefit: Benefit, paid: Amou
 pub data Settlement {
   paid: Amount,
   due: Amount,
-  repay: Amount,                // all that the claimant owes the insurer
+  repay: Amount,                // all that the insurer overpaid, before any repayments
   repay_from_lump_sum: Amount,  // the part of `repay` that the lump sum caused
-  owed_to_claimant: Amount,     // if the insurer paid too little, even after the offsets
+  owed_to_claimant: Amount,     // what the insurer paid too little, or was repaid too much
   keep: Amount,                 // the lump sum, less the legal fees and `repay_from_lump_sum`
 }
 
@@ -152,7 +154,9 @@ pub fn recalculate(case: Case) -> Statement uses nothing {
     result.months.sum(row => row.paid.units) == case.payments.sum(payment => payment.amount.units)
   }
 
-  claim if succeeds { is_settled(result.settlement, result.months) }
+  claim if succeeds {
+    is_settled(result.settlement, result.months, case.cents_repaid())
+  }
 
   // All of the lump sum goes to the lawyer, the insurer or the claimant, who keeps the increases.
   claim if succeeds {
@@ -182,12 +186,16 @@ pub fn recalculate(case: Case) -> Statement uses nothing {
   prove months.sum(row => row.portion.units)
     == spread.portions[..paid.size].sum(portion => portion.units)
 
+  repaid = money.total(case.repayments.map(repayment => repayment.amount))
+  settlement = settle(months, case.award.lump_sum - case.award.legal_fees, repaid)
+
   Statement {
     lump_sum: case.award.lump_sum,
     legal_fees: case.award.legal_fees,
     exempt_increases: spread.exempt_increases,
     spread: money.total(spread.portions),
-    settlement: settle(months, case.award.lump_sum - case.award.legal_fees),
+    recovery: recoveries.plan(case, settlement.repay, repaid),
+    settlement,
     months,
     future: futures.after(case, last_row, later_portions),
     later_portions,
@@ -236,13 +244,16 @@ pub spec fn is_justified(refusal: Refusal, case: Case, months: [YearMonth]) -> B
   }
 }
 
-// Afterward the claimant has had just what was due, and money has only gone one way.
-pub spec fn is_settled(settlement: Settlement, months: [Month]) -> Bool {
+// Afterward the claimant has had just what was due, and money has only gone one way, apart from
+// the return of what was repaid beyond `repay`.
+pub spec fn is_settled(settlement: Settlement, months: [Month], repaid: Int) -> Bool {
+  arrears = settlement.owed_to_claimant.units - max(repaid - settlement.repay.units, 0)
   taken_away = months.sum(row => row.benefit.due_without_lump_sum.units - row.benefit.due.units)
   settlement.paid.units == months.sum(row => row.paid.units)
     and settlement.due.units == months.sum(row => row.benefit.due.units)
-    and settlement.paid - settlement.repay + settlement.owed_to_claimant == settlement.due
-    and (settlement.repay == 0 or settlement.owed_to_claimant == 0)
+    and settlement.paid.units - settlement.repay.units + arrears == settlement.due.units
+    and arrears >= 0
+    and (settlement.repay == 0 or arrears == 0)
     and settlement.repay <= settlement.paid
     and settlement.repay_from_lump_sum.units == min(settlement.repay.units, taken_away)
 }
@@ -250,16 +261,18 @@ pub spec fn is_settled(settlement: Settlement, months: [Month]) -> Bool {
 fn Month.lost_to_lump_sum(self) -> Money { @benefit.due_without_lump_sum - @benefit.due }
 
 // `received` is the lump sum less the legal fees.
-fn settle(months: [Month], received: Amount) -> Settlement {
+fn settle(months: [Month], received: Amount, repaid: Amount) -> Settlement {
   proved require every row in months { 0 <= row.lost_to_lump_sum() <= row.portion }
   proved require months.sum(row => row.portion.units) <= received.units
   claim if fails {
     fails Refusal.too_large
-      and max(months.sum(row => row.paid.units), months.sum(row => row.benefit.due.units))
-        > Int.max_value()
+      and max(
+        months.sum(row => row.paid.units),
+        months.sum(row => row.benefit.due.units) + repaid.units,
+      ) > Int.max_value()
   }
 
-  claim if succeeds { is_settled(result, months) }
+  claim if succeeds { is_settled(result, months, repaid.units) }
   claim if succeeds { result.repay_from_lump_sum + result.keep == received }
   claim if succeeds {
     result.repay_from_lump_sum.units <= months.sum(row => row.portion.units)
@@ -277,7 +290,7 @@ fn settle(months: [Month], received: Amount) -> Settlement {
     due,
     repay,
     repay_from_lump_sum,
-    owed_to_claimant: max(due - paid, 0),
+    owed_to_claimant: money.total([max(due - paid, 0), max(repaid - repay, 0)]),
     keep: received - repay_from_lump_sum,
   }
 }

@@ -2,7 +2,7 @@ import random
 import time { Date }
 import ./awards { Increase }
 import ./cases { ExpectedIncome }
-import ./fixtures { payments, period }
+import ./fixtures { payments, period, repayment }
 import ./policies { Income, IncomeKind }
 import ./samples
 
@@ -90,6 +90,15 @@ test "an insurer that held back too much owes the difference" {
   }
 }
 
+test "what's repaid to an insurer that paid too little is owed back too" {
+  var case = fixtures.case()
+  case.payments = payments("2026-01", "2026-03", 1500)
+  case.repayments = [repayment("1999-01-01", 100), repayment("9999-12-31", 20)]
+  statement = recalculate(case)
+  expect (statement.settlement.repay, statement.settlement.owed_to_claimant) == (0, 1620)
+  expect (statement.recovery?.repaid, statement.recovery?.balance) == (120, 0)
+}
+
 test "an overpayment with another cause isn't charged to the lump sum" {
   var case = fixtures.case()
   case.payments = payments("2026-01", "2026-04", 3000)
@@ -113,6 +122,8 @@ type Total =
   | future_income
   | award_rate
   | exempt_increases
+  | repayments
+  | owed_to_claimant
 
 // A case in which this total comes to `cents` more than the largest amount.
 fn case_at_limit(total: Total, cents: Int) -> Case {
@@ -152,6 +163,14 @@ fn case_at_limit(total: Total, cents: Int) -> Case {
           }
         }
       )
+    }
+    :repayments => {
+      case.payments = payments("2026-01", "2026-02", 3000)
+      case.repayments = halves.map(amount => repayment("2026-03-01", amount))
+    }
+    :owed_to_claimant => {
+      case.payments = payments("2026-01", "2026-02", 1000)  // 1,500 a month was due
+      case.repayments = [repayment("2026-03-01", largest - 1000 + Money.units(cents))]
     }
   }
 

@@ -32,7 +32,7 @@ fn main() -> u8 {
   output = if options.is_json {
     json.pretty(json.encode(statement)) + "\n"
   } else {
-    report.text(statement, case.policy)
+    report.text(statement, case)
   }
 
   io.write_stdout(output) catch e {

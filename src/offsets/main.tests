@@ -1,7 +1,7 @@
 // These tests run the real main on a simulated machine.
-import offsets { Amount, Award, FutureBenefit, Income, Statement }
+import offsets { Amount, Award, FutureBenefit, Income, Recovery, Statement }
 import server/scenarios { CommandResult, run_command }
-import ../../rules/fixtures { payments, period }
+import ../../rules/fixtures { payments, period, repayment }
 
 const example: [u8] = embed "../../examples/programmer.json"
 const example_statement: [u8] = embed "../../examples/programmer.txt"
@@ -290,6 +290,76 @@ test "known earnings take the place of expected ones, for just their own days" w
     expect statement.future[0].income_offset == 604.83
     expect run_case("", case_ending_in_march())
       .ends_with("\nThe policy's last day is 2027-03-10.\n")
+  })
+}
+
+fn recovery_for(case: Case) -> Recovery {
+  statement_for(case).recovery else panic("it has a recovery")
+}
+
+fn case_repaid_in_full() -> Case {
+  repayments = [repayment("2027-02-01", 6200), repayment("2027-01-15", 10_000)]
+  Case { ..example_case(), repayments }
+}
+
+test "repayments clear the balance, and any excess is owed back" with scenarios {
+  var case = case_repaid_in_full()
+  with_tool(() => {
+    expect statement_for(case) == Statement {
+      ..statement_for(example_case()),
+      recovery: Recovery { repaid: 16_200, balance: 0, left: 0 },
+    }
+
+    expect run_case("", case).contains("""
+      You repay                         16,200.00
+      Repaid on 2027-01-15              10,000.00
+      Repaid on 2027-02-01               6,200.00
+      Still to repay                         0.00
+      You keep of the lump sum           2,970.00
+      """)
+
+    case.repayments[0].amount = 7000
+    end = statement_for(case).settlement
+    expect (end.repay, end.keep, end.owed_to_claimant) == (16_200, 2970, 800)
+    expect recovery_for(case).balance == 0
+  })
+}
+
+fn case_repaid_in_part() -> Case {
+  Case { ..example_case(), repayments: [repayment("2027-01-15", 10_000)] }
+}
+
+test "without withholding, the whole balance is left" with scenarios {
+  with_tool(() => {
+    expect recovery_for(case_repaid_in_part())
+      == Recovery { repaid: 10_000, balance: 6200, left: 6200 }
+    expect run_case("", case_repaid_in_part()).ends_with("\nThe policy's last day is 2051-05-31.\n")
+  })
+}
+
+// Runs the example with another field, which is given as JSON.
+fn run_with(field: Str, options: Str = "") -> CommandResult {
+  run_command(options, input: example_text().replace(`"payments"`, "{field}, \"payments\""))
+}
+
+fn refusal(message: Str) -> CommandResult {
+  CommandResult { exit_code: 1, stderr: "offsets: {message}\n" }
+}
+
+test "an empty list of repayments changes nothing" with scenarios {
+  with_tool(() => {
+    options = each("", "--json")
+    expect run_with(`"repayments": []`, options) == run_command(options, input: example_text())
+  })
+}
+
+test "a mistake in a repayment is refused" with scenarios {
+  with_tool(() => {
+    expect run_with(`"repayments": [{"day": "2027-01-15", "amount": -1}]`)
+      == refusal(`"repayments[0].amount": can't be negative`)
+    expect run_with(`"repayments": [{"day": "2027-02-30", "amount": 1}]`)
+      == refusal(`"repayments[0].day": must be a date, such as 2026-01-02`)
+    expect run_with(`"repayments": [{"amount": 1}]`) == refusal(`"repayments[0].day": is needed`)
   })
 }
 

@@ -2,18 +2,23 @@
 
 must only panic explicitly
 
-import offsets { Amount, FutureBenefit, LaterPortion, Money, Month, Policy, Statement }
+import offsets {
+  Amount, Case, FutureBenefit, LaterPortion, Money, Month, Policy, Repayment, Statement,
+}
 import unicode
 
 const minimum_mark = "raised to the minimum"
 
-pub fn text(statement: Statement, policy: Policy) -> Text {
+pub fn text(statement: Statement, case: Case) -> Text {
   var sections: List<Text> = [lump_sum_section(statement), months_section(statement.months)]
   if not statement.later_portions.is_empty() {
     sections.push(later_portions_section(statement.later_portions))
   }
 
-  sections.append([settlement_section(statement), future_section(statement.future, policy)])
+  sections.append([
+    settlement_section(statement, case.repayments),
+    future_section(statement.future, case.policy),
+  ])
   sections.join("\n")
 }
 
@@ -64,7 +69,7 @@ fn later_portions_section(portions: [LaterPortion]) -> Text {
     + totals(portions.map(later => ("  {later.month}", later.portion)))
 }
 
-fn settlement_section(statement: Statement) -> Text {
+fn settlement_section(statement: Statement, repayments: [Repayment]) -> Text {
   settlement = statement.settlement
   var lines: List<(Text, Amount)> = [
     ("The insurer paid", settlement.paid),
@@ -75,6 +80,14 @@ fn settlement_section(statement: Statement) -> Text {
   if settlement.repay_from_lump_sum < settlement.repay {
     lines.push(("  out of the lump sum", settlement.repay_from_lump_sum))
     lines.push(("  out of other money", settlement.repay - settlement.repay_from_lump_sum))
+  }
+
+  if statement.recovery is some(recovery) {
+    for repayment in repayments.sorted_by(it => it.day) {
+      lines.push(("Repaid on {repayment.day}", repayment.amount))
+    }
+
+    lines.push(("Still to repay", recovery.balance))
   }
 
   if settlement.owed_to_claimant > 0 {

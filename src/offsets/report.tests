@@ -1,11 +1,11 @@
 import offsets { Case, Income, Money }
 import random
-import ../../rules/fixtures
+import ../../rules/fixtures { repayment }
 import ../../rules/samples
 
 // The report's lines, with single spaces between their words.
 fn lines_for(case: Case) -> List<Text> {
-  text(offsets.recalculate(case), case.policy).lines().map(line => line.words().list().join(" "))
+  text(offsets.recalculate(case), case).lines().map(line => line.words().list().join(" "))
 }
 
 test "a month is marked only if the minimum raised it" {
@@ -71,6 +71,25 @@ test "a repayment that the lump sum didn't cause is shown apart" {
   expect lines.has("out of other money 1,000.00")
 }
 
+test "repayments follow the parts of what's to repay, earliest first and ties as listed" {
+  var case = fixtures.case()
+  case.payments = fixtures.payments("2026-01", "2026-04", 3000)
+  case.repayments = [
+    repayment("2026-06-01", 3000),
+    repayment("2026-06-01", 0),
+    repayment("2026-05-31", 1500),
+  ]
+  expect lines_for(case).join("\n").contains("""
+    out of other money 1,000.00
+    Repaid on 2026-05-31 1,500.00
+    Repaid on 2026-06-01 3,000.00
+    Repaid on 2026-06-01 0.00
+    Still to repay 0.00
+    The insurer owes you 500.00
+    You keep of the lump sum 0.00
+    """)
+}
+
 test "an underpayment and the end of the policy are both reported" {
   var case = fixtures.case()
   case.payments = fixtures.payments("2026-01", "2026-03", 0)
@@ -91,7 +110,8 @@ test "what's kept for months not paid yet is shown only if it's more than 0" {
 }
 
 // The lines that a statement's report should have, with no blank lines, padding or commas.
-fn expected_lines(statement: Statement, policy: Policy) -> List<Text> {
+fn expected_lines(statement: Statement, case: Case) -> List<Text> {
+  policy = case.policy
   var lines: List<Text> = [
     "Lump sum {statement.lump_sum}",
     "less legal fees {statement.legal_fees}",
@@ -119,7 +139,17 @@ fn expected_lines(statement: Statement, policy: Policy) -> List<Text> {
     lines.push("out of other money {end.repay - end.repay_from_lump_sum}")
   }
 
-  if end.paid < end.due { lines.push("The insurer owes you {end.owed_to_claimant}") }
+  for day in Set.of(case.repayments.map(it => it.day)).keys().sorted() {
+    for it in case.repayments.filter(it => it.day == day) {
+      lines.push("Repaid on {day} {it.amount}")
+    }
+  }
+
+  if statement.recovery is some(recovery) { lines.push("Still to repay {recovery.balance}") }
+  if end.paid - case.repayments.sum(it => it.amount) < end.due {
+    lines.push("The insurer owes you {end.owed_to_claimant}")
+  }
+
   lines.push("You keep of the lump sum {end.keep}")
   not_paid_yet = statement.spread - statement.months.sum(row => row.portion)
   if not_paid_yet != 0 { lines.push("for months not paid yet {not_paid_yet}") }
@@ -148,10 +178,14 @@ fn expected_lines(statement: Statement, policy: Policy) -> List<Text> {
 test "a report has each figure of its statement, in its place, and nothing else" (seed: u32) {
   var rng = random.new(seed)
   for _ in 0..5 {
-    for case in [samples.some_case(edit rng), samples.some_case_with_a_future(edit rng)] {
+    for case in [
+      samples.some_case(edit rng),
+      samples.some_case_with_a_future(edit rng),
+      samples.some_case_with_a_recovery(edit rng),
+    ] {
       statement = offsets.recalculate(case) catch _ { continue }
       printed = lines_for(case).filter(line => line != "").map(line => line.replace(",", ""))
-      expect printed == expected_lines(statement, case.policy)
+      expect printed == expected_lines(statement, case)
     }
   }
 }
