@@ -58,6 +58,7 @@ its `first_day` and its `last_day`. An unknown field is refused.
 | `award.continues` | Whether it goes on being paid monthly after the lump sum's last day |
 | `expected_income` (optional) | Other income in each future month. It counts only for the days that no `other_income` of its kind covers, and never in a row, so list it there once its month is paid |
 | `repayments` (optional) | What the claimant has sent back, each with a `day` and an `amount`. All count, whatever their day |
+| `withholding` (optional) | How to recover the rest from future benefits, as [below](#recovering-the-overpayment) |
 
 The kinds of income are `earnings`, `public_disability`, `public_pension`, `dependents_benefit`,
 `workers_compensation`, `veterans_benefit`, `unemployment`, `sick_pay`, `employer_pension`,
@@ -81,12 +82,27 @@ the later portions. The report gives their total under it, as "for months not pa
 
 ## Recovering the overpayment
 
-A case with a repayment has a `recovery` in its statement. Its `repaid` is the repayments' total,
-and its `balance` is `repay` less that, or 0. Anything repaid beyond `repay` is added to
-`owed_to_claimant`. Repayments change neither `repay`, `repay_from_lump_sum` nor `keep`.
+A case with a repayment or `withholding` has a `recovery` in its statement. Its `repaid` is the
+repayments' total, and its `balance` is `repay` less that, or 0. Anything repaid beyond `repay` is
+added to `owed_to_claimant`. Repayments change neither `repay`, `repay_from_lump_sum` nor `keep`.
 
 **Money that was already withheld is never listed as a repayment.** A payment is what the insurer
 really sent, so that money shows as a smaller payment, and would otherwise count twice.
+
+`withholding` has exactly one of these, which sets each month's limit:
+
+| Field | The limit |
+|-|-|
+| `monthly` | That amount |
+| `percent` | That percentage of the month's benefit, rounded down |
+
+It begins with the future, or with its optional `from` if that's a later month. Each month that the
+policy covers then gives up the least of its limit, its benefit less the minimum, and the balance
+that remains. A month that falls short doesn't raise a later limit, and there's no interest.
+
+`recovery.months` lists those from which something is withheld, each with its `month`, `benefit`,
+`withheld`, `sent` and the `balance` after it. `recovery.left` is what withholding never recovers,
+which is the whole balance if there's none. The future's steps give the benefit before withholding.
 
 [NOTES.md](NOTES.md) has the rules for rounding and part months.
 

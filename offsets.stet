@@ -23,6 +23,7 @@ pub type Policy = policies.Policy
 pub type Percent = policies.Percent
 pub type Payment = cases.Payment
 pub type Repayment = cases.Repayment
+pub type Withholding = cases.Withholding
 pub type Income = policies.Income
 pub type IncomeKind = policies.IncomeKind
 pub type ExpectedIncome = cases.ExpectedIncome
@@ -37,6 +38,7 @@ pub type Benefit = benefits.Benefit
 pub type Settlement = statements.Settlement
 pub type FutureBenefit = futures.FutureBenefit
 pub type Recovery = recoveries.Recovery
+pub type WithheldMonth = recoveries.WithheldMonth
 pub type Refusal = refusals.Refusal
 
 // Works out what to repay, what to keep and the future benefit, or fails with a Refusal.

@@ -7,7 +7,7 @@ import time { Date, YearMonth }
 import ./awards { Award }
 import ./money { Amount }
 import ./periods { Period }
-import ./policies { Income, IncomeKind, Policy }
+import ./policies { Income, IncomeKind, Percent, Policy }
 import ./refusals { Refusal }
 
 pub data Case {
@@ -17,6 +17,7 @@ pub data Case {
   award: Award,
   expected_income: List<ExpectedIncome> = [],  // for future days that no other_income covers
   repayments: List<Repayment> = [],
+  withholding: Withholding? = none,
 }
 
 pub Case is Json
@@ -28,6 +29,15 @@ pub data ExpectedIncome { kind: IncomeKind, monthly: Amount }
 
 // What the claimant has sent back. Money that was withheld is a smaller payment instead.
 pub data Repayment { day: Date, amount: Amount }
+
+// How to recover the balance from future benefits. All but `from` are ways to set a month's limit.
+pub data Withholding {
+  from: YearMonth? = none,  // the first month to withhold in, if the future has begun by then
+  monthly: Amount? = none,
+  percent: Percent? = none,  // of the month's benefit
+}
+  where [monthly is not none, percent is not none].count(is_given => is_given) == 1,
+    "needs exactly one of monthly and percent"
 
 // Whether the month has a payment, or the lump sum's first or last day.
 pub spec fn Case.mentions(self, month: YearMonth) -> Bool {

@@ -4,12 +4,12 @@
 import random
 import time { Date, YearMonth }
 import ./benefits { Benefit }
-import ./cases { Case }
+import ./cases { Case, Withholding }
 import ./futures { FutureBenefit, LaterPortion }
 import ./money { Amount, Money }
 import ./periods { Period }
 import ./policies { IncomeKind }
-import ./recoveries { Recovery }
+import ./recoveries { Recovery, WithheldMonth }
 import ./refusals { Refusal }
 import ./samples
 import ./statements { Month, Settlement, Statement }
@@ -87,15 +87,16 @@ fn model(case: Case) -> Statement {
     .filter(it => it.month > last_paid and days_of(it.month).any(day => is_in(day, award.covers)))
 
   settlement = model_settlement(case, rows)
+  future = model_future(case, last_paid, later_portions)
   Statement {
     lump_sum: award.lump_sum,
     legal_fees: award.legal_fees,
     exempt_increases: amount(exempt),
     spread: amount(rest),
-    recovery: model_recovery(case, settlement.repay.units),
+    recovery: model_recovery(case, settlement.repay.units, future),
     settlement,
     months: rows,
-    future: model_future(case, last_paid, later_portions),
+    future,
     later_portions,
   }
 }
@@ -190,11 +191,49 @@ fn model_future(case: Case, last_paid: YearMonth, later: [LaterPortion]) -> List
   steps
 }
 
-fn model_recovery(case: Case, repay: Int) -> Recovery? {
-  if case.repayments.is_empty() { return none }
+fn model_recovery(case: Case, repay: Int, future: [FutureBenefit]) -> Recovery? {
+  if case.repayments.is_empty() and case.withholding is none { return none }
   repaid = case.repayments.sum(it => it.amount.units)
   balance = max(repay - repaid, 0)
-  Recovery { repaid: amount(repaid), balance: amount(balance), left: amount(balance) }
+
+  var months = List<WithheldMonth>()
+  if case.withholding is some(terms) { months = model_withholding(case, terms, future, balance) }
+
+  Recovery {
+    repaid: amount(repaid),
+    balance: amount(balance),
+    left: amount(balance - months.sum(it => it.withheld.units)),
+    months,
+  }
+}
+
+fn model_withholding(
+  case: Case,
+  terms: Withholding,
+  future: [FutureBenefit],
+  balance: Int,
+) -> List<WithheldMonth> {
+  covers = case.policy.covers
+  var months = List<WithheldMonth>(), remains = balance
+  for month in covers.first_day.year_month().through(covers.last_day.year_month()) {
+    if terms.from is some(from) and month < from { continue }
+    benefit = future.last_where(step => step.from <= month)?.monthly.units else continue
+
+    var bounds: List<Int> = [benefit - case.policy.minimum.units, remains]
+    if terms.monthly is some(monthly) { bounds.push(monthly.units) }
+    if terms.percent is some(percent) { bounds.push(benefit * percent.units / 10_000) }
+    cents = bounds.sorted()[0]
+    remains -= cents
+    months.push(WithheldMonth {
+      month,
+      benefit: amount(benefit),
+      withheld: amount(cents),
+      sent: amount(benefit - cents),
+      balance: amount(remains),
+    })
+  }
+
+  months.filter(it => it.withheld > 0)
 }
 
 fn compare(case: Case) {

@@ -3,7 +3,7 @@
 import random
 import time { Date, YearMonth }
 import ./awards { Award, Increase }
-import ./cases { Case, ExpectedIncome, Payment, Repayment }
+import ./cases { Case, ExpectedIncome, Payment, Repayment, Withholding }
 import ./money { Amount, Money }
 import ./periods { Period }
 import ./policies { Income, IncomeKind, IncreaseReason, Percent, Policy }
@@ -139,7 +139,7 @@ fn some_later_day(edit rng: random.Rng) -> Date {
   Date { year: 2028, month: 9, day: 1 }.plus_days(rng.below(1000)) else panic("it's in range")
 }
 
-// The claimant may have repaid some of the overpayment, or too much.
+// The claimant may have repaid some of the overpayment, or too much, and most have withholding.
 pub fn some_case_with_a_recovery(edit rng: random.Rng) -> Case {
   var case = if rng.below(4) == 0 { some_case(edit rng) } else { some_case_with_a_future(edit rng) }
 
@@ -153,5 +153,19 @@ pub fn some_case_with_a_recovery(edit rng: random.Rng) -> Case {
     amount: some_amount(edit rng, 3000),
   })
 
+  if rng.below(5) > 0 { case.withholding = some_withholding(edit rng) }
   case
+}
+
+fn some_month(edit rng: random.Rng) -> YearMonth {
+  day = if rng.below(3) == 0 { some_day(edit rng) } else { some_later_day(edit rng) }
+  day.year_month()
+}
+
+fn some_withholding(edit rng: random.Rng) -> Withholding {
+  from: YearMonth? = if rng.below(2) == 0 { some_month(edit rng) } else { none }
+  match rng.below(2) {
+    0 => Withholding { from, monthly: some_amount(edit rng, 3000) }
+    else => Withholding { from, percent: Percent.units(min(rng.below(120_00), 100_00)) }
+  }
 }

@@ -21,7 +21,7 @@ pub data Statement {
   later_portions: List<LaterPortion> = [],  // for the lump sum's months after that, in order
   settlement: Settlement,
   future: List<FutureBenefit>,  // in order, and empty if the policy has ended
-  recovery: Recovery? = none,   // only if the case has a repayment
+  recovery: Recovery? = none,   // only if the case has a repayment or withholding
 }
 
 pub Statement is Json
@@ -188,16 +188,17 @@ pub fn recalculate(case: Case) -> Statement uses nothing {
 
   repaid = money.total(case.repayments.map(repayment => repayment.amount))
   settlement = settle(months, case.award.lump_sum - case.award.legal_fees, repaid)
+  future = futures.after(case, last_row, later_portions)
 
   Statement {
     lump_sum: case.award.lump_sum,
     legal_fees: case.award.legal_fees,
     exempt_increases: spread.exempt_increases,
     spread: money.total(spread.portions),
-    recovery: recoveries.plan(case, settlement.repay, repaid),
+    recovery: recoveries.plan(case, settlement.repay, repaid, future),
     settlement,
     months,
-    future: futures.after(case, last_row, later_portions),
+    future,
     later_portions,
   }
 }

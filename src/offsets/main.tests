@@ -1,5 +1,5 @@
 // These tests run the real main on a simulated machine.
-import offsets { Amount, Award, FutureBenefit, Income, Recovery, Statement }
+import offsets { Amount, Award, FutureBenefit, Income, Recovery, Statement, Withholding }
 import server/scenarios { CommandResult, run_command }
 import ../../rules/fixtures { payments, period, repayment }
 
@@ -307,7 +307,7 @@ test "repayments clear the balance, and any excess is owed back" with scenarios 
   with_tool(() => {
     expect statement_for(case) == Statement {
       ..statement_for(example_case()),
-      recovery: Recovery { repaid: 16_200, balance: 0, left: 0 },
+      recovery: Recovery { repaid: 16_200, balance: 0, months: [], left: 0 },
     }
 
     expect run_case("", case).contains("""
@@ -332,8 +332,98 @@ fn case_repaid_in_part() -> Case {
 test "without withholding, the whole balance is left" with scenarios {
   with_tool(() => {
     expect recovery_for(case_repaid_in_part())
-      == Recovery { repaid: 10_000, balance: 6200, left: 6200 }
+      == Recovery { repaid: 10_000, balance: 6200, months: [], left: 6200 }
     expect run_case("", case_repaid_in_part()).ends_with("\nThe policy's last day is 2051-05-31.\n")
+  })
+}
+
+// Each month, with what's withheld, what's sent and the balance after it.
+fn plan_for(case: Case) -> List<Text> {
+  recovery_for(case).months.map(it => "{it.month} {it.withheld} {it.sent} {it.balance}")
+}
+
+// Each month, with what's withheld from which benefit.
+fn withheld_for(case: Case) -> List<Text> {
+  recovery_for(case).months.map(it => "{it.month} {it.withheld} of {it.benefit}")
+}
+
+fn in_each_month(first: Str, last: Str, text: Str) -> List<Text> {
+  fixtures.month(first).through(fixtures.month(last)).map(month => "{month} {text}")
+}
+
+fn case_withheld_from_march() -> Case {
+  withholding = Withholding { from: fixtures.month("2027-03"), monthly: 2000 }
+  Case { ..case_repaid_in_part(), withholding }
+}
+
+test "a monthly limit is withheld as far as the minimum allows" with scenarios {
+  case = case_withheld_from_march()
+  with_tool(() => {
+    expect plan_for(case) == [
+      "2027-03 1530.00 420.00 4670.00",
+      "2027-04 1530.00 420.00 3140.00",
+      "2027-05 1530.00 420.00 1610.00",
+      "2027-06 1530.00 420.00 80.00",
+      "2027-07 80.00 1870.00 0.00",
+    ]
+    expect recovery_for(case).left == 0
+    expect steps(statement_for(case)) == ["1950.00 from 2027-01"]
+  })
+}
+
+test "four months later, the plan goes on from where it was" with scenarios {
+  var case = case_withheld_from_march()
+  case.payments.append(payments("2027-01", "2027-02", 1950) + payments("2027-03", "2027-04", 420))
+  for payment in payments("2027-01", "2027-04", 0) {
+    covers = offsets.Period.of_month(payment.month)
+    case.other_income.push(Income { kind: :earnings, covers, amount: 900 })
+  }
+
+  with_tool(() => {
+    end = statement_for(case).settlement
+    recovery = recovery_for(case)
+    expect (end.repay, end.keep, recovery.repaid, recovery.balance) == (13_140, 6030, 10_000, 3140)
+    expect recovery.months == recovery_for(case_withheld_from_march()).months.last_items(3)
+  })
+}
+
+test "a percentage is rounded down, and a limit of 0 recovers nothing" with scenarios {
+  var case = Case { ..example_case(), withholding: Withholding { percent: 33.33 } }
+  with_tool(() => {
+    expect withheld_for(case)
+      == in_each_month("2027-01", "2028-12", "649.93 of 1950.00") + ["2029-01 601.68 of 1950.00"]
+    expect recovery_for(case).months[..24].all(it => it.sent == 1300.07)
+
+    case.withholding = Withholding { monthly: 0 }
+    expect recovery_for(case) == Recovery { repaid: 0, balance: 16_200, months: [], left: 16_200 }
+  })
+}
+
+test "what isn't withheld before the policy ends is left" with scenarios {
+  var case = Case { ..example_case(), withholding: Withholding { percent: 100 } }
+  case.policy.covers = period("2026-01-01", "2027-03-10")
+  with_tool(() => {
+    expect plan_for(case) == [
+      "2027-01 1530.00 420.00 14670.00",
+      "2027-02 1530.00 420.00 13140.00",
+      "2027-03 209.04 420.00 12930.96",
+    ]
+    expect withheld_for(case).last() == "2027-03 209.04 of 629.04"
+    expect recovery_for(case).left == 12_930.96
+  })
+}
+
+test "a percentage follows the benefit, in a month with a later portion too" with scenarios {
+  var case = Case { ..example_case(), withholding: Withholding { percent: 50 } }
+  case.payments.truncate(11)
+  with_tool(() => {
+    expect (recovery_for(case).balance, recovery_for(case).left) == (14_850, 0)
+    expect withheld_for(case)
+      == ["2026-12 1200.00 of 2400.00"] + in_each_month("2027-01", "2028-02", "975.00 of 1950.00")
+    expect run_case("", case).contains("""
+      You keep of the lump sum           4,320.00
+        for months not paid yet          1,350.00
+      """)
   })
 }
 
@@ -360,6 +450,34 @@ test "a mistake in a repayment is refused" with scenarios {
     expect run_with(`"repayments": [{"day": "2027-02-30", "amount": 1}]`)
       == refusal(`"repayments[0].day": must be a date, such as 2026-01-02`)
     expect run_with(`"repayments": [{"amount": 1}]`) == refusal(`"repayments[0].day": is needed`)
+  })
+}
+
+test "every field of a recovery's JSON" with scenarios {
+  expected = """
+    "recovery": \{"repaid": 16000.00, "balance": 200.00, "months": [\{"month": "2051-05",
+      "benefit": 1950.00, "withheld": 150.00, "sent": 1800.00, "balance": 50.00}], "left": 50.00}}
+    """
+
+  with_tool(() => {
+    repayments = `"repayments": [{"day": "2027-01-15", "amount": 16000}]`
+    withholding = `"withholding": {"from": "2051-05", "monthly": 150}`
+    printed = run_with("{repayments}, {withholding}", "--json").stdout
+    expect printed.words().list().join("").ends_with(expected.words().list().join(""))
+  })
+}
+
+test "a mistake in withholding is refused" with scenarios {
+  with_tool(() => {
+    not_one = refusal(`"withholding": needs exactly one of monthly and percent`)
+    expect run_with(`"withholding": {"from": "2027-03"}`) == not_one
+    expect run_with(`"withholding": {"monthly": 0, "percent": 0}`) == not_one
+    expect run_with(`"withholding": {"percent": 101}`)
+      == refusal(`"withholding.percent": must be from 0 to 100`)
+    expect run_with(`"withholding": {"monthly": -1}`)
+      == refusal(`"withholding.monthly": can't be negative`)
+    expect run_with(`"withholding": {"monthly": 1, "form": "2027-03"}`)
+      == refusal(`"withholding": line 9: form isn't allowed here. Did you mean from?`)
   })
 }
 
