@@ -104,6 +104,9 @@ that remains. A month that falls short doesn't raise a later limit, and there's 
 `withheld`, `sent` and the `balance` after it. `recovery.left` is what withholding never recovers,
 which is the whole balance if there's none. The future's steps give the benefit before withholding.
 
+The report lists the repayments under "You repay", and then what's still to repay. It ends with a
+table of what's withheld, and with any amount that withholding won't recover.
+
 [NOTES.md](NOTES.md) has the rules for rounding and part months.
 
 ## What's proved, and what's tested

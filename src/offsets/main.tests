@@ -367,6 +367,7 @@ test "a monthly limit is withheld as far as the minimum allows" with scenarios {
       "2027-07 80.00 1870.00 0.00",
     ]
     expect recovery_for(case).left == 0
+    expect run_case("", case).ends_with("\n2027-07  1,950.00     80.00  1,870.00            0.00\n")
     expect steps(statement_for(case)) == ["1950.00 from 2027-01"]
   })
 }
@@ -396,6 +397,8 @@ test "a percentage is rounded down, and a limit of 0 recovers nothing" with scen
 
     case.withholding = Withholding { monthly: 0 }
     expect recovery_for(case) == Recovery { repaid: 0, balance: 16_200, months: [], left: 16_200 }
+    expect run_case("", case)
+      .ends_with("is 2051-05-31.\n\nWithholding won't recover         16,200.00\n")
   })
 }
 
@@ -410,6 +413,18 @@ test "what isn't withheld before the policy ends is left" with scenarios {
     ]
     expect withheld_for(case).last() == "2027-03 209.04 of 629.04"
     expect recovery_for(case).left == 12_930.96
+    expect run_case("", case).ends_with("""
+      The policy's last day is 2027-03-10.
+
+      Withheld from your benefit
+      Month     Benefit  Withheld  You get  Still to repay
+      2027-01  1,950.00  1,530.00   420.00       14,670.00
+      2027-02  1,950.00  1,530.00   420.00       13,140.00
+      2027-03    629.04    209.04   420.00       12,930.96
+
+      Withholding won't recover         12,930.96
+
+      """)
   })
 }
 

@@ -4,6 +4,7 @@ must only panic explicitly
 
 import offsets {
   Amount, Case, FutureBenefit, LaterPortion, Money, Month, Policy, Repayment, Statement,
+  WithheldMonth,
 }
 import unicode
 
@@ -19,6 +20,13 @@ pub fn text(statement: Statement, case: Case) -> Text {
     settlement_section(statement, case.repayments),
     future_section(statement.future, case.policy),
   ])
+  if case.withholding is not none and statement.recovery is some(recovery) {
+    if not recovery.months.is_empty() { sections.push(withheld_section(recovery.months)) }
+    if recovery.left > 0 {
+      sections.push(totals([("Withholding won't recover", recovery.left)]))
+    }
+  }
+
   sections.join("\n")
 }
 
@@ -129,6 +137,18 @@ fn step_lines(step: FutureBenefit, policy: Policy) -> Text {
 
   lines.push(("  offset for other income", step.income_offset))
   "{heading}\n{totals(lines)}"
+}
+
+fn withheld_section(months: [WithheldMonth]) -> Text {
+  var rows: List<List<Text>> = [["Month", "Benefit", "Withheld", "You get", "Still to repay"]]
+  for row in months {
+    var cells: List<Text> = ["{row.month}"]
+    cells.append([row.benefit, row.withheld, row.sent, row.balance].map(written))
+    rows.push(cells)
+  }
+
+  "Withheld from your benefit\n"
+    + unicode.format_table(rows, [:left, :right, :right, :right, :right])
 }
 
 fn totals(lines: [(Text, Amount)]) -> Text {

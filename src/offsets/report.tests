@@ -172,6 +172,19 @@ fn expected_lines(statement: Statement, case: Case) -> List<Text> {
     lines.push("The policy's last day is {policy.covers.last_day}.")
   }
 
+  recovery = statement.recovery else return lines
+  if recovery.months.size > 0 {
+    lines.append(["Withheld from your benefit", "Month Benefit Withheld You get Still to repay"])
+  }
+
+  for it in recovery.months {
+    lines.push("{it.month} {it.benefit} {it.withheld} {it.sent} {it.balance}")
+  }
+
+  if case.withholding is not none and recovery.left != 0 {
+    lines.push("Withholding won't recover {recovery.left}")
+  }
+
   lines
 }
 
