@@ -34,8 +34,8 @@ Add this folder to your project with `stet add DIR SCOPE/offsets`, and write `im
 The library does no input or output. Build a `Case`, and pass it to
 `offsets.recalculate`, as [examples/demo.stet](examples/demo.stet) does. That returns a
 `Statement`, or fails with a `Refusal`: there are no payments, a month's payment is missing, the
-exclusions come to more than the lump sum, the award's monthly amount comes to nothing, or a total
-doesn't fit in 64-bit cents.
+exclusions come to more than the lump sum, the award's monthly amount comes to nothing, a total
+doesn't fit in 64-bit cents, or withholding can't clear the balance by the month that's asked for.
 
 ## A case
 
@@ -95,6 +95,7 @@ really sent, so that money shows as a smaller payment, and would otherwise count
 |-|-|
 | `monthly` | That amount |
 | `percent` | That percentage of the month's benefit, rounded down |
+| `by` | The least amount, the same for every month, that clears the balance by the end of that month. If none does, the case is refused, with the most that could be withheld by then |
 
 It begins with the future, or with its optional `from` if that's a later month. Each month that the
 policy covers then gives up the least of its limit, its benefit less the minimum, and the balance

@@ -35,9 +35,10 @@ pub data Withholding {
   from: YearMonth? = none,  // the first month to withhold in, if the future has begun by then
   monthly: Amount? = none,
   percent: Percent? = none,  // of the month's benefit
+  by: YearMonth? = none,     // for the least amount that clears the balance by this month's end
 }
-  where [monthly is not none, percent is not none].count(is_given => is_given) == 1,
-    "needs exactly one of monthly and percent"
+  where [monthly is not none, percent is not none, by is not none].count(is_given => is_given) == 1,
+    "needs exactly one of monthly, percent and by"
 
 // Whether the month has a payment, or the lump sum's first or last day.
 pub spec fn Case.mentions(self, month: YearMonth) -> Bool {

@@ -213,6 +213,25 @@ fn model_withholding(
   future: [FutureBenefit],
   balance: Int,
 ) -> List<WithheldMonth> {
+  by = terms.by else return model_months(case, terms, future, balance)
+  unlimited = Withholding { from: terms.from, percent: 100 }
+  able = model_months(case, unlimited, future, 1 << 60).filter(it => it.month <= by)
+  most = able.sum(it => it.withheld.units)
+  if most < balance { fail Refusal.cannot_clear(by, amount(most)) }
+
+  // The months share the balance evenly, but one that can't bear its share leaves more to the rest.
+  var rooms = able.map(it => it.withheld.units).sorted(), rest = balance
+  while rooms.size > 0 and rooms[0] * rooms.size < rest { rest -= rooms.remove(0) }
+  monthly = amount(if rest == 0 { 0 } else { rest.ceil_div(rooms.size) })
+  model_months(case, Withholding { from: terms.from, monthly }, future, balance)
+}
+
+fn model_months(
+  case: Case,
+  terms: Withholding,
+  future: [FutureBenefit],
+  balance: Int,
+) -> List<WithheldMonth> {
   covers = case.policy.covers
   var months = List<WithheldMonth>(), remains = balance
   for month in covers.first_day.year_month().through(covers.last_day.year_month()) {

@@ -5,9 +5,10 @@ must only panic explicitly
 import time { YearMonth }
 import ./cases { Case, Withholding }
 import ./futures { FutureBenefit }
-import ./money { Amount }
+import ./money { Amount, Money }
 import ./periods
 import ./policies { Percent, Policy }
+import ./refusals { Refusal }
 
 pub data Recovery {
   repaid: Amount,               // the repayments' total
@@ -36,7 +37,8 @@ internal fn plan(case: Case, repay: Amount, repaid: Amount, future: [FutureBenef
   balance = max(repay - repaid, 0)
   withholding = case.withholding else return Recovery { repaid, balance, months: [], left: balance }
   open = open_months(case.policy, future, withholding.from)
-  months = withhold(open, case.policy.minimum, limit_of(withholding), balance)
+  limit = limit_of(withholding, open, case.policy.minimum, balance)
+  months = withhold(open, case.policy.minimum, limit, balance)
   Recovery { repaid, balance, left: months.last()?.balance else balance, months }
 }
 
@@ -53,9 +55,41 @@ fn open_months(policy: Policy, future: [FutureBenefit], from: YearMonth?) -> Lis
   })
 }
 
-fn limit_of(withholding: Withholding) -> Limit {
+fn limit_of(withholding: Withholding, open: [OpenMonth], minimum: Amount, owed: Amount) -> Limit {
   if withholding.monthly is some(amount) { return :amount(amount) }
-  :percent(withholding.percent else never)
+  if withholding.percent is some(percent) { return :percent(percent) }
+  :amount(least_limit(open, minimum, owed, withholding.by else never))
+}
+
+// Returns the least limit that recovers what's owed by the end of the month `by`.
+fn least_limit(open: [OpenMonth], minimum: Amount, owed: Amount, by: YearMonth) -> Amount {
+  most = recovered_by(by, open, minimum, owed, owed)
+  if most < owed { fail Refusal.cannot_clear(by, most) }
+
+  // A higher limit never recovers less, so this can be a binary search.
+  Money.units(
+    owed.units.partition_point(
+      cents => recovered_by(by, open, minimum, Money.units(cents), owed) < owed
+    )
+  )
+}
+
+// Returns how much of what's owed is withheld by the end of the month `by`, with this limit.
+fn recovered_by(
+  by: YearMonth,
+  open: [OpenMonth],
+  minimum: Amount,
+  limit: Amount,
+  owed: Amount,
+) -> Amount {
+  var recovered: Amount = 0
+  for it in open {
+    if it.month <= by {
+      recovered += min(min(limit, it.benefit - minimum), owed - recovered)
+    }
+  }
+
+  recovered
 }
 
 fn Limit.for_benefit(self, benefit: Amount) -> Amount {

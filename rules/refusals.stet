@@ -1,6 +1,7 @@
 // The reasons why a well-formed case can't be recalculated.
 
 import time { YearMonth }
+import ./money { Amount }
 
 pub type Refusal =
   | no_payments
@@ -8,6 +9,7 @@ pub type Refusal =
   | too_large
   | too_much_excluded
   | award_pays_nothing
+  | cannot_clear(by: YearMonth, most: Amount)  // `most` is all that could be withheld by then
 
 pub Refusal is Shown {
   fn text(self) -> LogLine {
@@ -19,6 +21,8 @@ pub Refusal is Shown {
       :too_much_excluded => "the legal fees and exempt increases come to more than the lump sum"
       :award_pays_nothing =>
         "the award's monthly amount comes to nothing, so it can't guide the spread"
+      :cannot_clear(by, most) =>
+        "withholding can't clear the balance by {by}. The most it could recover by then is {most}"
     }
   }
 }

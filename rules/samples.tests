@@ -164,8 +164,9 @@ fn some_month(edit rng: random.Rng) -> YearMonth {
 
 fn some_withholding(edit rng: random.Rng) -> Withholding {
   from: YearMonth? = if rng.below(2) == 0 { some_month(edit rng) } else { none }
-  match rng.below(2) {
+  match rng.below(3) {
     0 => Withholding { from, monthly: some_amount(edit rng, 3000) }
+    1 => Withholding { from, by: some_month(edit rng) }
     else => Withholding { from, percent: Percent.units(min(rng.below(120_00), 100_00)) }
   }
 }

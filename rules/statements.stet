@@ -242,6 +242,7 @@ pub spec fn is_justified(refusal: Refusal, case: Case, months: [YearMonth]) -> B
     :too_large => not case.totals_fit(months)
     :too_much_excluded => case.award.excludes_too_much(case.policy, months)
     :award_pays_nothing => case.award.total_weight(case.policy, months) == 0
+    :cannot_clear(by, _) => case.withholding?.by == by
   }
 }
 

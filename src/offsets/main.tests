@@ -402,6 +402,35 @@ test "a percentage is rounded down, and a limit of 0 recovers nothing" with scen
   })
 }
 
+test "the limit for a month to clear it by is the least that does" with scenarios {
+  var case = case_with_sick_pay()
+  case.withholding = Withholding { by: fixtures.month("2028-07") }
+  with_tool(() => {
+    expect (recovery_for(case).balance, recovery_for(case).left) == (16_950, 0)
+    expect withheld_for(case)
+      == ["2027-02 830.00 of 1250.00"]
+        + in_each_month("2027-03", "2028-06", "948.24 of 1950.00")
+        + ["2028-07 948.16 of 1950.00"]
+
+    case.withholding = Withholding { by: fixtures.month("2027-12") }
+    expect run_command("", input: json.encode(case)) == refusal(
+      "withholding can't clear the balance by 2027-12. The most it could recover by then is 16130.00"
+    )
+  })
+}
+
+test "a balance of 0 is cleared by any month" with scenarios {
+  case = Case {
+    ..case_repaid_in_full(),
+    withholding: Withholding { by: fixtures.month("2026-06") },
+  }
+
+  with_tool(() => {
+    options = each("", "--json")
+    expect run_case(options, case) == run_case(options, case_repaid_in_full())
+  })
+}
+
 test "what isn't withheld before the policy ends is left" with scenarios {
   var case = Case { ..example_case(), withholding: Withholding { percent: 100 } }
   case.policy.covers = period("2026-01-01", "2027-03-10")
@@ -484,9 +513,12 @@ test "every field of a recovery's JSON" with scenarios {
 
 test "a mistake in withholding is refused" with scenarios {
   with_tool(() => {
-    not_one = refusal(`"withholding": needs exactly one of monthly and percent`)
+    not_one = refusal(`"withholding": needs exactly one of monthly, percent and by`)
     expect run_with(`"withholding": {"from": "2027-03"}`) == not_one
     expect run_with(`"withholding": {"monthly": 0, "percent": 0}`) == not_one
+    expect run_with(`"withholding": {"monthly": 2000, "by": "2028-07"}`) == not_one
+    expect run_with(`"withholding": {"by": "2028-13"}`)
+      == refusal(`"withholding.by": must be a year and month, such as 2026-01`)
     expect run_with(`"withholding": {"percent": 101}`)
       == refusal(`"withholding.percent": must be from 0 to 100`)
     expect run_with(`"withholding": {"monthly": -1}`)

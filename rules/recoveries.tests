@@ -1,0 +1,42 @@
+import ./fixtures { month }
+
+// The minimum is 300, and the policy's last month is 2050-12.
+fn withheld(withholding: Withholding, owed: Amount, steps: [(Str, Amount)]) -> List<Text> {
+  future = steps.map(((from, monthly)) => {
+    FutureBenefit { from: month(from), award_offset: 0, income_offset: 0, monthly }
+  })
+
+  recovery = plan(Case { ..fixtures.case(), withholding }, owed, 0, future) else panic("it has one")
+  recovery.months.map(it => "{it.month} {it.withheld}")
+}
+
+test "a balance may take every cent above the minimum, and is refused a cent later" {
+  by = month("2050-02")
+  steps: List<(Str, Amount)> = [("2050-01", 400), ("2050-02", 1000)]
+  expect withheld(Withholding { by }, 800, steps) == ["2050-01 100.00", "2050-02 700.00"]
+  expect withheld(Withholding { by }, 800.01, steps) fails Refusal.cannot_clear(by, 800)
+}
+
+test "a limit in whole cents may clear a small balance early" {
+  expect withheld(Withholding { by: month("2050-12") }, 0.02, [("2050-01", 1000)])
+    == ["2050-01 0.01", "2050-02 0.01"]
+}
+
+test "only months from the start of withholding to the policy's end count toward `by`" {
+  steps: List<(Str, Amount)> = [("2050-11", 1000)]
+  by = month("9999-12")
+  expect withheld(Withholding { from: month("0000-01"), by }, 100, steps)
+    == ["2050-11 50.00", "2050-12 50.00"]
+  expect withheld(Withholding { from: month("2050-12"), by }, 100, steps) == ["2050-12 100.00"]
+  expect withheld(Withholding { from: by, by }, 100, steps) fails Refusal.cannot_clear(by, 0)
+  expect withheld(Withholding { by }, 100, []) fails Refusal.cannot_clear(by, 0)
+
+  past = month("2050-10")
+  expect withheld(Withholding { by: past }, 100, steps) fails Refusal.cannot_clear(past, 0)
+}
+
+test "benefits that add up to more than 64-bit cents can clear the largest balance" {
+  largest: Amount = Money.units(Int.max_value())
+  expect withheld(Withholding { by: month("2050-02") }, largest, [("2050-01", largest)])
+    == ["2050-01 46116860184273879.04", "2050-02 46116860184273879.03"]
+}
