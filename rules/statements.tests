@@ -1,7 +1,7 @@
 import random
 import time { Date }
 import ./awards { Increase }
-import ./cases { ExpectedIncome }
+import ./cases { ExpectedIncome, Payment }
 import ./fixtures { payments, period, repayment }
 import ./policies { Income, IncomeKind }
 import ./samples
@@ -199,11 +199,15 @@ fn has_known_income(case: Case, kind: IncomeKind, month: YearMonth) -> Bool {
 
 // Nobody is paid a fraction of a cent, so income that's expected for only some of the month's days
 // can come just as it was said only if it's a whole number of cents a day.
-fn with_payable_expectations(case: Case, month: YearMonth) -> Case {
-  length = Period.of_month(month).days()
+fn with_payable_expectations(case: Case, months: [YearMonth]) -> Case {
   expected_income = case.expected_income.map(income => {
-    if not has_known_income(case, income.kind, month) { return income }
-    ExpectedIncome { ..income, monthly: Money.units(income.monthly.units / length * length) }
+    var step = 1
+    for month in months.filter(it => has_known_income(case, income.kind, it)) {
+      length = Period.of_month(month).days()
+      step *= length / step.gcd(length)
+    }
+
+    ExpectedIncome { ..income, monthly: Money.units(income.monthly.units / step * step) }
   })
 
   Case { ..case, expected_income }
@@ -238,7 +242,7 @@ test "the future promises for each month just what's due when it comes" (seed: u
     covers = drawn.policy.covers
     for month in covers.first_day.year_month().through(covers.last_day.year_month()) {
       if drawn.payments.any(payment => payment.month >= month) { continue }
-      case = with_payable_expectations(drawn, month)
+      case = with_payable_expectations(drawn, [month])
       statement = recalculate(case) catch _ { break }
       step = statement.future.last_where(it => it.from <= month) else panic("it has a step")
       row = recalculate(when_it_comes(case, month)).months.last() else panic("it has a row")
@@ -249,6 +253,35 @@ test "the future promises for each month just what's due when it comes" (seed: u
         expect step.lump_sum_offset == row.benefit.lump_sum_offset
         expect step.income_offset == row.benefit.income_offset
       }
+    }
+  }
+}
+
+test "paid as planned, a later statement has the balance that the plan showed" (seed: u32) {
+  var rng = random.new(seed)
+  drawn = samples.some_case_with_a_recovery(edit rng)
+  covers = drawn.policy.covers
+  ahead = covers.first_day.year_month()
+    .through(covers.last_day.year_month())
+    .filter(month => drawn.payments.all(payment => payment.month < month))
+
+  var case = with_payable_expectations(drawn, ahead)
+  first = recalculate(case) catch _ { return }
+  plan = first.recovery else return
+  for month in ahead {
+    benefit = first.future.last_where(it => it.from <= month)?.monthly else panic("it has a step")
+    sent = plan.months.first_where(it => it.month == month)?.sent else benefit
+    case = when_it_comes(case, month)
+    case.payments.push(Payment { month, amount: sent })
+
+    later = recalculate(case)
+    shown = plan.months.last_where(it => it.month <= month)?.balance else plan.balance
+    expect (later.recovery?.balance, later.recovery?.left) == (shown, plan.left)
+    expect later.settlement.owed_to_claimant == first.settlement.owed_to_claimant
+
+    // The limit for `by` is worked out afresh, so it may come down.
+    if case.withholding?.by is none {
+      expect later.recovery?.months == plan.months.filter(it => it.month > month)
     }
   }
 }
