@@ -49,6 +49,18 @@ expect_line '^Monthly benefit from 2000-01 +1,970\.00$'
 expect_line '^Monthly benefit from 2040-01 +1,790\.00$'
 expect_line "^The policy's last day is 9999-12-31\.$"
 
+# Its 900.00 is withheld over the longest future, at a cent a month or not at all.
+withholding() {
+  sed "s/\]}\$/], \"withholding\": $1}/" unpaid.json | "$PROGRAM" > out
+}
+
+withholding '{"by": "9999-12"}'
+test "$(grep -Ec '^[0-9]{4}-[0-9]{2} +[0-9,.]+ +0\.01 ' out)" = 90000
+expect_line '^7500-01 +1,790\.00 +0\.01 +1,789\.99 +0\.00$'
+
+withholding '{"percent": 0}'
+expect_line "^Withholding won't recover +900\.00$"
+
 # Output that can't be written mustn't look like success.
 if [ -w /dev/full ]; then
   code=0
