@@ -134,16 +134,26 @@ The main claims are at the top of `recalculate`, in
   in each month. Each portion is less than a cent from its share of the rest, in proportion to what
   the award pays for those days, also to the nearest cent. A month that the lump sum doesn't cover
   has none.
-- **The settlement.** The payments, less what's repaid, plus what the insurer still owes, equal the
-  benefits that were due. Nobody repays more than they were paid. What's repaid from the lump sum is
-  the benefit that it took away, or all that's repaid if that's less. That, the legal fees and
-  what's kept add up exactly to the lump sum, and what's kept is at least the exempt increases.
+- **The settlement.** The payments, less `repay`, plus any arrears, equal the benefits that were
+  due. The insurer owes those arrears and whatever was repaid beyond `repay`. Nobody is asked for
+  more than they were paid. What's repaid from the lump sum is the benefit that it took away, or all
+  of `repay` if that's less. That, the legal fees and what's kept add up exactly to the lump sum,
+  and what's kept is at least the exempt increases.
 - **The future.** For every later month of the policy, it gives the benefit for the covered days,
   less those days' offsets, or else the minimum. The award's monthly payments, the month's later
   portion and `other_income` are subtracted by the same rules as in a row. An expected income is
   subtracted at the listed percentage, rounded down, for just the covered days that no
   `other_income` of its kind covers. The steps are in order, and each begins in such a month,
   changes the benefit, and has that month's exact offsets.
+- **The recovery.** There's one just if the case has a repayment or `withholding`. The repayments,
+  what's withheld and what's left, less any excess that's owed back, add up exactly to `repay`.
+  Each listed month, in order, gives up something, sends the rest of the benefit that the future
+  lists for it, and lowers the balance by just what it gave up.
+- **Withholding.** Nothing is withheld without `withholding`, before its `from` or outside the
+  future, and no month sends less than the minimum. Each month gives up the least of its limit, its
+  benefit less the minimum, and the balance that remains. With `by`, the balance is cleared by that
+  month's end, and no smaller limit would do that. Some of these claims are in
+  [recoveries.stet](rules/recoveries.stet).
 
 Proved, for every case:
 
@@ -154,14 +164,17 @@ Proved, for every case:
   monthly amount only if that rounds to nothing in each month of the lump sum.
 - It refuses a case as too large only if one of these doesn't fit in 64-bit cents: the sum of the
   payments, of the other and expected income together, or of the exempt increases; the award's
-  monthly amount with all its increases; or the monthly benefit times the number of months, paid or
-  not, from the first payment or day of the lump sum to the last.
+  monthly amount with all its increases; or the repayments plus the monthly benefit times the number
+  of months, paid or not, from the first payment or day of the lump sum to the last.
+- It refuses withholding only if that has a `by`. Given a balance and a future, `plan` refuses only
+  if the benefits above the minimum come to less than the balance by then, and gives their total.
 - No amount or date can make this project's own code overflow or index out of range.
 
 The proofs begin at a `Case` and end at a `Statement`, and rely on what Stet's own library claims of
 dates and decimals. That an amount isn't negative, a period's days are in order, a percentage is at
-most 100 and the minimum is at most the benefit is checked at run time. The command refuses a case
-that breaks one of those, and code that builds such a value panics.
+most 100, the minimum is at most the benefit and `withholding` has exactly one limit is checked at
+run time. The command refuses a case that breaks one of those, and code that builds such a value
+panics.
 
 Only tested:
 
@@ -169,6 +182,10 @@ Only tested:
   one at a time. That model also checks every other figure of a statement.
 - that a future month's benefit is what a statement finds due once that month is paid, on random
   cases
+- that a claimant who's paid as planned gets a later statement with the balance that the plan
+  showed, on random cases
+- that a refusal for `by` is worked out from the case's own balance and future, by an example and
+  against the model
 - that the report shows each figure of the statement in its place, and marks just the rows and
   future steps that the minimum raised, by examples and on random cases
 - reading and writing JSON, the refusals' wording and the exit codes, by examples

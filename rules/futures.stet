@@ -110,6 +110,32 @@ pub spec fn listed_for(steps: [FutureBenefit], month: YearMonth) -> Amount? {
   if step.from <= month { step.monthly } else { listed_for(steps[..steps.size - 1], month) }
 }
 
+pub spec fn is_in_order(steps: [FutureBenefit]) -> Bool {
+  every i in 1..steps.size { steps[i - 1].from < steps[i].from }
+}
+
+// Looks up the benefit for a month of the future.
+internal fn benefit_in(steps: [FutureBenefit], month: YearMonth) -> Amount {
+  proved require is_in_order(steps), steps.size > 0, steps[0].from <= month
+  claim listed_for(steps, month) == result
+  claim any step in steps { step.monthly == result }
+
+  at = steps.partition_point(step => step.from <= month) - 1
+  proof step_lasts_until_the_next(steps, at, month)
+  steps[at].monthly
+}
+
+proof fn step_lasts_until_the_next(steps: [FutureBenefit], at: Int, month: YearMonth) {
+  require is_in_order(steps), 0 <= at < steps.size, steps[at].from <= month
+  require at + 1 == steps.size or month < steps[at + 1].from
+  claim listed_for(steps, month) == steps[at].monthly
+  claim at + 1 == steps.size or month < steps[steps.size - 1].from
+
+  if at + 1 < steps.size {
+    step_lasts_until_the_next(steps[..steps.size - 1], at, month)
+  }
+}
+
 // The steps give the right benefit for this month.
 pub spec fn is_right_for(
   steps: [FutureBenefit],

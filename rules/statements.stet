@@ -165,6 +165,45 @@ pub fn recalculate(case: Case) -> Statement uses nothing {
       and result.settlement.keep >= result.exempt_increases
   }
 
+  // There's a recovery just if the case calls for one, and it's planned from the statement's
+  // figures.
+  claim if succeeds {
+    (result.recovery is none) == (case.repayments.is_empty() and case.withholding is none)
+  }
+
+  claim if succeeds and result.recovery is some(recovery) {
+    recovery.repaid.units == case.cents_repaid()
+      and recovery.balance == max(result.settlement.repay - recovery.repaid, 0)
+      and recoveries.runs_down(recovery.months, recovery.balance)
+      and recoveries.plan(case, result.settlement.repay, recovery.repaid, result.future) == recovery
+  }
+
+  // Nothing is recovered twice. The excess is what the insurer owes beyond any arrears.
+  claim if succeeds and result.recovery is some(recovery) {
+    end = result.settlement
+    excess = end.owed_to_claimant.units - max(end.due.units - end.paid.units, 0)
+    case.cents_repaid()
+        + recovery.months.sum(row => row.withheld.units)
+        + recovery.left.units
+        - excess
+      == end.repay.units
+  }
+
+  // Withholding only takes from a future benefit, and keeps to the minimum and its own terms.
+  claim if succeeds and result.recovery is some(recovery) {
+    every row in recovery.months {
+      case.withholding is some(terms)
+        and recoveries.is_open(case.policy, result.future, terms.from, row.month)
+        and futures.is_ahead(case, last_paid, row.month)
+        and futures.listed_for(result.future, row.month) == row.benefit
+        and row.sent >= case.policy.minimum
+    }
+  }
+
+  claim if succeeds and result.recovery is some(recovery) and case.withholding is some(terms) {
+    recoveries.keeps_terms(recovery, terms)
+  }
+
   last_row = case.check_payments()
   calendar = case.months()
   spread = case.award.spread(case.policy, calendar)
