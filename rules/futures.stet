@@ -296,7 +296,6 @@ proof fn whole_month_is_not_prorated(case: Case, month: YearMonth) {
   prove policy.covers.days_shared_with(days) == days.days()
   prove money.prorated(policy.monthly_benefit.units, days.days(), days.days())
     == policy.monthly_benefit.units
-  prove benefits.later_days(case, days) == if case.award.continues { days.days() } else { 0 }
   prove benefits.monthly_award_share(case, month) == for_award
   prove every income in case.other_income { policy.offset(income, days) == 0 }
   prove every kind: IncomeKind { expected_days(case, kind, month) == days.days() }

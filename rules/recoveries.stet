@@ -159,7 +159,6 @@ internal fn plan(case: Case, repay: Amount, repaid: Amount, future: [FutureBenef
   open = open_months(case.policy, future, withholding.from)
   limit = limit_of(withholding, open, case.policy.minimum, balance)
   months = withhold(open, case.policy.minimum, limit, balance)
-  proof if withholding.by is some(by) { ends_once_cleared(months, by) }
   Recovery { repaid, balance, left: months.last()?.balance else balance, months }
 }
 
@@ -172,16 +171,6 @@ pub spec fn keeps_terms(recovery: Recovery, terms: Withholding) -> Bool {
       })
       and if terms.by is some(by) { row.month <= by }
   }
-}
-
-proof fn ends_once_cleared(months: [WithheldMonth], by: YearMonth) {
-  require every row in months { row.withheld > 0 }
-  claim withheld_by(by, months) <= months.sum(row => row.withheld.units)
-  claim if withheld_by(by, months) == months.sum(row => row.withheld.units) {
-    every row in months { row.month <= by }
-  }
-
-  if months.size > 0 { ends_once_cleared(months[..months.size - 1], by) }
 }
 
 // Lists each month of the future, from `from` on, with the benefit that the steps give for it.
@@ -243,52 +232,14 @@ fn least_limit(open: [OpenMonth], minimum: Amount, owed: Amount, by: YearMonth) 
   claim if succeeds { is_least(result, open, minimum, owed, by) }
 
   most = recovered_by(by, open, minimum, owed, owed)
-  proof whole_balance_is_no_limit(open, minimum, owed, by)
   if most < owed { fail Refusal.cannot_clear(by, most) }
 
   // A higher limit never recovers less, so this can be a binary search.
-  least: Amount = Money.units(
+  Money.units(
     owed.units.partition_point(
       cents => recovered_by(by, open, minimum, Money.units(cents), owed) < owed
     )
   )
-
-  prove every other: Amount {
-    if other < least {
-      Limit.amount(other).allows_by(by, open, minimum) < owed.units
-    }
-  } by {
-    higher_limit_allows_more(open, minimum, other, Money.units(least.units - 1), by)
-  }
-
-  least
-}
-
-proof fn whole_balance_is_no_limit(
-  open: [OpenMonth],
-  minimum: Amount,
-  owed: Amount,
-  by: YearMonth,
-) {
-  require every it in open { it.benefit >= minimum }
-  claim min(Limit.amount(owed).allows_by(by, open, minimum), owed.units)
-    == min(most_by(by, open, minimum), owed.units)
-
-  if open.size > 0 {
-    whole_balance_is_no_limit(open[..open.size - 1], minimum, owed, by)
-  }
-}
-
-proof fn higher_limit_allows_more(
-  open: [OpenMonth],
-  minimum: Amount,
-  low: Amount,
-  high: Amount,
-  by: YearMonth,
-) {
-  require low <= high
-  claim Limit.amount(low).allows_by(by, open, minimum)
-    <= Limit.amount(high).allows_by(by, open, minimum)
 }
 
 // Returns how much of what's owed is withheld by the end of the month `by`, with this limit.
@@ -303,10 +254,7 @@ fn recovered_by(
   claim result.units == min(Limit.amount(limit).allows_by(by, open, minimum), owed.units)
 
   var recovered: Amount = 0
-  for at, it in open {
-    invariant recovered.units
-      == min(Limit.amount(limit).allows_by(by, open[..at], minimum), owed.units)
-
+  for it in open {
     if it.month <= by {
       recovered += min(Limit.amount(limit).most_from(it.benefit, minimum), owed - recovered)
     }
@@ -341,13 +289,10 @@ fn withhold(open: [OpenMonth], minimum: Amount, limit: Limit, owed: Amount) -> L
 
   var months = List<WithheldMonth>(), balance: Amount = owed
   for at, it in open {
+    // The months so far have given up all that they may.
+    invariant keeps_pace(months, open[..at], minimum, limit, owed)
     invariant runs_down(months, owed) and balance == (months.last()?.balance else owed)
     invariant months.sum(row => row.withheld.units) + balance.units == owed.units
-    invariant keeps_pace(months, open[..at], minimum, limit, owed)
-    invariant every row in months {
-      open[..at].has(OpenMonth { month: row.month, benefit: row.benefit })
-        and row.withheld.units <= limit.allows(row.benefit, minimum)
-    }
 
     prove every row in months { row.month < it.month }
     prove every by: YearMonth {

@@ -225,6 +225,9 @@ pub fn recalculate(case: Case) -> Statement uses nothing {
   prove months.sum(row => row.portion.units)
     == spread.portions[..paid.size].sum(portion => portion.units)
 
+  // What the insurer owes is at most these benefits and the repayments.
+  prove months.sum(row => row.benefit.due.units)
+    <= case.policy.monthly_benefit.units * its_months.size
   repaid = money.total(case.repayments.map(repayment => repayment.amount))
   settlement = settle(months, case.award.lump_sum - case.award.legal_fees, repaid)
   future = futures.after(case, last_row, later_portions)
