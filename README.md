@@ -39,9 +39,10 @@ doesn't fit in 64-bit cents, or withholding can't clear the balance by the month
 
 ## A case
 
-[examples/programmer.json](examples/programmer.json) has every field, and the library's types use
-the same names. Amounts are exact to the cent and never negative, and each `covers` includes both
-its `first_day` and its `last_day`. An unknown field is refused.
+[examples/programmer.json](examples/programmer.json) has every field but `repayments` and
+`withholding`, and the library's types use the same names. Amounts are exact to the cent and never
+negative, and each `covers` includes both its `first_day` and its `last_day`. An unknown field is
+refused.
 
 | Field | Meaning |
 |-|-|
@@ -89,6 +90,9 @@ added to `owed_to_claimant`. Repayments change neither `repay`, `repay_from_lump
 **Money that was already withheld is never listed as a repayment.** A payment is what the insurer
 really sent, so that money shows as a smaller payment, and would otherwise count twice.
 
+    "repayments": [{ "day": "2027-01-15", "amount": 10000 }],
+    "withholding": { "from": "2027-03", "monthly": 2000 }
+
 `withholding` has exactly one of these, which sets each month's limit:
 
 | Field | The limit |
@@ -103,7 +107,8 @@ that remains. A month that falls short doesn't raise a later limit, and there's 
 
 `recovery.months` lists those from which something is withheld, each with its `month`, `benefit`,
 `withheld`, `sent` and the `balance` after it. `recovery.left` is what withholding never recovers,
-which is the whole balance if there's none. The future's steps give the benefit before withholding.
+which without `withholding` is the whole balance. The future's steps give the benefit before
+withholding.
 
 The report lists the repayments under "You repay", and then what's still to repay. It ends with a
 table of what's withheld, and with any amount that withholding won't recover.
@@ -192,6 +197,7 @@ Only tested:
 - that another project can add the library and call it, by a script
 
 The time taken grows with the number of future increases and of months, up to the last that has a
-payment, a portion or other income, times the number of incomes and increases. A script runs the
-longest case that dates allow, 120,000 months with 480 incomes, once with every month paid and once
-with only the first. Each takes about a second.
+payment, a portion or other income, times the number of incomes and increases. Withholding adds a
+little for each month that's left of the policy. A script runs the longest case that dates allow,
+120,000 months with 480 incomes: with every month paid, with only the first, and with withholding
+from the rest. Each takes a second or two.
