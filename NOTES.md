@@ -2,7 +2,15 @@
 
 ## Open questions about the spec
 
-None.
+Rounding down to a whole dollar can clash with rules that must always hold. The rules win, on just
+those inputs. Is that what the owner wants?
+
+- **A minimum with cents (rule 1).** With a minimum of 420.50, a benefit of 420.50 to 420.99 would
+  be rounded to 420.00. It's paid as 420.50. Paying 421.00 would break rule 11.
+- **Rounding that takes more than the portions (rules 4 and 6).** A portion of 1,000.25 can lower a
+  rounded benefit by 1,001.00. Over the whole statement, what's repaid out of the lump sum stops at
+  the total of the rows' portions, since any more would come out of the fees, the exempt increases
+  or a later portion. The rest is still repaid (rule 5), as "out of other money".
 
 ## Rules that must always hold
 
@@ -24,6 +32,9 @@ None.
 9. Withholding never sends me less than the minimum, or takes more than the month's limit.
 10. If I'm paid as planned and my income is as I said, a later statement's balance is just what the
     plan showed after that month.
+11. Rounding to whole dollars never raises my benefit, and costs me less than a dollar in any month.
+12. If my policy doesn't pay in whole dollars, it keeps every cent, and the report says nothing of
+    rounding.
 
 ## Other rules
 
@@ -33,7 +44,7 @@ None.
 - Expected income that counts for only part of a month has its offset rounded once, so the promise
   may be a cent from the later statement. Of 900.00 a month, 21 days of January are 609.677...,
   which is offset by 304.83 at 50%. Listed later as 609.68, it's offset by 304.84. That isn't "my
-  income is as I said" in rules 7 and 10.
+  income is as I said" in rules 7 and 10. With `whole_dollars`, that cent can become a dollar.
 - Offsets are set against the month's benefit as a whole, so one day's income can take more than
   that day's benefit.
 - Each offset is rounded down for each month, so a fraction of a cent stays with the claimant.
@@ -48,6 +59,10 @@ None.
   cover.
 - A later portion is listed even if it's 0, or the policy doesn't cover its month.
 - What the minimum stops from being subtracted isn't carried into another month.
+- With `whole_dollars`, a benefit is rounded once, after all its offsets, including any for expected
+  income. The dropped cents aren't carried into another month.
+- With `whole_dollars`, a benefit that the minimum keeps from being rounded down is marked in the
+  report as raised to the minimum.
 - A missing payment is reported before any other reason to refuse a well-formed case.
 - Payments may come in any order, and those for the same month are added together.
 - Months that were paid too little are set against months that were paid too much, with no interest.
@@ -56,8 +71,9 @@ None.
 - A payment for a month that the policy doesn't cover is all overpayment.
 - A future month that the policy covers only in part is paid and offset for just those days, as a
   month of the statement is.
-- The future has a new step only when the benefit changes. A step's offsets are those of its first
-  month, so at the minimum, a later increase in the award isn't shown.
+- The future has a new step only when the benefit changes, after any rounding. A step's offsets are
+  those of its first month, so a later increase in the award isn't shown if the minimum or the
+  rounding hides it.
 - The report's mark on a future step is for its first month too. If there's no future benefit, the
   report says so, and doesn't give the policy's last day.
 - A repayment of 0 is still a repayment, so it's listed, and the statement has a `recovery`.
