@@ -88,7 +88,9 @@ repayments' total, and its `balance` is `repay` less that, or 0. Anything repaid
 added to `owed_to_claimant`. Repayments change neither `repay`, `repay_from_lump_sum` nor `keep`.
 
 **Money that was already withheld is never listed as a repayment.** A payment is what the insurer
-really sent, so that money shows as a smaller payment, and would otherwise count twice.
+really sent, so that money shows as a smaller payment, and would otherwise count twice. In later
+statements, `repay` therefore falls and `keep` can rise as money is withheld, since that money came
+back out of the benefits, and not out of the lump sum.
 
     "repayments": [{ "day": "2027-01-15", "amount": 10000 }],
     "withholding": { "from": "2027-03", "monthly": 2000 }
