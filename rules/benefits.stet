@@ -30,9 +30,10 @@ pub spec fn follows_policy(
   offsets = benefit.income_offset + benefit.monthly_award_offset + benefit.lump_sum_offset
   if policy.covers.days_shared_with(days) == 0 { return benefit == Benefit {} }
 
-  benefit.due == max(benefit.full - offsets, policy.minimum)
-    and benefit.due_without_lump_sum
-      == max(benefit.full - benefit.income_offset - benefit.monthly_award_offset, policy.minimum)
+  benefit.due.units == policy.rounded(max(benefit.full - offsets, policy.minimum).units)
+    and benefit.due_without_lump_sum.units == policy.rounded(
+      max(benefit.full - benefit.income_offset - benefit.monthly_award_offset, policy.minimum).units
+    )
     and benefit.full.units == money.prorated(
       policy.monthly_benefit.units,
       policy.covers.days_shared_with(days),
@@ -125,8 +126,12 @@ internal fn for_month(case: Case, month: YearMonth, portion: Amount) -> Benefit 
   claim if succeeds { follows_policy(result, case, month, portion) }
   claim if succeeds { subtracts_only_same_days(result, case, month, portion) }
 
-  // The lump sum never raises a benefit, or lowers it by more than the month's portion.
-  claim if succeeds { 0 <= result.due_without_lump_sum - result.due <= portion }
+  // The lump sum never raises a benefit, or lowers it by more than the month's portion and what
+  // rounding drops.
+  claim if succeeds {
+    lost = result.due_without_lump_sum - result.due
+    0 <= lost and if case.policy.whole_dollars { lost < portion + 1 } else { lost <= portion }
+  }
 
   policy = case.policy
   days = Period.of_month(month)
@@ -137,15 +142,14 @@ internal fn for_month(case: Case, month: YearMonth, portion: Amount) -> Benefit 
   monthly_award_offset = offset_for_monthly_award(case, month)
   proof monthly_award_share_is_for_later_days(monthly_award_offset, case, month)
   lump_sum_offset = offset_for_portion(case, month, portion)
-  due_without_lump_sum = policy.reduce(policy.reduce(full, income_offset), monthly_award_offset)
 
   Benefit {
     full,
     income_offset,
     monthly_award_offset,
     lump_sum_offset,
-    due_without_lump_sum,
-    due: policy.reduce(due_without_lump_sum, lump_sum_offset),
+    due_without_lump_sum: policy.due(full, [income_offset, monthly_award_offset]),
+    due: policy.due(full, [income_offset, monthly_award_offset, lump_sum_offset]),
   }
 }
 

@@ -88,7 +88,7 @@ pub spec fn cents_due(case: Case, portion: Amount, month: YearMonth) -> Int {
   full = money.prorated(policy.monthly_benefit.units, covered, days.days())
   for_award =
     benefits.monthly_award_share(case, month) + benefits.portion_share(case, month, portion)
-  max(full - for_award - income_share(case, month), policy.minimum.units)
+  policy.rounded(max(full - for_award - income_share(case, month), policy.minimum.units))
 }
 
 // Whether the month is after the last paid one, and the policy covers a day of it.
@@ -289,8 +289,9 @@ proof fn whole_month_is_not_prorated(case: Case, month: YearMonth) {
 
   require is_steady(case, month), month < policy.covers.last_day.year_month()
 
-  claim cents_due(case, 0, month)
-    == max(policy.monthly_benefit.units - for_award - for_income, policy.minimum.units)
+  claim cents_due(case, 0, month) == policy.rounded(
+    max(policy.monthly_benefit.units - for_award - for_income, policy.minimum.units)
+  )
 
   days = Period.of_month(month)
   prove policy.covers.days_shared_with(days) == days.days()
@@ -321,15 +322,19 @@ fn benefit_from(case: Case, later: [LaterPortion], from: YearMonth) -> FutureBen
 
   claim if succeeds { result.from == from and follows_policy(result, case, later) }
 
-  // It's the month's row, less the expected income.
+  // It has the offsets of the month's row, and one for the expected income.
   row = benefits.for_month(case, from, portion_in(later, from))
-  for_expected = offset_for_expected_income(case, from)
+  income_offset = money.total([row.income_offset, offset_for_expected_income(case, from)])
   FutureBenefit {
     from,
     award_offset: row.monthly_award_offset,
     lump_sum_offset: row.lump_sum_offset,
-    income_offset: money.total([row.income_offset, for_expected]),
-    monthly: case.policy.reduce(row.due, for_expected),
+    income_offset,
+    monthly: case.policy.due(row.full, [
+      income_offset,
+      row.monthly_award_offset,
+      row.lump_sum_offset,
+    ]),
   }
 }
 

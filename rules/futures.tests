@@ -94,3 +94,11 @@ test "expected income skips each day that income of its kind covers, once, even 
   expect after_march(case)
     == ["2026-04 1700.00", "2026-06 1800.00", "2026-07 1700.00", "2030-01 2000.00"]
 }
+
+test "a future benefit is rounded once, after the expected income too" {
+  var case = fixtures.case()
+  case.policy.whole_dollars = true
+  case.award.monthly = 1000.25
+  case.expected_income = [ExpectedIncome { kind: :earnings, monthly: 1.50 }]
+  expect after_march(case) == ["2026-04 1999.00"]
+}

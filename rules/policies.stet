@@ -3,7 +3,7 @@
 must only panic explicitly
 
 import time { YearMonth }
-import ./money { Amount }
+import ./money { Amount, Money }
 import ./periods { Period }
 
 // The list is closed, so that a misspelled kind is refused and not taken for an unlisted one.
@@ -37,6 +37,7 @@ pub data Policy {
   minimum: Amount,
   subtracts: Map<IncomeKind, Percent>,     // the listed kinds, and how much of each
   exempt_increases: List<IncreaseReason>,  // increases in an award that are never subtracted
+  whole_dollars: Bool = false,             // whether each month's benefit drops its cents
 } where minimum <= monthly_benefit, "minimum is above monthly_benefit"
 
 // Money from elsewhere, which was earned evenly over the days that it covers.
@@ -119,4 +120,23 @@ pub fn Policy.reduce(self, benefit: Amount, offset: Amount) -> Amount {
   claim result >= @minimum
 
   max(benefit - offset, @minimum)
+}
+
+// What's paid of a benefit of this many cents. Dropping its cents mustn't take it below the
+// minimum.
+pub spec fn Policy.rounded(self, cents: Int) -> Int {
+  if @whole_dollars { max(cents / 100 * 100, @minimum.units) } else { cents }
+}
+
+// Returns what's due for a covered month. It takes all the month's offsets, since rounding between
+// two of them could cost more than a dollar.
+internal fn Policy.due(self, full: Amount, offsets: [Amount]) -> Amount {
+  claim result.units
+    == @rounded(max(full.units - offsets.sum(offset => offset.units), @minimum.units))
+
+  var benefit = max(full, @minimum)
+  for offset in offsets { benefit = @reduce(benefit, offset) }
+
+  if not @whole_dollars { return benefit }
+  @reduce(benefit, Money.units(benefit.units % 100))
 }

@@ -293,20 +293,22 @@ pub spec fn is_justified(refusal: Refusal, case: Case, months: [YearMonth]) -> B
 pub spec fn is_settled(settlement: Settlement, months: [Month], repaid: Int) -> Bool {
   arrears = settlement.owed_to_claimant.units - max(repaid - settlement.repay.units, 0)
   taken_away = months.sum(row => row.benefit.due_without_lump_sum.units - row.benefit.due.units)
+  portions = months.sum(row => row.portion.units)
   settlement.paid.units == months.sum(row => row.paid.units)
     and settlement.due.units == months.sum(row => row.benefit.due.units)
     and settlement.paid.units - settlement.repay.units + arrears == settlement.due.units
     and arrears >= 0
     and (settlement.repay == 0 or arrears == 0)
     and settlement.repay <= settlement.paid
-    and settlement.repay_from_lump_sum.units == min(settlement.repay.units, taken_away)
+    and settlement.repay_from_lump_sum.units
+      == min(settlement.repay.units, min(taken_away, portions))
 }
 
 fn Month.lost_to_lump_sum(self) -> Money { @benefit.due_without_lump_sum - @benefit.due }
 
 // `received` is the lump sum less the legal fees.
 fn settle(months: [Month], received: Amount, repaid: Amount) -> Settlement {
-  proved require every row in months { 0 <= row.lost_to_lump_sum() <= row.portion }
+  proved require every row in months { row.lost_to_lump_sum() >= 0 }
   proved require months.sum(row => row.portion.units) <= received.units
   claim if fails {
     fails Refusal.too_large
@@ -322,12 +324,10 @@ fn settle(months: [Month], received: Amount, repaid: Amount) -> Settlement {
     result.repay_from_lump_sum.units <= months.sum(row => row.portion.units)
   }
 
-  proof sum_le(months, row => row.lost_to_lump_sum().units, row => row.portion.units)
   paid = money.total(months.map(row => row.paid))
   due = money.total(months.map(row => row.benefit.due))
-  lost = money.total(months.map(row => Amount(row.lost_to_lump_sum())))
   repay = max(paid - due, 0)
-  repay_from_lump_sum = min(repay, lost)
+  repay_from_lump_sum = min(repay, charge_to_lump_sum(months))
 
   Settlement {
     paid,
@@ -337,4 +337,21 @@ fn settle(months: [Month], received: Amount, repaid: Amount) -> Settlement {
     owed_to_claimant: money.total([max(due - paid, 0), max(repaid - repay, 0)]),
     keep: received - repay_from_lump_sum,
   }
+}
+
+// Returns the benefit that the lump sum took away, up to the total of these months' portions.
+// Rounding can make it more, which would come out of the exclusions or a later portion.
+fn charge_to_lump_sum(months: [Month]) -> Amount {
+  spec all_portions = months.sum(row => row.portion.units)
+
+  proved require every row in months { row.lost_to_lump_sum() >= 0 }
+  proved require all_portions <= Int.max_value()
+  claim succeeds
+    and result.units == min(months.sum(row => row.lost_to_lump_sum().units), all_portions)
+
+  portions = money.total(months.map(row => row.portion))
+  var charge: Amount = 0
+  for row in months { charge += min(row.lost_to_lump_sum(), portions - charge) }
+
+  charge
 }

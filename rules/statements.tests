@@ -109,6 +109,36 @@ test "an overpayment with another cause isn't charged to the lump sum" {
   expect (settlement.repay, settlement.repay_from_lump_sum, settlement.keep) == (4400, 3000, 0)
 }
 
+// Each portion is 1,000.25, and takes 1,001.00 from its month's benefit.
+test "rounding isn't charged to the legal fees, the exempt increases or a later portion" {
+  var case = fixtures.case()
+  case.policy.whole_dollars = true
+  case.award.lump_sum = 3300.75
+  case.award.legal_fees = 300
+  end = recalculate(case).settlement
+  expect (end.repay, end.repay_from_lump_sum, end.keep) == (3003, 3000.75, 0)
+
+  case.award.lump_sum += 30
+  case.award.increases = [
+    Increase { from: fixtures.month("2026-01"), amount: 10, reason: :cost_of_living },
+  ]
+  expect recalculate(case).settlement == Settlement { ..end, keep: 30 }
+
+  case.payments.truncate(2)
+  early = recalculate(case).settlement
+  expect (early.repay, early.repay_from_lump_sum, early.keep) == (2002, 2000.50, 1030.25)
+}
+
+test "rounding that takes away more than the largest amount isn't a reason to refuse" {
+  var case = Case { ..fixtures.case(), payments: payments("2026-01", "2026-03", 0) }
+  case.award.lump_sum = Money.units(Int.max_value())
+  case.policy.monthly_benefit = 40_000_000_000_000_000
+  case.policy.whole_dollars = true
+  statement = recalculate(case)
+  expect statement.months.sum(row => i128(row.lost_to_lump_sum().units)) > Int.max_value()
+  expect statement.settlement.keep == case.award.lump_sum
+}
+
 test "payments that add up to more than can be counted are refused" {
   var case = fixtures.case()
   case.payments = payments("2026-01", "2026-02", Money.units(Int.max_value()))
