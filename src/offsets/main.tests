@@ -528,6 +528,33 @@ test "a mistake in withholding is refused" with scenarios {
   })
 }
 
+// Runs the example with a value for `whole_dollars`, which is given as JSON.
+fn run_with_whole_dollars(value: Str, options: Str = "") -> CommandResult {
+  field = "\"whole_dollars\": {value}"
+  run_command(options, input: example_text().replace(`"minimum"`, "{field}, \"minimum\""))
+}
+
+test "with no cents to drop, whole dollars add just a line to the report" with scenarios {
+  before = example_statement.utf8_lossy()
+  line = "Benefits are rounded down to a whole dollar."
+  with_tool(() => {
+    expect run_with_whole_dollars("true")
+      == CommandResult { stdout: before.replace("\n\nThe insurer", "\n{line}\n\nThe insurer") }
+    expect run_with_whole_dollars("false") == CommandResult { stdout: before }
+    expect run_with_whole_dollars(each("true", "false"), "--json")
+      == run_command("--json case.json")
+  })
+}
+
+test "whole_dollars is true or false, like award.continues" with scenarios {
+  with_tool(() => {
+    value = each(`"yes"`, `"true"`, "1", "0", "null", "[]")
+    reason = if value == "null" { "is null" } else { "must be true or false" }
+    expect run_with_whole_dollars(value) == refusal("\"policy.whole_dollars\": {reason}")
+    expect_refused("true", value, "\"award.continues\": {reason}")
+  })
+}
+
 test "a missing file or a wrong option exits with 2" with scenarios {
   with_tool(() => {
     expect run_command("x")

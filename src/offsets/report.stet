@@ -11,7 +11,10 @@ import unicode
 const minimum_mark = "raised to the minimum"
 
 pub fn text(statement: Statement, case: Case) -> Text {
-  var sections: List<Text> = [lump_sum_section(statement), months_section(statement.months)]
+  var sections: List<Text> = [
+    lump_sum_section(statement),
+    months_section(statement.months, case.policy),
+  ]
   if not statement.later_portions.is_empty() {
     sections.push(later_portions_section(statement.later_portions))
   }
@@ -39,7 +42,7 @@ fn lump_sum_section(statement: Statement) -> Text {
   ])
 }
 
-fn months_section(months: [Month]) -> Text {
+fn months_section(months: [Month], policy: Policy) -> Text {
   var rows: List<List<Text>> = [
     ["", "Lump sum", "Full", "Less other", "Less award", "Less", "", ""],
     ["Month", "portion", "benefit", "income", "paid monthly", "lump sum", "Due", "Paid"],
@@ -60,15 +63,18 @@ fn months_section(months: [Month]) -> Text {
     var cells: List<Text> = ["{row.month}"]
     cells.append(amounts.map(written))
     offsets = [benefit.income_offset, benefit.monthly_award_offset, benefit.lump_sum_offset]
-    if is_raised_to_minimum(benefit.full, offsets, benefit.due) { cells.push(minimum_mark) }
+    if is_raised_to_minimum(policy, benefit.full, offsets, benefit.due) { cells.push(minimum_mark) }
     rows.push(cells)
   }
 
   unicode.format_table(rows, [:left, :right, :right, :right, :right, :right, :right, :right])
+    + if policy.whole_dollars { "Benefits are rounded down to a whole dollar.\n" } else { "" }
 }
 
-// The month's own arithmetic would give less than is due, so it needs an explanation.
-fn is_raised_to_minimum(full: Amount, offsets: [Amount; 3], due: Amount) -> Bool {
+// The month's own arithmetic, with any rounding, would give less than is due, so it needs an
+// explanation.
+fn is_raised_to_minimum(policy: Policy, full: Amount, offsets: [Amount; 3], due: Amount) -> Bool {
+  if policy.whole_dollars and due.units % 100 != 0 { return true }
   i128(full.units) - offsets[0].units - offsets[1].units - offsets[2].units < due.units
 }
 
@@ -126,7 +132,7 @@ fn future_section(future: [FutureBenefit], policy: Policy) -> Text {
 fn step_lines(step: FutureBenefit, policy: Policy) -> Text {
   var heading = labeled("Monthly benefit from {step.from}", step.monthly)
   offsets = [step.award_offset, step.lump_sum_offset, step.income_offset]
-  if is_raised_to_minimum(policy.full_benefit(step.from), offsets, step.monthly) {
+  if is_raised_to_minimum(policy, policy.full_benefit(step.from), offsets, step.monthly) {
     heading.add("  {minimum_mark}")
   }
 

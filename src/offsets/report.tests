@@ -34,6 +34,33 @@ test "a future benefit is marked only if the minimum raised it, even in a part m
   expect lines_for(case).has("Monthly benefit from 2026-04 400.01 raised to the minimum")
 }
 
+// Before rounding, each month's benefit is 2,000.75.
+test "with whole dollars, a benefit is marked only if the minimum kept some of its cents" {
+  var case = fixtures.case()
+  case.policy.whole_dollars = true
+  case.policy.monthly_benefit = 3000.75
+  case.policy.minimum = 2000
+  row = "2026-01 1,000.00 3,000.75 0.00 0.00 1,000.00"
+  expect lines_for(case).has("{row} 2,000.00 3,000.00")
+  expect lines_for(case).has("Monthly benefit from 2026-04 2,000.00")
+
+  case.policy.minimum = 2000.50
+  expect lines_for(case).has("{row} 2,000.50 3,000.00 raised to the minimum")
+  expect lines_for(case).has("Monthly benefit from 2026-04 2,000.50 raised to the minimum")
+}
+
+test "the line on rounding comes before the later portions" {
+  var case = fixtures.case()
+  case.policy.whole_dollars = true
+  case.payments.truncate(1)
+  expect lines_for(case).join("\n").contains("""
+    2,000.00 3,000.00
+    Benefits are rounded down to a whole dollar.
+
+    Portions for months not paid yet
+    """)
+}
+
 test "each offset has its own column, and counts toward the mark" {
   var case = fixtures.case()
   case.award.covers = fixtures.period("2026-01-01", "2026-02-07")
