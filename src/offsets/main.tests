@@ -1,5 +1,5 @@
 // These tests run the real main on a simulated machine.
-import offsets { Amount, Award, FutureBenefit, Income, Recovery, Statement, Withholding }
+import offsets { Amount, Award, FutureBenefit, Income, Increase, Recovery, Statement, Withholding }
 import server/scenarios { CommandResult, run_command }
 import ../../rules/fixtures { payments, period, repayment }
 
@@ -552,6 +552,103 @@ test "whole_dollars is true or false, like award.continues" with scenarios {
     reason = if value == "null" { "is null" } else { "must be true or false" }
     expect run_with_whole_dollars(value) == refusal("\"policy.whole_dollars\": {reason}")
     expect_refused("true", value, "\"award.continues\": {reason}")
+  })
+}
+
+fn case_in_whole_dollars() -> Case {
+  var case = example_case()
+  case.policy.whole_dollars = true
+  case
+}
+
+test "a portion keeps its cents, and the benefit drops them" with scenarios {
+  var case = case_in_whole_dollars()
+  case.award.legal_fees = 6296.50
+  with_tool(() => {
+    statement = statement_for(case)
+    expect statement.months.all(row => row.portion == 1350.25)
+    expect statement.months[2..].map(
+      it => "{it.month} {it.benefit.lump_sum_offset} {it.benefit.due}"
+    )
+      == in_each_month("2026-01", "2026-09", "1350.25 2849.00")
+        + in_each_month("2026-10", "2026-12", "1350.25 2399.00")
+    end = statement.settlement
+    expect (end.repay, end.repay_from_lump_sum, end.keep) == (16_212, 16_212, 2961.50)
+
+    case.policy.whole_dollars = false
+    in_cents = statement_for(case).settlement
+    expect (in_cents.repay, in_cents.keep) == (16_203, 2970.50)
+  })
+}
+
+test "a dollar that earnings cost isn't repaid out of the lump sum" with scenarios {
+  var case = case_in_whole_dollars()
+  case.other_income[0].amount = 900.02
+  with_tool(() => {
+    statement = statement_for(case)
+    october = statement.months[11].benefit
+    expect (october.income_offset, october.due_without_lump_sum, october.due)
+      == (450.01, 3749, 2399)
+    expect run_case("", case).contains("""
+      You repay                         16,201.00
+        out of the lump sum             16,200.00
+        out of other money                   1.00
+      You keep of the lump sum           2,970.00
+      """)
+  })
+}
+
+test "the future has a step only when the rounded benefit changes" with scenarios {
+  var case = case_in_whole_dollars()
+  case.expected_income[0].monthly = 901
+  for from in ["2027-03", "2027-06"].map(fixtures.month) {
+    case.award.increases.push(Increase { from, amount: 0.40, reason: :recalculation })
+  }
+
+  with_tool(() => {
+    statement = statement_for(case)
+    expect steps(statement) == ["1949.00 from 2027-01", "1948.00 from 2027-06"]
+    expect statement.future.map(offsets_of) == [(1800, 0, 450.50), (1800.80, 0, 450.50)]
+
+    case.policy.whole_dollars = false
+    expect steps(statement_for(case))
+      == ["1949.50 from 2027-01", "1949.10 from 2027-03", "1948.70 from 2027-06"]
+  })
+}
+
+test "a month in which the policy ends is rounded too" with scenarios {
+  var case = case_in_whole_dollars()
+  case.policy.covers = period("2026-01-01", "2027-03-10")
+  with_tool(() => {
+    statement = statement_for(case)
+    expect steps(statement) == ["1950.00 from 2027-01", "629.00 from 2027-03"]
+    expect offsets_of(statement.future[1]) == (580.64, 0, 145.16)
+  })
+}
+
+test "what's withheld from a rounded benefit keeps its cents" with scenarios {
+  var case = Case { ..case_in_whole_dollars(), withholding: Withholding { percent: 25 } }
+  case.expected_income[0].monthly = 901
+  with_tool(() => {
+    recovery = recovery_for(case)
+    expect recovery.months.map(it => "{it.month} {it.benefit} {it.withheld} {it.sent}")
+      == in_each_month("2027-01", "2029-09", "1949.00 487.25 1461.75")
+        + ["2029-10 1949.00 120.75 1828.25"]
+    expect recovery.left == 0
+  })
+}
+
+test "a payment keeps its cents, in whole dollars too" with scenarios {
+  var case = case_in_whole_dollars()
+  case.payments[11].amount = 3750.75
+  with_tool(() => {
+    expect run_case("", case).contains("""
+      The insurer paid                  49,050.75
+      You were due                      32,850.00
+      You repay                         16,200.75
+        out of the lump sum             16,200.00
+        out of other money                   0.75
+      """)
   })
 }
 
