@@ -54,6 +54,14 @@ fn divide(cents: Int, weights: [Int]) -> List<Int> {
   shares
 }
 
+// A benefit of these cents, without those that the policy drops, and at least `least`.
+fn payable(case: Case, cents: Int, least: Int) -> Int {
+  var left = cents
+  while case.policy.whole_dollars and left % 100 != 0 { left -= 1 }
+
+  max(left, least)
+}
+
 fn model(case: Case) -> Statement {
   award = case.award
   named = case.payments.map(it => it.month)
@@ -133,8 +141,8 @@ fn model_benefit(case: Case, month: YearMonth, portion: Int) -> Benefit {
     income_offset: amount(for_income),
     monthly_award_offset: amount(for_award),
     lump_sum_offset: amount(for_portion),
-    due_without_lump_sum: amount(max(left, least)),
-    due: amount(max(left - for_portion, least)),
+    due_without_lump_sum: amount(payable(case, left, least)),
+    due: amount(payable(case, left - for_portion, least)),
   }
 }
 
@@ -142,7 +150,7 @@ fn model_settlement(case: Case, rows: [Month]) -> Settlement {
   paid = rows.sum(row => row.paid.units)
   due = rows.sum(row => row.benefit.due.units)
   lost = rows.sum(row => row.benefit.due_without_lump_sum.units) - due
-  from_lump_sum = (paid - due).clamp(0, lost)
+  from_lump_sum = (paid - due).clamp(0, min(lost, rows.sum(row => row.portion.units)))
   excess = max(case.repayments.sum(it => it.amount.units) - max(paid - due, 0), 0)
   Settlement {
     paid: amount(paid),
@@ -177,7 +185,7 @@ fn model_future(case: Case, last_paid: YearMonth, later: [LaterPortion]) -> List
       for_income += subtracted(case, income.kind, income.monthly.units, counted, days.size)
     }
 
-    monthly = max(row.full.units - for_award - for_income, policy.minimum.units)
+    monthly = payable(case, row.full.units - for_award - for_income, policy.minimum.units)
     if steps.last() is some(step) and step.monthly.units == monthly { continue }
     steps.push(FutureBenefit {
       from: month,

@@ -45,6 +45,7 @@ fn some_policy(edit rng: random.Rng) -> Policy {
     minimum,
     subtracts,
     exempt_increases: if rng.below(4) > 0 { [:cost_of_living] } else { [] },
+    whole_dollars: rng.below(2) == 0,
   }
 }
 

@@ -213,6 +213,36 @@ test "any other total may reach the largest amount, and is refused a cent later"
   expect recalculate(case_at_limit(total, 1)) fails Refusal.too_large
 }
 
+fn promised_for(statement: Statement, month: YearMonth) -> Amount {
+  statement.future.last_where(step => step.from <= month)?.monthly else 0
+}
+
+test "beside the same case in cents, whole dollars cost each month less than a dollar" (seed: u32) {
+  var rng = random.new(seed)
+  for drawn in [samples.some_case(edit rng), samples.some_case_with_a_future(edit rng)] {
+    var case = copy drawn
+    case.policy.whole_dollars = false
+    exact = recalculate(case) catch _ { continue }
+    case.policy.whole_dollars = true
+    rounded = recalculate(case)
+
+    expect (rounded.months.size, rounded.later_portions)
+      == (exact.months.size, exact.later_portions)
+    for at, row in exact.months {
+      Benefit { due, due_without_lump_sum, .. } = rounded.months[at].benefit
+      expect 0 <= row.benefit.due - due < 1
+      expect 0 <= row.benefit.due_without_lump_sum - due_without_lump_sum < 1
+      expect rounded.months[at]
+        == Month { ..row, benefit: Benefit { ..row.benefit, due, due_without_lump_sum } }
+    }
+
+    covers = case.policy.covers
+    for month in covers.first_day.year_month().through(covers.last_day.year_month()) {
+      expect 0 <= promised_for(exact, month) - promised_for(rounded, month) < 1
+    }
+  }
+}
+
 // Lists the month's days that the policy covers, and no other income of this kind does.
 fn open_days(case: Case, kind: IncomeKind, month: YearMonth) -> List<Date> {
   month.first_day().through(month.last_day()).filter(day => {

@@ -136,6 +136,11 @@ test "what's kept for months not paid yet is shown only if it's more than 0" {
   expect not lines_for(case).any(line => line.starts_with("for months not paid yet"))
 }
 
+// What a reader would work out from a benefit less its offsets, knowing nothing of the minimum.
+fn as_paid(left: Money, policy: Policy) -> Money {
+  if policy.whole_dollars { Money.units(left.units - left.units.floor_mod(100)) } else { left }
+}
+
 // The lines that a statement's report should have, with no blank lines, padding or commas.
 fn expected_lines(statement: Statement, case: Case) -> List<Text> {
   policy = case.policy
@@ -151,11 +156,13 @@ fn expected_lines(statement: Statement, case: Case) -> List<Text> {
   for row in statement.months {
     it = row.benefit
     offsets = "{it.income_offset} {it.monthly_award_offset} {it.lump_sum_offset}"
-    adds_up = it.full - it.income_offset - it.monthly_award_offset - it.lump_sum_offset == it.due
+    left = it.full - it.income_offset - it.monthly_award_offset - it.lump_sum_offset
+    adds_up = as_paid(left, policy) == it.due
     mark = if adds_up { "" } else { " raised to the minimum" }
     lines.push("{row.month} {row.portion} {it.full} {offsets} {it.due} {row.paid}{mark}")
   }
 
+  if policy.whole_dollars { lines.push("Benefits are rounded down to a whole dollar.") }
   if statement.later_portions.size > 0 { lines.push("Portions for months not paid yet") }
   for later in statement.later_portions { lines.push("{later.month} {later.portion}") }
 
@@ -185,7 +192,8 @@ fn expected_lines(statement: Statement, case: Case) -> List<Text> {
     days = step.from.first_day().through(step.from.last_day())
     covered = days.count(day => policy.covers.has(day))
     full = Money.units((2 * policy.monthly_benefit.units * covered + days.size) / (2 * days.size))
-    adds_up = full - step.award_offset - step.lump_sum_offset - step.income_offset == step.monthly
+    left = full - step.award_offset - step.lump_sum_offset - step.income_offset
+    adds_up = as_paid(left, policy) == step.monthly
     mark = if adds_up { "" } else { " raised to the minimum" }
     lines.push("Monthly benefit from {step.from} {step.monthly}{mark}")
     lines.push("offset for the award {step.award_offset}")
