@@ -6,7 +6,7 @@ import time { YearMonth }
 import ./cases { Case }
 import ./money { Amount }
 import ./periods { Period }
-import ./policies { Income }
+import ./policies { Income, Policy }
 import ./refusals { Refusal }
 
 pub data Benefit {
@@ -47,6 +47,14 @@ pub spec fn follows_policy(
       benefit.lump_sum_offset == 0 and benefit.monthly_award_offset == 0
     }
     and benefit.lump_sum_offset <= portion
+}
+
+// Both of a covered month's benefits are fair beside what they'd be with no rounding.
+pub spec fn is_fairly_rounded(benefit: Benefit, policy: Policy) -> Bool {
+  left = benefit.full.units - benefit.income_offset.units - benefit.monthly_award_offset.units
+  least = policy.minimum.units
+  policy.is_fair_rounding(benefit.due_without_lump_sum, max(left, least))
+    and policy.is_fair_rounding(benefit.due, max(left - benefit.lump_sum_offset.units, least))
 }
 
 // The listed share of the award's monthly amount, without its exempt increases, for the days after

@@ -81,6 +81,15 @@ pub spec fn cents_due(case: Case, portion: Amount, month: YearMonth) -> Int {
   opaque
 
   claim result >= case.policy.minimum.units
+  claim result == case.policy.rounded(cents_before_rounding(case, portion, month))
+
+  case.policy.rounded(cents_before_rounding(case, portion, month))
+}
+
+pub spec fn cents_before_rounding(case: Case, portion: Amount, month: YearMonth) -> Int {
+  opaque
+
+  claim result >= case.policy.minimum.units
 
   policy = case.policy
   days = Period.of_month(month)
@@ -88,7 +97,7 @@ pub spec fn cents_due(case: Case, portion: Amount, month: YearMonth) -> Int {
   full = money.prorated(policy.monthly_benefit.units, covered, days.days())
   for_award =
     benefits.monthly_award_share(case, month) + benefits.portion_share(case, month, portion)
-  policy.rounded(max(full - for_award - income_share(case, month), policy.minimum.units))
+  max(full - for_award - income_share(case, month), policy.minimum.units)
 }
 
 // Whether the month is after the last paid one, and the policy covers a day of it.

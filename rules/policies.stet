@@ -128,6 +128,12 @@ pub spec fn Policy.rounded(self, cents: Int) -> Int {
   if @whole_dollars { max(cents / 100 * 100, @minimum.units) } else { cents }
 }
 
+// Rounding never raises a benefit, costs less than a dollar, and costs nothing unless the policy
+// pays in whole dollars.
+pub spec fn Policy.is_fair_rounding(self, paid: Amount, cents: Int) -> Bool {
+  paid.units <= cents < paid.units + 100 and (@whole_dollars or paid.units == cents)
+}
+
 // Returns what's due for a covered month. It takes all the month's offsets, since rounding between
 // two of them could cost more than a dollar.
 internal fn Policy.due(self, full: Amount, offsets: [Amount]) -> Amount {
@@ -135,7 +141,12 @@ internal fn Policy.due(self, full: Amount, offsets: [Amount]) -> Amount {
     == @rounded(max(full.units - offsets.sum(offset => offset.units), @minimum.units))
 
   var benefit = max(full, @minimum)
-  for offset in offsets { benefit = @reduce(benefit, offset) }
+  for at, offset in offsets {
+    invariant benefit.units
+      == max(full.units - offsets[..at].sum(done => done.units), @minimum.units)
+
+    benefit = @reduce(benefit, offset)
+  }
 
   if not @whole_dollars { return benefit }
   @reduce(benefit, Money.units(benefit.units % 100))

@@ -103,6 +103,28 @@ pub fn recalculate(case: Case) -> Statement uses nothing {
     }
   }
 
+  // Rounding never raises a month's benefit, and costs less than a dollar.
+  claim if succeeds {
+    every row in result.months {
+      if case.policy.covers.days_shared_with(Period.of_month(row.month)) > 0 {
+        benefits.is_fairly_rounded(row.benefit, case.policy)
+      }
+    }
+  }
+
+  claim if succeeds {
+    every month: YearMonth {
+      if futures.is_ahead(case, last_paid, month) {
+        portion = futures.portion_for(result.later_portions, month)
+        futures.listed_for(result.future, month) is some(monthly)
+          and case.policy.is_fair_rounding(
+            monthly,
+            futures.cents_before_rounding(case, portion, month),
+          )
+      }
+    }
+  }
+
   // The exempt increases come out at their face value, and the rest is spread in proportion to what
   // the award pays for each month.
   claim if succeeds {
@@ -158,11 +180,21 @@ pub fn recalculate(case: Case) -> Statement uses nothing {
     is_settled(result.settlement, result.months, case.cents_repaid())
   }
 
-  // All of the lump sum goes to the lawyer, the insurer or the claimant, who keeps the increases.
+  // Without rounding, the lump sum is charged with all the benefit that it took away.
+  claim if succeeds and not case.policy.whole_dollars {
+    result.settlement.repay_from_lump_sum.units == min(
+      result.settlement.repay.units,
+      result.months.sum(row => row.benefit.due_without_lump_sum.units - row.benefit.due.units),
+    )
+  }
+
+  // All of the lump sum goes to the lawyer, the insurer or the claimant, who keeps the increases
+  // and the later portions.
   claim if succeeds {
     result.legal_fees + result.settlement.repay_from_lump_sum + result.settlement.keep
         == result.lump_sum
-      and result.settlement.keep >= result.exempt_increases
+      and result.settlement.keep.units
+        >= result.exempt_increases.units + result.later_portions.sum(later => later.portion.units)
   }
 
   // There's a recovery just if the case calls for one, and it's planned from the statement's
@@ -224,6 +256,18 @@ pub fn recalculate(case: Case) -> Statement uses nothing {
   prove months.size <= its_months.size
   prove months.sum(row => row.portion.units)
     == spread.portions[..paid.size].sum(portion => portion.units)
+
+  // Without rounding, no month loses more than its portion, so their total is no limit.
+  prove if not case.policy.whole_dollars {
+    months.sum(row => row.benefit.due_without_lump_sum.units - row.benefit.due.units)
+      <= months.sum(row => row.portion.units)
+  } by {
+    sum_le(
+      months,
+      row => row.benefit.due_without_lump_sum.units - row.benefit.due.units,
+      row => row.portion.units,
+    )
+  }
 
   // What the insurer owes is at most these benefits and the repayments.
   prove months.sum(row => row.benefit.due.units)
