@@ -61,6 +61,21 @@ expect_line '^7500-01 +1,790\.00 +0\.01 +1,789\.99 +0\.00$'
 withholding '{"percent": 0}'
 expect_line "^Withholding won't recover +900\.00$"
 
+# In whole dollars, each portion of 900.25 costs 901.00, which is more than the lump sum can repay.
+in_whole_dollars() {
+  sed 's/"minimum"/"whole_dollars": true, &/; s/120000000/120030000/' "$1" | "$PROGRAM" > out
+}
+
+in_whole_dollars case.json
+expect_line '^You repay +108,168,000\.00$'
+expect_line '^  out of the lump sum +108,030,000\.00$'
+expect_line '^You keep of the lump sum +0\.00$'
+
+in_whole_dollars unpaid.json
+expect_line '^Monthly benefit from 0000-02 +1,789\.00$'
+expect_line '^You keep of the lump sum +108,029,099\.75$'
+expect_line '^  for months not paid yet +108,029,099\.75$'
+
 # Output that can't be written mustn't look like success.
 if [ -w /dev/full ]; then
   code=0
