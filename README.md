@@ -39,10 +39,10 @@ doesn't fit in 64-bit cents, or withholding can't clear the balance by the month
 
 ## A case
 
-[examples/programmer.json](examples/programmer.json) has every field but `repayments` and
-`withholding`, and the library's types use the same names. Amounts are exact to the cent and never
-negative, and each `covers` includes both its `first_day` and its `last_day`. An unknown field is
-refused.
+[examples/programmer.json](examples/programmer.json) has every field but `whole_dollars`,
+`repayments` and `withholding`, and the library's types use the same names. Amounts are exact to the
+cent and never negative, and each `covers` includes both its `first_day` and its `last_day`. An
+unknown field is refused.
 
 | Field | Meaning |
 |-|-|
@@ -50,6 +50,7 @@ refused.
 | `policy.monthly_benefit`, `.minimum` | A month's benefit before offsets, and the least that it may be after them |
 | `policy.subtracts` | The kinds of income that may be subtracted, each with its percentage |
 | `policy.exempt_increases` | The reasons for which an increase in the award isn't subtracted |
+| `policy.whole_dollars` (optional) | Whether each month's benefit is rounded down, as [below](#whole-dollars). It's false if left out |
 | `payments` | What the insurer really sent, by the month that it was for |
 | `other_income` (optional) | Part-time earnings and any other income, with the days that each amount covers, past or future |
 | `award.kind`, `.covers`, `.lump_sum` | The backdated award. The lump sum is the amount before legal fees |
@@ -77,9 +78,19 @@ paid one, as 0 if nothing was paid. A case that leaves one out is refused, and s
 payments. **Arrears are settled only if their months are listed.**
 
 `repay` is all that the insurer overpaid. `repay_from_lump_sum` is the part that the lump sum
-caused. The rest may come from earnings that weren't subtracted, or from the award's later monthly
-payments. `keep` is the lump sum, less the legal fees and `repay_from_lump_sum`, so it includes
-the later portions. The report gives their total under it, as "for months not paid yet".
+caused. The rest may come from earnings that weren't subtracted, from the award's later monthly
+payments or from rounding. `keep` is the lump sum, less the legal fees and `repay_from_lump_sum`, so
+it includes the later portions. The report gives their total under it, as "for months not paid yet".
+
+## Whole dollars
+
+With `whole_dollars`, each row's `due` and `due_without_lump_sum`, and each future month's benefit,
+is rounded down to a whole dollar. The settlement, the future's steps and any withholding use the
+rounded benefits. Nothing else is rounded. The report says so under its table of months.
+
+- Rounding stops at the minimum, so with a minimum of 420.50, a benefit of 420.75 is paid as 420.50.
+- Rounding can make the lump sum take away more benefit than the rows' portions come to.
+  `repay_from_lump_sum` stops at their total, and the rest of `repay` is out of other money.
 
 ## Recovering the overpayment
 
@@ -131,6 +142,9 @@ The main claims are at the top of `recalculate`, in
 - **A month's benefit.** It's the full benefit for the days that the policy covers, less the
   offsets, or else the minimum. `due_without_lump_sum` is the same without the lump sum's offset. A
   month that the policy doesn't cover has no benefit.
+- **Whole dollars.** With `whole_dollars`, those two and each future month's benefit are then
+  rounded down to a whole dollar, but not below the minimum. That never raises one, and costs less
+  than a dollar. Without `whole_dollars`, none is rounded.
 - **The offsets.** Nothing is subtracted for a kind of income that the policy doesn't list. Other
   income, the lump sum's portion and the award's later monthly payments are each subtracted at the
   listed percentage, rounded down, for just the days that they share with the month and the policy.
@@ -143,15 +157,16 @@ The main claims are at the top of `recalculate`, in
   has none.
 - **The settlement.** The payments, less `repay`, plus any arrears, equal the benefits that were
   due. The insurer owes those arrears and whatever was repaid beyond `repay`. Nobody is asked for
-  more than they were paid. What's repaid from the lump sum is the benefit that it took away, or all
-  of `repay` if that's less. That, the legal fees and what's kept add up exactly to the lump sum,
-  and what's kept is at least the exempt increases.
+  more than they were paid. What's repaid from the lump sum is the least of the benefit that it took
+  away, all of `repay` and the rows' portions, which only limit it with `whole_dollars`. That, the
+  legal fees and what's kept add up exactly to the lump sum, and what's kept is at least the exempt
+  increases plus the later portions.
 - **The future.** For every later month of the policy, it gives the benefit for the covered days,
-  less those days' offsets, or else the minimum. The award's monthly payments, the month's later
-  portion and `other_income` are subtracted by the same rules as in a row. An expected income is
-  subtracted at the listed percentage, rounded down, for just the covered days that no
-  `other_income` of its kind covers. The steps are in order, and each begins in such a month,
-  changes the benefit, and has that month's exact offsets.
+  less those days' offsets, or else the minimum, with any rounding. The award's monthly payments,
+  the month's later portion and `other_income` are subtracted by the same rules as in a row. An
+  expected income is subtracted at the listed percentage, rounded down, for just the covered days
+  that no `other_income` of its kind covers. The steps are in order, and each begins in such a
+  month, changes the benefit, and has that month's exact offsets.
 - **The recovery.** There's one just if the case has a repayment or `withholding`. The repayments,
   what's withheld and what's left, less any excess that's owed back, add up exactly to `repay`.
   Each listed month, in order, gives up something, sends the rest of the benefit that the future
@@ -193,13 +208,14 @@ Only tested:
   showed, on random cases
 - that a refusal for `by` is worked out from the case's own balance and future, by an example and
   against the model
-- that the report shows each figure of the statement in its place, and marks just the rows and
-  future steps that the minimum raised, by examples and on random cases
+- that the report shows each figure of the statement in its place, marks just the rows and future
+  steps that the minimum raised, and speaks of rounding only with `whole_dollars`, by examples and
+  on random cases
 - reading and writing JSON, the refusals' wording and the exit codes, by examples
 - that another project can add the library and call it, by a script
 
 The time taken grows with the number of future increases and of months, up to the last that has a
 payment, a portion or other income, times the number of incomes and increases. Withholding adds a
 little for each month that's left of the policy. A script runs the longest case that dates allow,
-120,000 months with 480 incomes: with every month paid, with only the first, and with withholding
-from the rest. Each takes a second or two.
+120,000 months with 480 incomes: with every month paid, with only the first, with withholding from
+the rest, and in whole dollars. Each takes a second or two.
