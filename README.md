@@ -130,73 +130,78 @@ table of what's withheld, and with any amount that withholding won't recover.
 
 ## What's proved, and what's tested
 
-The main claims are at the top of `recalculate`, in
-[statements.stet](rules/statements.stet). Proved, for every statement that it returns:
+The main claims are at the top of `recalculate`, in [statements.stet](rules/statements.stet), and
+some on withholding are in [recoveries.stet](rules/recoveries.stet). They take the case as it's
+given, so a payment or an income that's listed twice counts twice. They say nothing of any month
+before the statement's first.
+
+Proved, for every statement:
 
 - **The months.** There's one row for each month, in order, from the first that has a payment or a
-  day of the lump sum to the last paid one, and none for a later month. Each row has just the
-  payments for its own month, and has at least one if the policy covers it. There's one later
-  portion for each of the lump sum's months after the last paid one, in order, and for no other.
+  day of the lump sum to the last paid one. Each row has just the payments for its own month, and
+  has at least one if the policy covers it. Each of the lump sum's months after that has a later
+  portion instead, and no other month has one.
 - **The minimum.** No month that the policy covers is due less than the minimum, and no future
   benefit is less.
 - **A month's benefit.** It's the full benefit for the days that the policy covers, less the
-  offsets, or else the minimum. `due_without_lump_sum` is the same without the lump sum's offset. A
-  month that the policy doesn't cover has no benefit.
-- **Whole dollars.** With `whole_dollars`, those two and each future month's benefit are then
-  rounded down to a whole dollar, but not below the minimum. That never raises one, and costs less
-  than a dollar. Without `whole_dollars`, none is rounded.
+  offsets, or the minimum if that's more. `due_without_lump_sum` is the same without the lump sum's
+  offset. A month that the policy doesn't cover has no benefit.
+- **Whole dollars.** With `whole_dollars`, `due`, `due_without_lump_sum` and each future benefit are
+  then rounded down to a whole dollar, but not below the minimum. That never raises a benefit, and
+  costs less than a dollar a month. Without `whole_dollars`, they keep their cents.
 - **The offsets.** Nothing is subtracted for a kind of income that the policy doesn't list. Other
   income, the lump sum's portion and the award's later monthly payments are each subtracted at the
-  listed percentage, rounded down, for just the days that they share with the month and the policy.
-  The monthly payments are subtracted without their exempt increases, and for no day of the lump
-  sum's.
+  listed percentage, rounded down to a cent, for just the days that they share with the month and
+  the policy. The monthly payments count only after the lump sum's last day, and without their
+  exempt increases.
 - **The lump sum.** The rows' portions, the later portions, the legal fees and the exempt increases
-  add up exactly to it. The exempt increases are their face value for its days, to the nearest cent
-  in each month. Each portion is less than a cent from its share of the rest, in proportion to what
-  the award pays for those days, also to the nearest cent. A month that the lump sum doesn't cover
-  has none.
+  add up exactly to it. The exempt increases are what they add for its days, to the nearest cent in
+  each month.
+- **The portions.** The rest of the lump sum is shared out in proportion to what the award pays for
+  its days in each month, to the nearest cent and without exempt increases. Each portion is less
+  than a cent from that share. A month that the lump sum doesn't cover has none.
 - **The settlement.** The payments, less `repay`, plus any arrears, equal the benefits that were
   due. The insurer owes those arrears and whatever was repaid beyond `repay`. Nobody is asked for
-  more than they were paid. What's repaid from the lump sum is the least of the benefit that it took
-  away, all of `repay` and the rows' portions, which only limit it with `whole_dollars`. That, the
-  legal fees and what's kept add up exactly to the lump sum, and what's kept is at least the exempt
-  increases plus the later portions.
-- **The future.** For every later month of the policy, it gives the benefit for the covered days,
-  less those days' offsets, or else the minimum, with any rounding. The award's monthly payments,
-  the month's later portion and `other_income` are subtracted by the same rules as in a row. An
-  expected income is subtracted at the listed percentage, rounded down, for just the covered days
-  that no `other_income` of its kind covers. The steps are in order, and each begins in such a
-  month, changes the benefit, and has that month's exact offsets.
-- **The recovery.** There's one just if the case has a repayment or `withholding`. The repayments,
-  what's withheld and what's left, less any excess that's owed back, add up exactly to `repay`.
-  Each listed month, in order, gives up something, sends the rest of the benefit that the future
-  lists for it, and lowers the balance by just what it gave up.
+  more than they were paid.
+- **What's kept.** `repay_from_lump_sum` is the benefit that the lump sum took away, but no more
+  than `repay`, or than the rows' portions come to. That, the legal fees and `keep` add up exactly
+  to the lump sum. `keep` is at least the exempt increases plus the later portions.
+- **The future.** Each later month of the policy has its benefit worked out as in a row, with
+  expected income subtracted too. That's at the listed percentage, rounded down to a cent, for just
+  the covered days that no `other_income` of its kind covers. The steps are in order, each changes
+  the benefit, and each shows the offsets of its first month, which may differ in later ones.
+- **The recovery.** A statement has one if the case has a repayment or `withholding`, and not
+  otherwise. The repayments, what's withheld and what's left, less any excess that's owed back, add
+  up exactly to `repay`. Its months are in order. In each, what's withheld is more than 0, comes off
+  the balance, and adds up with what's sent to that month's future benefit.
 - **Withholding.** Nothing is withheld without `withholding`, before its `from` or outside the
   future, and no month sends less than the minimum. Each month gives up the least of its limit, its
   benefit less the minimum, and the balance that remains. With `by`, the balance is cleared by that
-  month's end, and no smaller limit would do that. Some of these claims are in
-  [recoveries.stet](rules/recoveries.stet).
+  month's end, and no smaller limit would do that.
 
 Proved, for every case:
 
 - `recalculate` ends and never panics, unless memory runs out.
 - It refuses a case for having no payments only if it has none, and for a missing payment only by
   naming the earliest month that needs one and has none.
-- It refuses a case for its exclusions only if they come to more than the lump sum, and for its
-  monthly amount only if that rounds to nothing in each month of the lump sum.
-- It refuses a case as too large only if one of these doesn't fit in 64-bit cents: the sum of the
-  payments, of the other and expected income together, or of the exempt increases; the award's
-  monthly amount with all its increases; or the repayments plus the monthly benefit times the number
-  of months, paid or not, from the first payment or day of the lump sum to the last.
-- It refuses withholding only if that has a `by`. Given a balance and a future, `plan` refuses only
-  if the benefits above the minimum come to less than the balance by then, and gives their total.
+- It refuses a case for its legal fees and exempt increases only if they come to more than the lump
+  sum, and for the award's monthly amount only if that rounds to nothing in each of the lump sum's
+  months.
+- It refuses a case as too large only if one of these doesn't fit in 64-bit cents:
+  - the sum of the payments, of the exempt increases, or of the other and expected income together
+  - the award's monthly amount with all its increases
+  - the repayments plus the full monthly benefit for each month, from the first that has a payment
+    or a day of the lump sum to the last
+- It refuses withholding only if that has a `by`. The function that plans withholding refuses only
+  if the benefits above the minimum can't clear the balance by then, and it gives their total. That
+  a refusal rests on the case's own balance and benefits is only tested.
 - No amount or date can make this project's own code overflow or index out of range.
 
-The proofs begin at a `Case` and end at a `Statement`, and rely on what Stet's own library claims of
-dates and decimals. That an amount isn't negative, a period's days are in order, a percentage is at
-most 100, the minimum is at most the benefit and `withholding` has exactly one limit is checked at
-run time. The command refuses a case that breaks one of those, and code that builds such a value
-panics.
+Apart from that last point, the proofs begin at a `Case` and end at a `Statement`. They rely on what
+Stet's own library claims of dates and decimals. That an amount isn't negative, a period's days are
+in order, a percentage is at most 100, the minimum is at most the benefit and `withholding` has
+exactly one limit is checked at run time. The command refuses a case that breaks one of those, and
+code that builds such a value panics.
 
 Only tested:
 
