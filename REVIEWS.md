@@ -59,3 +59,50 @@ Rules that work as written:
     and a lump sum of 22,773 for just 2026, 9.00 of repay is "out of other money", though only the
     lump sum caused it. And with a benefit of 4,200.03 that ends on 2027-01-21, January is promised
     1,321.00, but is due 1,320.00 once its earnings are listed as 609.68.
+
+## 2027-01-09, a second review, at 575cb88
+
+**No bug found.** I looked where the review above didn't.
+
+### What I tried
+
+- 3,000 cases built from a known answer, through the release build. Each lump sum was the total of
+  what its award pays, and each month got just its own amount back. Paid what was due, none had
+  anything to repay.
+- Each of those with one thing changed. The statement stayed the same with its lists shuffled, its
+  payments, repayments and increases split in two, its dates 400 years on, or with added income that
+  mustn't count. Higher fees or a higher minimum never lowered what's due, and more earnings never
+  raised it. `stet build` and `stet release` gave the same reports.
+- Files and pipes: links, a named pipe, a terminal, odd file names, UTF-16, the example cut at each
+  byte, a limit on the output's size, and a reader or a writer that stalls for over two minutes.
+- About 90 spellings of amounts, dates, kinds and withholding, such as "6,300", a time of day and a
+  repeated name with an escape in it. Each was read rightly or refused.
+- From another project, eight edits that make a `Case` invalid. Each panics, as README.md says.
+- Withholding to the last cent, a missed payment after repaying in full, an insurer that's late to
+  lower the benefit, and 4,800 increases with a `by` of 9999-12, which take 0.3 s.
+
+### For the owner to decide
+
+These go on from the ten above, and start from the same example. None comes with a warning.
+
+11. **Pay stubs for Monday to Friday leave the weekends to expected income.** List 225 for each week
+    from 2027-01-04 to 2027-01-29, which is the whole 900. The other 11 days are offset too, so
+    January is promised 1,790.33. Once it's paid, 1,950.00 is due.
+12. **Months listed ahead as 0 become arrears.** With all of 2027 listed as 0, as a spreadsheet's
+    blank rows might be, repay is 0.00 and the insurer owes 12,600.00. A case has no date of its own
+    to check them against. Should the report point out zeros at the end?
+13. **A monthly income has no start or end.** With no expected earnings, add a listed pension of 500
+    a month for 2027-01 to 2051-05 as one `other_income`, of 146,500. It's divided by days, so the
+    future has 245 steps, such as 1,890.70 and 1,939.98, where 1,900.00 is meant. With an `amount`
+    of 500, January is 2,398.27. Nor can the award fall later: a negative increase is refused.
+14. **The report doesn't show the terms that it used,** so a reader can't see these slips. With 0.5
+    for 50% of earnings, repay is 14,863.50 and the future benefit is 2,395.50. With the increase
+    given as the new total, 1,845, repay is 6,942.84. With `public_pension` listed in place of the
+    award's kind, repay is 0.00, and nothing says that the award's kind isn't listed.
+15. **Only the command refuses an unknown field.** A library's caller who reads a case by
+    `json.decode`, with `legal_fee` for `legal_fees`, gets repay 21,600.00. README.md says that an
+    unknown field is refused, and doesn't mention `json.decode_strict`.
+16. **Two paychecks in a whole month can miss the promise,** since each offset is rounded by itself.
+    Expected earnings of 900, listed later as 450.01 and 449.99 for January's two halves, are
+    promised 1,950.00 and due 1,950.01. With `whole_dollars`, 900.02 in equal halves is promised
+    1,949.00 and due 1,950.00. NOTES.md makes this exception to rules 7 and 10 only for part months.
