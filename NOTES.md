@@ -2,15 +2,7 @@
 
 ## Open questions about the spec
 
-Rounding down to a whole dollar can clash with rules that must always hold. The rules win, on just
-those inputs. Is that what the owner wants?
-
-- **A minimum with cents (rule 1).** With a minimum of 420.50, a benefit of 420.50 to 420.99 would
-  be rounded to 420.00. It's paid as 420.50. Paying 421.00 would break rule 11.
-- **Rounding that takes more than the portions (rules 4 and 6).** A portion of 1,000.25 can lower a
-  rounded benefit by 1,001.00. Over the whole statement, what's repaid out of the lump sum stops at
-  the total of the rows' portions, since any more would come out of the fees, the exempt increases
-  or a later portion. The rest is still repaid (rule 5), as "out of other money".
+None.
 
 ## Rules that must always hold
 
@@ -35,6 +27,11 @@ those inputs. Is that what the owner wants?
 11. Rounding to whole dollars never raises my benefit, and costs me less than a dollar in any month.
 12. If my policy doesn't pay in whole dollars, it keeps every cent, and the report says nothing of
     rounding.
+13. A future step's benefit and offsets are true of every month in that step.
+14. A month's income of one kind, if it's all for that month's covered days, costs me the same
+    however it's split into paychecks.
+15. My report shows the percentages that were used, and warns just when the lump sum differs from
+    the award's monthly amounts.
 
 ## Other rules
 
