@@ -652,6 +652,29 @@ test "a payment keeps its cents, in whole dollars too" with scenarios {
   })
 }
 
+test "the report begins with what the policy subtracts, and the award's kind" with scenarios {
+  var case = example_case()
+  with_tool(() => {
+    expect run_case("", case).starts_with("""
+      The policy subtracts
+        earnings                           50.00%
+        public disability                 100.00%  the award
+
+      Lump sum
+      """)
+
+    case.policy.subtracts = Map.of_pairs([(:public_pension, 100), (:earnings, 0.5)])
+    expect run_case("", case).starts_with("""
+      The policy subtracts
+        earnings                            0.50%
+        public disability                   0.00%  the award
+        public pension                    100.00%
+
+      Lump sum
+      """)
+  })
+}
+
 test "a missing file or a wrong option exits with 2" with scenarios {
   with_tool(() => {
     expect run_command("x")
