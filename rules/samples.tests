@@ -171,3 +171,15 @@ fn some_withholding(edit rng: random.Rng) -> Withholding {
     else => Withholding { from, percent: Percent.units(min(rng.below(120_00), 100_00)) }
   }
 }
+
+// Lists any of all the kinds, in any order and some at 0%, and gives the award any kind.
+pub fn redraw_kinds(edit rng: random.Rng, edit case: Case) {
+  var all = IncomeKind.all.map(kind => kind)
+  rng.shuffle(edit all)
+  case.policy.subtracts = Map()
+  for kind in all[..rng.below(all.size + 1)] {
+    case.policy.subtracts[kind] = Percent.units((rng.below(140_00) - 20_00).clamp(0, 100_00))
+  }
+
+  case.award.kind = all[rng.below(all.size)]
+}

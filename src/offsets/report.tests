@@ -1,4 +1,5 @@
-import offsets { Case, Income, Money }
+import json
+import offsets { Case, Income, IncomeKind, Money, Percent }
 import random
 import ../../rules/fixtures { repayment }
 import ../../rules/samples
@@ -235,5 +236,35 @@ test "a report has each figure of its statement, in its place, and nothing else"
       printed = lines_for(case).filter(line => line != "").map(line => line.replace(",", ""))
       expect printed == expected_lines(statement, case)
     }
+  }
+}
+
+// Reads the kinds and their percentages from the top of a report, each with what follows it.
+fn terms_in(lines: [Text]) -> List<(IncomeKind, Percent, Text)> {
+  expect lines[0] == "The policy subtracts"
+  lines[1..lines.find("") else 1].map(line => {
+    (before, some(mark)) = line.cut('%') else panic("it has a percentage")
+    (name, some(number)) = before.cut_last(' ') else panic("it has a kind")
+    kind = IncomeKind.from_name(name.replace(" ", "_")) else panic("it's a kind")
+    (kind, json.decode<Percent>(number), Text(mark))
+  })
+}
+
+test "the terms that a report shows are the policy's, and give the same statement" (seed: u32) {
+  var rng = random.new(seed)
+  for _ in 0..5 {
+    var case = samples.some_case_with_a_future(edit rng)
+    samples.redraw_kinds(edit rng, edit case)
+    statement = offsets.recalculate(case) catch _ { continue }
+    terms = terms_in(lines_for(case))
+    expect terms.map(it => it.0)
+      == IncomeKind.all.filter(kind => case.policy.subtracts.has(kind) or kind == case.award.kind)
+    for (kind, percent, mark) in terms {
+      expect percent == (case.policy.subtracts.get(kind) else 0)
+      expect mark == if kind == case.award.kind { " the award" } else { "" }
+    }
+
+    case.policy.subtracts = Map.of(terms, it => (it.0, it.1))
+    expect offsets.recalculate(case) == statement
   }
 }
