@@ -11,7 +11,14 @@ keep and the future monthly benefit.
     tmp/offsets examples/programmer.json
     tmp/offsets --json < examples/programmer.json
 
-The first prints [a statement](examples/programmer.txt) with a row for each month, which ends:
+The first prints [a statement](examples/programmer.txt), which begins with the terms that it used:
+
+    The policy subtracts
+      earnings                           50.00%
+      public disability                 100.00%  the award
+
+Each listed kind has a line, in the order [below](#a-case). So does the award's kind, at 0.00% if it
+isn't listed. The statement has a row for each month, and ends:
 
     The insurer paid                  49,050.00
     You were due                      32,850.00

@@ -1,3 +1,7 @@
+The policy subtracts
+  earnings                           50.00%
+  public disability                 100.00%  the award
+
 Lump sum                          25,470.00
   less legal fees                  6,300.00
   less exempt increases              270.00

@@ -3,7 +3,7 @@
 must only panic explicitly
 
 import offsets {
-  Amount, Case, FutureBenefit, LaterPortion, Money, Month, Policy, Repayment, Statement,
+  Amount, Case, FutureBenefit, IncomeKind, LaterPortion, Money, Month, Policy, Repayment, Statement,
   WithheldMonth,
 }
 import unicode
@@ -12,6 +12,7 @@ const minimum_mark = "raised to the minimum"
 
 pub fn text(statement: Statement, case: Case) -> Text {
   var sections: List<Text> = [
+    terms_section(case.policy, case.award.kind),
     lump_sum_section(statement),
     months_section(statement.months, case.policy),
   ]
@@ -31,6 +32,18 @@ pub fn text(statement: Statement, case: Case) -> Text {
   }
 
   sections.join("\n")
+}
+
+// The award's kind always has a line, since a policy that doesn't list it subtracts none of it.
+fn terms_section(policy: Policy, award_kind: IncomeKind) -> Text {
+  var output = "The policy subtracts\n"
+  for kind in IncomeKind.all.filter(it => policy.subtracts.has(it) or it == award_kind) {
+    name = kind.name.replace("_", " ")
+    output.add(labeled("  {name}", "{policy.subtracts.get(kind) else 0}%"))
+    output.add(if kind == award_kind { "  the award\n" } else { "\n" })
+  }
+
+  output
 }
 
 fn lump_sum_section(statement: Statement) -> Text {
@@ -130,7 +143,7 @@ fn future_section(future: [FutureBenefit], policy: Policy) -> Text {
 }
 
 fn step_lines(step: FutureBenefit, policy: Policy) -> Text {
-  var heading = labeled("Monthly benefit from {step.from}", step.monthly)
+  var heading = labeled("Monthly benefit from {step.from}", written(step.monthly))
   offsets = [step.award_offset, step.lump_sum_offset, step.income_offset]
   if is_raised_to_minimum(policy, policy.full_benefit(step.from), offsets, step.monthly) {
     heading.add("  {minimum_mark}")
@@ -159,13 +172,11 @@ fn withheld_section(months: [WithheldMonth]) -> Text {
 
 fn totals(lines: [(Text, Amount)]) -> Text {
   var output = ""
-  for (label, amount) in lines { output.add("{labeled(label, amount)}\n") }
+  for (label, amount) in lines { output.add("{labeled(label, written(amount))}\n") }
 
   output
 }
 
-fn labeled(label: Str, amount: Amount) -> Text {
-  "{label.pad_end(30)} {written(amount).pad_start(12)}"
-}
+fn labeled(label: Str, figure: Str) -> Text { "{label.pad_end(30)} {figure.pad_start(12)}" }
 
 fn written(amount: Amount) -> Text { amount.text().with_commas() }

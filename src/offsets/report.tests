@@ -145,14 +145,24 @@ fn as_paid(left: Money, policy: Policy) -> Money {
 // The lines that a statement's report should have, with no blank lines, padding or commas.
 fn expected_lines(statement: Statement, case: Case) -> List<Text> {
   policy = case.policy
-  var lines: List<Text> = [
+  var lines: List<Text> = ["The policy subtracts"]
+  for kind in IncomeKind.all {
+    term = "{kind} {policy.subtracts.get(kind) else 0}%".replace("_", " ")
+    if kind == case.award.kind {
+      lines.push("{term} the award")
+    } else if policy.subtracts.has(kind) {
+      lines.push(term)
+    }
+  }
+
+  lines.append([
     "Lump sum {statement.lump_sum}",
     "less legal fees {statement.legal_fees}",
     "less exempt increases {statement.exempt_increases}",
     "Spread over its months {statement.spread}",
     "Lump sum Full Less other Less award Less",
     "Month portion benefit income paid monthly lump sum Due Paid",
-  ]
+  ])
 
   for row in statement.months {
     it = row.benefit
