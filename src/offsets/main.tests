@@ -675,6 +675,33 @@ test "the report begins with what the policy subtracts, and the award's kind" wi
   })
 }
 
+fn expect_warning(case: Case, total: Str) {
+  (_, some(rest)) = run_case("", case).cut_text("Spread over its months") else panic("it has one")
+  expect rest.lines()[1..4] == [
+    "The award's monthly amounts come to {total} for the lump sum's days.",
+    "Check them, and that the lump sum is the amount before legal fees.",
+    "",
+  ]
+}
+
+test "a lump sum that differs from the monthly amounts is accepted, with a warning" with scenarios {
+  var case = example_case()
+  with_tool(() => {
+    case.award.lump_sum = 19_170
+    expect_warning(case, "25,470.00")
+    end = statement_for(case).settlement
+    expect (end.repay, end.keep) == (10_800, 2070)
+
+    case.award.lump_sum = 25_470.01
+    expect_warning(case, "25,470.00")
+
+    case.award.lump_sum = 25_470
+    case.award.increases[0].amount = 1845
+    expect_warning(case, "36,270.00")
+    expect statement_for(case).settlement.repay == 6942.84
+  })
+}
+
 test "a missing file or a wrong option exits with 2" with scenarios {
   with_tool(() => {
     expect run_command("x")
