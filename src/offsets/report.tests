@@ -278,3 +278,35 @@ test "the terms that a report shows are the policy's, and give the same statemen
     expect offsets.recalculate(case) == statement
   }
 }
+
+// What a claimant would get by adding up the award's months by hand.
+fn added_up(case: Case) -> Amount {
+  award = case.award
+  var cents = 0
+  for month in award.covers.first_day.year_month().through(award.covers.last_day.year_month()) {
+    days = month.first_day().through(month.last_day())
+    covered = days.count(day => award.covers.has(day))
+    begun = award.increases.filter(it => it.from <= month)
+    exempt = begun.filter(it => case.policy.exempt_increases.has(it.reason)).sum(it => it.amount)
+    for part in [exempt, award.monthly + begun.sum(it => it.amount) - exempt] {
+      cents += (2 * part.units * covered + days.size) / (2 * days.size)
+    }
+  }
+
+  Money.units(cents)
+}
+
+test "a report warns just when the lump sum isn't what the award adds up to" (seed: u32) {
+  var rng = random.new(seed)
+  for drawn in [samples.some_case(edit rng), samples.some_case_with_a_future(edit rng)] {
+    total = added_up(drawn)
+    for lump_sum in [total, total + 0.01, max(total - 0.01, 0), drawn.award.lump_sum] {
+      var case = copy drawn
+      case.award.lump_sum = lump_sum
+      lines = lines_for(case) catch _ { continue }
+      warnings = lines.filter(line => line.starts_with("The award's monthly amounts"))
+      expect warnings.size == if lump_sum == total { 0 } else { 1 }
+      expect warnings.all(line => line.replace(",", "").contains(" come to {total} for "))
+    }
+  }
+}
