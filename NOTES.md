@@ -48,8 +48,8 @@ None.
 - Part of a month is its share of that month's calendar days, to the nearest cent.
 - A month that the policy covers only in part gets the whole minimum, even for one day.
 - An increase with an exempt reason is exempt whenever it began, even before the policy did.
-- A lump sum that differs from the award's monthly amounts is accepted. Exempt increases still come
-  out at their face value, and the monthly amounts only set the proportions for the rest.
+- If the lump sum differs from the award's monthly amounts, exempt increases still come out at their
+  face value, and the monthly amounts only set the proportions for the rest.
 - The lump sum's portions are rounded down, and the spare cents go to the months that lost most by
   that, the earliest first.
 - Legal fees lower every month's portion in proportion, including months that the policy doesn't

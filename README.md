@@ -84,6 +84,11 @@ step's `lump_sum_offset`.
 paid one, as 0 if nothing was paid. A case that leaves one out is refused, and so is one with no
 payments. **Arrears are settled only if their months are listed.**
 
+`monthly_total` is what the award's monthly amount and all its increases come to for the lump sum's
+days. In each month, its exempt part and the rest are each to the nearest cent. If it differs from
+the lump sum at all, the report says so under "Spread over its months", but the case is accepted. A
+statement that was saved without `monthly_total` is read with 0 there.
+
 `repay` is all that the insurer overpaid. `repay_from_lump_sum` is the part that the lump sum
 caused. The rest may come from earnings that weren't subtracted, from the award's later monthly
 payments or from rounding. `keep` is the lump sum, less the legal fees and `repay_from_lump_sum`, so

@@ -84,8 +84,8 @@ pub fn Award.days_paid_monthly(self, days: Period) -> Period? {
 }
 
 // What's left of a lump sum after the legal fees. There's a portion for each month that was asked
-// for.
-internal data Spread { exempt_increases: Amount, portions: List<Amount> }
+// for. `monthly_total` is what the monthly amounts come to, which the lump sum may not match.
+internal data Spread { monthly_total: Amount, exempt_increases: Amount, portions: List<Amount> }
 
 // The part of a whole month's cents that's for the lump sum's days in that month.
 pub spec fn Award.backdated(self, cents: Int, month: YearMonth) -> Int {
@@ -117,6 +117,11 @@ pub spec fn Award.total_weight(self, policy: Policy, months: [YearMonth]) -> Int
 
 pub spec fn Award.total_exemption(self, policy: Policy, months: [YearMonth]) -> Int {
   months.sum(month => @exemption(policy, month))
+}
+
+// What the monthly amount and all its increases come to for the lump sum's days.
+pub spec fn Award.monthly_total(self, policy: Policy, months: [YearMonth]) -> Int {
+  @total_weight(policy, months) + @total_exemption(policy, months)
 }
 
 // A month's portion is less than a cent from its exact share of what's left to spread.
@@ -152,6 +157,8 @@ internal fn Award.spread(self, policy: Policy, months: [YearMonth]) -> Spread {
     result.exempt_increases.units == @total_exemption(policy, months)
   }
 
+  claim if succeeds { result.monthly_total.units == @monthly_total(policy, months) }
+
   claim if succeeds {
     every at, month in months { @is_fair_portion(policy, months, month, result.portions[at]) }
   }
@@ -163,7 +170,7 @@ internal fn Award.spread(self, policy: Policy, months: [YearMonth]) -> Spread {
   claim if fails Refusal.too_much_excluded { @excludes_too_much(policy, months) }
   claim if fails Refusal.award_pays_nothing { @total_weight(policy, months) == 0 }
   claim if fails Refusal.too_large {
-    not @rates_fit() or @total_exemption(policy, months) > Int.max_value()
+    not @rates_fit() or @monthly_total(policy, months) > Int.max_value()
   }
 
   // A month that the award doesn't cover gets nothing.
@@ -173,21 +180,24 @@ internal fn Award.spread(self, policy: Policy, months: [YearMonth]) -> Spread {
     }
   }
 
-  var weights = List<Int>(), exempt_increases: Amount = 0
+  var weights = List<Int>(), exempt_increases: Amount = 0, monthly_total: Amount = 0
   for at, month in months {
     invariant weights == months[..at].map(done => @weight(policy, done))
     invariant exempt_increases.units == @total_exemption(policy, months[..at])
+    invariant monthly_total.units == @monthly_total(policy, months[..at])
 
     rate = @rate(policy, month)
     whole = Period.of_month(month)
     days = @covers.days_shared_with(whole)
-    weights.push(money.nearest_share(rate.countable, days, whole.days()).units)
+    countable = money.nearest_share(rate.countable, days, whole.days())
     exempt = money.nearest_share(rate.exempt, days, whole.days())
-    exempt_increases = money.total([exempt_increases, exempt])
+    monthly_total = money.total([monthly_total, countable, exempt])
+    weights.push(countable.units)
+    exempt_increases += exempt
   }
 
   if exempt_increases > @lump_sum - @legal_fees { fail Refusal.too_much_excluded }
   rest: Money = @lump_sum - @legal_fees - exempt_increases
   shares = rest.split_by_weights(weights) else fail Refusal.award_pays_nothing
-  Spread { exempt_increases, portions: shares.map(share => Amount(share)) }
+  Spread { monthly_total, exempt_increases, portions: shares.map(share => Amount(share)) }
 }

@@ -9,7 +9,8 @@ fn increase_of(amount: Amount, from: Str, reason: IncreaseReason) -> Increase {
 }
 
 test "whole months get equal portions, however long they are, and other months get none" {
-  expect spread_to_april(award()) == Spread { exempt_increases: 0, portions: [1000, 1000, 1000, 0] }
+  expect spread_to_april(award())
+    == Spread { monthly_total: 3000, exempt_increases: 0, portions: [1000, 1000, 1000, 0] }
 }
 
 test "legal fees come off every month, and a spare cent goes to the earliest" {
@@ -30,7 +31,18 @@ test "an exempt increase is taken out, and any other raises its own months' port
   ]
 
   expect spread_to_april(Award { ..award(), lump_sum: 3150, increases })
-    == Spread { exempt_increases: 50, portions: [1000, 1000, 1100, 0] }
+    == Spread { monthly_total: 3150, exempt_increases: 50, portions: [1000, 1000, 1100, 0] }
+}
+
+test "in the monthly total, a month's exempt part and the rest are rounded apart" {
+  half = Award {
+    ..award(),
+    covers: period("2026-04-16", "2026-04-30"),
+    monthly: 1000.01,
+    increases: [increase_of(0.01, "2026-01", :cost_of_living)],
+  }
+
+  expect spread_to_april(half).monthly_total == 500.02
 }
 
 test "exclusions may use up the lump sum, but no more" {
@@ -44,12 +56,13 @@ test "an award with no monthly amount is refused" {
   expect spread_to_april(Award { ..award(), monthly: 0 }) fails Refusal.award_pays_nothing
 }
 
-test "the largest lump sum is spread, and a rate that's too large is refused" {
+test "the largest lump sum is spread, and a rate or a total that's too large is refused" {
   largest: Amount = Money.units(Int.max_value())
-  huge = Award { ..award(), lump_sum: largest, monthly: largest }
+  huge = Award { ..award(), lump_sum: largest, monthly: Money.units(Int.max_value() / 3) }
   expect money.total(spread_to_april(huge).portions) == largest
+  expect spread_to_april(Award { ..huge, monthly: largest }) fails Refusal.too_large
   expect spread_to_april(Award {
     ..huge,
-    increases: [increase_of(1, "2026-02", :other)],
+    increases: [increase_of(largest, "2026-04", :other)],
   }) fails Refusal.too_large
 }

@@ -103,7 +103,7 @@ pub spec fn Case.totals_fit(self, months: [YearMonth]) -> Bool {
     and @incomes_fit()
     and @policy.monthly_benefit.units * months.size + @cents_repaid() <= most
     and @award.rates_fit()
-    and @award.total_exemption(@policy, months) <= most
+    and @award.monthly_total(@policy, months) <= most
 }
 
 // Lists the months from the first that has a payment or a day of the lump sum, to the last.

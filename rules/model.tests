@@ -98,6 +98,7 @@ fn model(case: Case) -> Statement {
   future = model_future(case, last_paid, later_portions)
   Statement {
     lump_sum: award.lump_sum,
+    monthly_total: amount(weights.sum() + exempt),
     legal_fees: award.legal_fees,
     exempt_increases: amount(exempt),
     spread: amount(rest),

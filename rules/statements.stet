@@ -14,6 +14,10 @@ import ./refusals { Refusal }
 
 pub data Statement {
   lump_sum: Amount,
+
+  // What the award's monthly amounts come to for the lump sum's days. It's 0 only in a statement
+  // that was saved without it.
+  monthly_total: Amount = 0,
   legal_fees: Amount,
   exempt_increases: Amount,
   spread: Amount,  // the rest of the lump sum, which all the portions add up to
@@ -123,6 +127,12 @@ pub fn recalculate(case: Case) -> Statement uses nothing {
           )
       }
     }
+  }
+
+  // The monthly total has every increase, and owes nothing to the lump sum's amount or the fees.
+  claim if succeeds {
+    result.monthly_total.units == case.award.monthly_total(case.policy, its_months)
+      and result.monthly_total > 0
   }
 
   // The exempt increases come out at their face value, and the rest is spread in proportion to what
@@ -278,6 +288,7 @@ pub fn recalculate(case: Case) -> Statement uses nothing {
 
   Statement {
     lump_sum: case.award.lump_sum,
+    monthly_total: spread.monthly_total,
     legal_fees: case.award.legal_fees,
     exempt_increases: spread.exempt_increases,
     spread: money.total(spread.portions),

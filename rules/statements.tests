@@ -151,7 +151,8 @@ type Total =
   | expected_income
   | future_income
   | award_rate
-  | exempt_increases
+  | monthly_total
+  | monthly_total_with_exempt_increases
   | repayments
   | owed_to_claimant
 
@@ -178,13 +179,20 @@ fn case_at_limit(total: Total, cents: Int) -> Case {
       case.expected_income = [ExpectedIncome { kind: :public_disability, monthly: halves[1] }]
     }
     :award_rate => {
+      case.award.covers = january
       case.award.monthly = halves[0]
       from = fixtures.month("2030-01")
       case.award.increases = [Increase { from, amount: halves[1], reason: :other }]
     }
-    :exempt_increases => {
+    :monthly_total => {
+      case.award.monthly = halves[0] - 0.01
+      from = fixtures.month("2026-02")
+      case.award.increases = [Increase { from, amount: Money.units(1 + cents), reason: :other }]
+    }
+    :monthly_total_with_exempt_increases => {
       case.award.lump_sum = largest
-      case.award.increases = [("2026-01", (1 << 62) - 1), ("2026-02", 1 + cents)].map(
+      case.award.monthly = 0.01
+      case.award.increases = [("2026-01", (1 << 62) - 2), ("2026-02", 1 + cents)].map(
         ((from, units)) => {
           Increase {
             from: fixtures.month(from),

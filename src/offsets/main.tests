@@ -26,7 +26,7 @@ test "the programmer's case, as JSON" with scenarios {
     expect printed == run_command("--json", input: example_text())
 
     statement = json.decode_strict<Statement>(printed.stdout)
-    expect statement.exempt_increases == 270
+    expect (statement.monthly_total, statement.exempt_increases) == (25_470, 270)
     expect statement.months.map(row => row.portion.units) == List.filled(14, 1350_00)
     expect (statement.settlement.repay, statement.settlement.keep) == (16_200, 2970)
     expect statement.later_portions.is_empty()
@@ -52,7 +52,8 @@ test "a case with no optional fields, and every field of its JSON" with scenario
     """
 
   expected = """
-    \{"lump_sum": 250.00, "legal_fees": 0.00, "exempt_increases": 0.00, "spread": 250.00,
+    \{"lump_sum": 250.00, "monthly_total": 250.00, "legal_fees": 0.00, "exempt_increases": 0.00,
+    "spread": 250.00,
     "months": [\{"month": "2026-02", "portion": 250.00,
       "benefit": \{"full": 3000.00, "income_offset": 0.00, "monthly_award_offset": 600.00,
         "lump_sum_offset": 200.00, "due_without_lump_sum": 2400.00, "due": 2200.00},
@@ -79,6 +80,12 @@ test "a statement that was saved without later portions can still be read" {
   expect not saved.contains("later_portions")
     and saved.count("lump_sum_offset") == statement.months.size
   expect json.decode_strict<Statement>(saved) == statement
+}
+
+test "a statement that was saved without its monthly total can still be read" {
+  statement = offsets.recalculate(example_case())
+  saved = json.encode(statement).replace(`"monthly_total":25470.00,`, "")
+  expect json.decode_strict<Statement>(saved) == Statement { ..statement, monthly_total: 0 }
 }
 
 // A default or a second value would silently change what the claimant owes.
@@ -689,8 +696,9 @@ test "a lump sum that differs from the monthly amounts is accepted, with a warni
   with_tool(() => {
     case.award.lump_sum = 19_170
     expect_warning(case, "25,470.00")
-    end = statement_for(case).settlement
-    expect (end.repay, end.keep) == (10_800, 2070)
+    statement = statement_for(case)
+    expect statement.monthly_total == 25_470
+    expect (statement.settlement.repay, statement.settlement.keep) == (10_800, 2070)
 
     case.award.lump_sum = 25_470.01
     expect_warning(case, "25,470.00")
@@ -699,6 +707,17 @@ test "a lump sum that differs from the monthly amounts is accepted, with a warni
     case.award.increases[0].amount = 1845
     expect_warning(case, "36,270.00")
     expect statement_for(case).settlement.repay == 6942.84
+  })
+}
+
+test "a lump sum that begins in mid-month, and matches, has no warning" with scenarios {
+  var case = example_case()
+  case.award.lump_sum = 24_330
+  case.award.covers = period("2025-11-20", "2026-12-31")
+  with_tool(() => {
+    statement = statement_for(case)
+    expect (statement.monthly_total, statement.settlement.repay) == (24_330, 15_944.14)
+    expect run_case("", case).contains("\nSpread over its months            17,760.00\n\n")
   })
 }
 

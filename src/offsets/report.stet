@@ -52,7 +52,15 @@ fn lump_sum_section(statement: Statement) -> Text {
     ("  less legal fees", statement.legal_fees),
     ("  less exempt increases", statement.exempt_increases),
     ("Spread over its months", statement.spread),
-  ])
+  ]) + lump_sum_warning(statement)
+}
+
+fn lump_sum_warning(statement: Statement) -> Text {
+  if statement.monthly_total == statement.lump_sum { return "" }
+
+  total = written(statement.monthly_total)
+  "The award's monthly amounts come to {total} for the lump sum's days.\n"
+    + "Check them, and that the lump sum is the amount before legal fees.\n"
 }
 
 fn months_section(months: [Month], policy: Policy) -> Text {

@@ -160,6 +160,13 @@ fn expected_lines(statement: Statement, case: Case) -> List<Text> {
     "less legal fees {statement.legal_fees}",
     "less exempt increases {statement.exempt_increases}",
     "Spread over its months {statement.spread}",
+  ])
+  if added_up(case) != case.award.lump_sum {
+    lines.push("The award's monthly amounts come to {added_up(case)} for the lump sum's days.")
+    lines.push("Check them and that the lump sum is the amount before legal fees.")
+  }
+
+  lines.append([
     "Lump sum Full Less other Less award Less",
     "Month portion benefit income paid monthly lump sum Due Paid",
   ])
