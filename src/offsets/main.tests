@@ -721,6 +721,18 @@ test "a lump sum that begins in mid-month, and matches, has no warning" with sce
   })
 }
 
+test "the future has a step when the award takes over from the lump sum" with scenarios {
+  var case = example_case()
+  case.award.legal_fees = 0
+  case.award.lump_sum = 27_315
+  case.award.covers = period("2025-11-01", "2027-01-31")
+  with_tool(() => {
+    statement = statement_for(case)
+    expect steps(statement) == ["1950.00 from 2027-01", "1950.00 from 2027-02"]
+    expect statement.future.map(offsets_of) == [(0, 1800, 450), (1800, 0, 450)]
+  })
+}
+
 test "a missing file or a wrong option exits with 2" with scenarios {
   with_tool(() => {
     expect run_command("x")
