@@ -38,13 +38,10 @@ pub spec fn portion_for(later: [LaterPortion], month: YearMonth) -> Amount {
 pub spec fn follows_policy(step: FutureBenefit, case: Case, later: [LaterPortion]) -> Bool {
   policy = case.policy
   portion = portion_for(later, step.from)
-  step.monthly.units == cents_due(case, portion, step.from)
-    and step.award_offset.units == benefits.monthly_award_share(case, step.from)
+  is_true_of(step, case, portion, step.from)
     and (step.award_offset == 0 or (case.award.continues and policy.subtracts.has(case.award.kind)))
     and benefits.charges_no_day_twice(step.award_offset, case, step.from)
-    and step.lump_sum_offset.units == benefits.portion_share(case, step.from, portion)
     and step.lump_sum_offset <= portion
-    and step.income_offset.units == income_share(case, step.from)
 }
 
 // Whether some `other_income` of this kind covers the day, which is given by its number.
@@ -113,10 +110,14 @@ pub spec fn lists_only_changes(steps: [FutureBenefit], case: Case, last_paid: Ye
   }
 }
 
-// The benefit that a reader of the steps would expect for a month.
-pub spec fn listed_for(steps: [FutureBenefit], month: YearMonth) -> Amount? {
+// The step that a reader would take for a month.
+pub spec fn step_for(steps: [FutureBenefit], month: YearMonth) -> FutureBenefit? {
   step = try steps.last()
-  if step.from <= month { step.monthly } else { listed_for(steps[..steps.size - 1], month) }
+  if step.from <= month { step } else { step_for(steps[..steps.size - 1], month) }
+}
+
+pub spec fn listed_for(steps: [FutureBenefit], month: YearMonth) -> Amount? {
+  step_for(steps, month)?.monthly
 }
 
 pub spec fn is_in_order(steps: [FutureBenefit]) -> Bool {
@@ -137,7 +138,7 @@ internal fn benefit_in(steps: [FutureBenefit], month: YearMonth) -> Amount {
 proof fn step_lasts_until_the_next(steps: [FutureBenefit], at: Int, month: YearMonth) {
   require is_in_order(steps), 0 <= at < steps.size, steps[at].from <= month
   require at + 1 == steps.size or month < steps[at + 1].from
-  claim listed_for(steps, month) == steps[at].monthly
+  claim step_for(steps, month) == steps[at]
   claim at + 1 == steps.size or month < steps[steps.size - 1].from
 
   if at + 1 < steps.size {
@@ -145,15 +146,22 @@ proof fn step_lasts_until_the_next(steps: [FutureBenefit], at: Int, month: YearM
   }
 }
 
-// The steps give the right benefit for this month.
+// The step's benefit and each of its offsets are those of this month.
+pub spec fn is_true_of(step: FutureBenefit, case: Case, portion: Amount, month: YearMonth) -> Bool {
+  step.monthly.units == cents_due(case, portion, month)
+    and step.award_offset.units == benefits.monthly_award_share(case, month)
+    and step.lump_sum_offset.units == benefits.portion_share(case, month, portion)
+    and step.income_offset.units == income_share(case, month)
+}
+
+// The steps give the right benefit and offsets for this month.
 pub spec fn is_right_for(
   steps: [FutureBenefit],
   case: Case,
   later: [LaterPortion],
   month: YearMonth,
 ) -> Bool {
-  listed_for(steps, month) is some(monthly)
-    and monthly.units == cents_due(case, portion_for(later, month), month)
+  step_for(steps, month) is some(step) and is_true_of(step, case, portion_for(later, month), month)
 }
 
 // Lists the next benefit, and each change to it.

@@ -97,7 +97,7 @@ pub fn recalculate(case: Case) -> Statement uses nothing {
     every step in result.future { futures.follows_policy(step, case, result.later_portions) }
   }
 
-  // The future gives the right benefit for each month that's left of the policy.
+  // The future gives the right benefit and offsets for each month that's left of the policy.
   claim if succeeds { futures.lists_only_changes(result.future, case, last_paid) }
   claim if succeeds {
     every month: YearMonth {

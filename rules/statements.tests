@@ -316,11 +316,9 @@ test "the future promises for each month just what's due when it comes" (seed: u
       row = recalculate(when_it_comes(case, month)).months.last() else panic("it has a row")
       expect row.month == month
       expect step.monthly == row.benefit.due
-      if step.from == month {
-        expect step.award_offset == row.benefit.monthly_award_offset
-        expect step.lump_sum_offset == row.benefit.lump_sum_offset
-        expect step.income_offset == row.benefit.income_offset
-      }
+      expect step.award_offset == row.benefit.monthly_award_offset
+      expect step.lump_sum_offset == row.benefit.lump_sum_offset
+      expect step.income_offset == row.benefit.income_offset
     }
   }
 }
