@@ -68,10 +68,7 @@ None.
 - A payment for a month that the policy doesn't cover is all overpayment.
 - A future month that the policy covers only in part is paid and offset for just those days, as a
   month of the statement is.
-- The future has a new step only when the benefit changes, after any rounding. A step's offsets are
-  those of its first month, so a later increase in the award isn't shown if the minimum or the
-  rounding hides it.
-- The report's mark on a future step is for its first month too. If there's no future benefit, the
+- The report's mark on a future step is for its first month. If there's no future benefit, the
   report says so, and doesn't give the policy's last day.
 - A repayment of 0 is still a repayment, so it's listed, and the statement has a `recovery`.
 - Withholding from a month that the policy covers only in part has the whole limit, and leaves the

@@ -78,7 +78,8 @@ The statement runs from the first month that has a payment or a day of the lump 
 paid month, which is the latest with a listed payment, even of 0. The future begins with the next
 month that the policy covers. The lump sum's months after the last paid one aren't settled. They're
 listed in `later_portions`, and each lowers its month's future benefit as it would in a row, by that
-step's `lump_sum_offset`.
+step's `lump_sum_offset`. The future has a new step when the benefit or any of its three offsets
+changes, and only then.
 
 **List a payment for each month that the policy covers,** from the statement's first to the last
 paid one, as 0 if nothing was paid. A case that leaves one out is refused, and so is one with no
@@ -180,8 +181,8 @@ Proved, for every statement:
   to the lump sum. `keep` is at least the exempt increases plus the later portions.
 - **The future.** Each later month of the policy has its benefit worked out as in a row, with
   expected income subtracted too. That's at the listed percentage, rounded down to a cent, for just
-  the covered days that no `other_income` of its kind covers. The steps are in order, each changes
-  the benefit, and each shows the offsets of its first month, which may differ in later ones.
+  the covered days that no `other_income` of its kind covers. The steps are in order, and each
+  changes the benefit or an offset. A step's benefit and offsets are true of every month in it.
 - **The recovery.** A statement has one if the case has a repayment or `withholding`, and not
   otherwise. The repayments, what's withheld and what's left, less any excess that's owed back, add
   up exactly to `repay`. Its months are in order. In each, what's withheld is more than 0, comes off

@@ -13,7 +13,7 @@ import ./refusals { Refusal }
 // The lump sum's portion for a month that isn't paid yet.
 pub data LaterPortion { month: YearMonth, portion: Amount }
 
-// The benefit for each month, from `from` until it next changes or the policy ends.
+// The benefit and offsets for each month, from `from` until one of them changes or the policy ends.
 pub data FutureBenefit {
   from: YearMonth,
   award_offset: Amount,         // for what the award pays after the lump sum's last day
@@ -103,10 +103,18 @@ pub spec fn is_ahead(case: Case, last_paid: YearMonth, month: YearMonth) -> Bool
   month > last_paid and covers.first_day.year_month() <= month <= covers.last_day.year_month()
 }
 
-// The steps are in order, each begins in a month that's ahead, and each changes the benefit.
+pub spec fn is_change(earlier: FutureBenefit, step: FutureBenefit) -> Bool {
+  earlier.monthly != step.monthly
+    or earlier.award_offset != step.award_offset
+    or earlier.lump_sum_offset != step.lump_sum_offset
+    or earlier.income_offset != step.income_offset
+}
+
+// The steps are in order, each begins in a month that's ahead, and each changes the benefit or an
+// offset.
 pub spec fn lists_only_changes(steps: [FutureBenefit], case: Case, last_paid: YearMonth) -> Bool {
   (every step in steps { is_ahead(case, last_paid, step.from) }) and every i in 1..steps.size {
-    steps[i - 1].from < steps[i].from and steps[i - 1].monthly != steps[i].monthly
+    steps[i - 1].from < steps[i].from and is_change(steps[i - 1], steps[i])
   }
 }
 
@@ -164,7 +172,7 @@ pub spec fn is_right_for(
   step_for(steps, month) is some(step) and is_true_of(step, case, portion_for(later, month), month)
 }
 
-// Lists the next benefit, and each change to it.
+// Lists the next benefit, and each change to it or to its offsets.
 internal fn after(case: Case, last_paid: YearMonth, later: [LaterPortion]) -> List<FutureBenefit> {
   proved require lists_later_months(later, case, last_paid)
   claim if fails { fails Refusal.too_large }
@@ -189,7 +197,7 @@ internal fn after(case: Case, last_paid: YearMonth, later: [LaterPortion]) -> Li
   last = covers.last_day.year_month()
 
   // Until `steady`, each month may differ from the one before. After it, only an increase changes
-  // the benefit, or the policy's ending in mid-month.
+  // anything, or the policy's ending in mid-month.
   steady = first_steady_month(case, first)
   changes = periods.months_between(first, steady)
     + case.award.increases.map(increase => increase.from)
@@ -216,8 +224,7 @@ internal fn after(case: Case, last_paid: YearMonth, later: [LaterPortion]) -> Li
     invariant if steps.last() is some(latest) {
       at > 0
         and latest.from <= starts[at - 1]
-        and latest.monthly.units
-          == cents_due(case, portion_for(later, starts[at - 1]), starts[at - 1])
+        and is_true_of(latest, case, portion_for(later, starts[at - 1]), starts[at - 1])
     } else {
       at == 0
     }
@@ -232,18 +239,17 @@ internal fn after(case: Case, last_paid: YearMonth, later: [LaterPortion]) -> Li
     if from > last { break }
     step = benefit_from(case, later, from)
     spec before = steps
-    if steps.last()?.monthly != step.monthly { steps.push(step) }
+    is_unchanged = steps.last() is some(latest) and FutureBenefit { ..latest, from } == step
+    if not is_unchanged { steps.push(step) }
 
-    // Earlier months keep their benefit, and later ones get this one, which lasts to the next
-    // start.
+    // Earlier months keep their step, and later ones get this one, which lasts to the next start.
     prove every month: YearMonth {
-      if month < from { listed_for(steps, month) == listed_for(before, month) }
+      if month < from { step_for(steps, month) == step_for(before, month) }
     }
 
     prove every month: YearMonth {
       if from < month <= last and (at + 1 == starts.size or month < starts[at + 1]) {
-        cents_due(case, portion_for(later, month), month)
-          == cents_due(case, portion_for(later, from), from)
+        is_true_of(step, case, portion_for(later, month), month)
       }
     } by {
       prove starts.has(steady)
@@ -251,7 +257,7 @@ internal fn after(case: Case, last_paid: YearMonth, later: [LaterPortion]) -> Li
       prove steady <= from
       prove is_steady(case, from)
       prove portion_for(later, month) == 0 and portion_for(later, from) == 0
-      only_an_increase_changes_it(case, from, month)
+      only_an_increase_changes_it(step, case, from, month)
     }
   }
 
@@ -277,14 +283,20 @@ fn first_steady_month(case: Case, first: YearMonth) -> YearMonth {
   latest.plus_months(1) else latest
 }
 
-proof fn only_an_increase_changes_it(case: Case, from: YearMonth, month: YearMonth) {
+proof fn only_an_increase_changes_it(
+  step: FutureBenefit,
+  case: Case,
+  from: YearMonth,
+  month: YearMonth,
+) {
   require is_steady(case, from), from < month
   require month < case.policy.covers.last_day.year_month()
   require every increase in case.award.increases {
     (increase.from <= from) == (increase.from <= month)
   }
 
-  claim cents_due(case, 0, month) == cents_due(case, 0, from)
+  require is_true_of(step, case, 0, from)
+  claim is_true_of(step, case, 0, month)
 
   // Both are whole months, so only the award's rate could differ.
   whole_month_is_not_prorated(case, from)
@@ -306,6 +318,9 @@ proof fn whole_month_is_not_prorated(case: Case, month: YearMonth) {
 
   require is_steady(case, month), month < policy.covers.last_day.year_month()
 
+  claim benefits.monthly_award_share(case, month) == for_award
+  claim benefits.portion_share(case, month, 0) == 0
+  claim income_share(case, month) == for_income
   claim cents_due(case, 0, month) == policy.rounded(
     max(policy.monthly_benefit.units - for_award - for_income, policy.minimum.units)
   )

@@ -21,7 +21,7 @@ test "a continuing award and expected earnings lower the future benefit" {
   expect after_march(case) == ["2026-04 2600.00"]
 }
 
-test "later increases change it in order, unless they're exempt or the minimum is reached" {
+test "later increases change it in order, even at the minimum, unless they're exempt" {
   var case = fixtures.case()
   case.award.increases = [
     Increase { from: fixtures.month("2028-01"), amount: 5000, reason: :other },
@@ -31,7 +31,8 @@ test "later increases change it in order, unless they're exempt or the minimum i
     Increase { from: fixtures.month("2026-07"), amount: 100, reason: :recalculation },
   ]
 
-  expect after_march(case) == ["2026-04 2000.00", "2026-07 1900.00", "2028-01 300.00"]
+  expect after_march(case)
+    == ["2026-04 2000.00", "2026-07 1900.00", "2028-01 300.00", "2029-01 300.00"]
 }
 
 test "every change is listed, with its offset, up to the month in which the policy ends" {

@@ -163,10 +163,10 @@ fn model_settlement(case: Case, rows: [Month]) -> Settlement {
   }
 }
 
-// Works out every month that's left of the policy, and keeps those in which the benefit changes.
+// Works out every month that's left of the policy, and keeps those in which any figure changes.
 fn model_future(case: Case, last_paid: YearMonth, later: [LaterPortion]) -> List<FutureBenefit> {
   policy = case.policy
-  var steps = List<FutureBenefit>()
+  var steps = List<FutureBenefit>(), previous = [-1; 4]
   for month in policy.covers.first_day.year_month().through(policy.covers.last_day.year_month()) {
     if month <= last_paid { continue }
     row = model_benefit(
@@ -187,7 +187,9 @@ fn model_future(case: Case, last_paid: YearMonth, later: [LaterPortion]) -> List
     }
 
     monthly = payable(case, row.full.units - for_award - for_income, policy.minimum.units)
-    if steps.last() is some(step) and step.monthly.units == monthly { continue }
+    figures = [row.monthly_award_offset.units, row.lump_sum_offset.units, for_income, monthly]
+    if figures == previous { continue }
+    previous = figures
     steps.push(FutureBenefit {
       from: month,
       award_offset: row.monthly_award_offset,

@@ -605,7 +605,7 @@ test "a dollar that earnings cost isn't repaid out of the lump sum" with scenari
   })
 }
 
-test "the future has a step only when the rounded benefit changes" with scenarios {
+test "the future has a step when an offset changes, even if rounding hides it" with scenarios {
   var case = case_in_whole_dollars()
   case.expected_income[0].monthly = 901
   for from in ["2027-03", "2027-06"].map(fixtures.month) {
@@ -614,8 +614,10 @@ test "the future has a step only when the rounded benefit changes" with scenario
 
   with_tool(() => {
     statement = statement_for(case)
-    expect steps(statement) == ["1949.00 from 2027-01", "1948.00 from 2027-06"]
-    expect statement.future.map(offsets_of) == [(1800, 0, 450.50), (1800.80, 0, 450.50)]
+    expect steps(statement)
+      == ["1949.00 from 2027-01", "1949.00 from 2027-03", "1948.00 from 2027-06"]
+    expect statement.future.map(offsets_of)
+      == [(1800, 0, 450.50), (1800.40, 0, 450.50), (1800.80, 0, 450.50)]
 
     case.policy.whole_dollars = false
     expect steps(statement_for(case))
