@@ -735,6 +735,64 @@ test "the future has a step when the award takes over from the lump sum" with sc
   })
 }
 
+fn earnings(first: Str, last: Str, amount: Amount) -> Income {
+  Income { kind: :earnings, covers: period(first, last), amount }
+}
+
+fn case_with_two_paychecks(first: Amount, second: Amount, paid: Amount) -> Case {
+  var case = example_case()
+  case.payments.append(payments("2027-01", "2027-01", paid))
+  case.other_income.push(earnings("2027-01-01", "2027-01-15", first))
+  case.other_income.push(earnings("2027-01-16", "2027-01-31", second))
+  case
+}
+
+test "two paychecks that add up to the expected earnings are due what was promised" with scenarios {
+  with_tool(() => {
+    statement = statement_for(case_with_two_paychecks(450.01, 449.99, 1950))
+    january = statement.months[14].benefit
+    expect (january.income_offset, january.due, statement.settlement.repay) == (450, 1950, 16_200)
+
+    var promised = case_in_whole_dollars()
+    promised.expected_income[0].monthly = 900.02
+    expect steps(statement_for(promised)) == ["1949.00 from 2027-01"]
+
+    paid = Case { ..case_with_two_paychecks(450.01, 450.01, 1949), policy: promised.policy }
+    rounded = statement_for(paid).months[14].benefit
+    expect (rounded.income_offset, rounded.due) == (450.01, 1949)
+  })
+}
+
+// The other 16 days' share of the expected 900 is 464.51.
+test "a paycheck and the expected income are added before the percentage" with scenarios {
+  var case = example_case()
+  case.other_income.push(earnings("2027-01-01", "2027-01-15", 450.01))
+  with_tool(() => {
+    january = statement_for(case).future[0]
+    expect (january.income_offset, january.monthly) == (457.26, 1942.74)
+  })
+}
+
+test "each kind's offset is rounded apart" with scenarios {
+  var case = example_case()
+  case.policy.subtracts[:sick_pay] = 50
+  wages = earnings("2026-03-01", "2026-03-31", 100.01)
+  case.other_income.append([wages, Income { ..wages, kind: :sick_pay }])
+  with_tool(() => {
+    expect statement_for(case).months[4].benefit.income_offset == 100
+  })
+}
+
+// The shares are 28.57 for March and 71.42 for April.
+test "a share is rounded down before its percentage is taken" with scenarios {
+  var case = example_case()
+  case.policy.subtracts[:earnings] = 70
+  case.other_income.push(earnings("2026-03-30", "2026-04-05", 100))
+  with_tool(() => {
+    expect statement_for(case).months[4..6].map(row => row.benefit.income_offset) == [19.99, 49.99]
+  })
+}
+
 test "a missing file or a wrong option exits with 2" with scenarios {
   with_tool(() => {
     expect run_command("x")
