@@ -259,46 +259,58 @@ fn open_days(case: Case, kind: IncomeKind, month: YearMonth) -> List<Date> {
   })
 }
 
-fn has_known_income(case: Case, kind: IncomeKind, month: YearMonth) -> Bool {
-  case.other_income.any(
-    it => it.kind == kind and it.covers.days_shared_with(Period.of_month(month)) > 0
-  )
+// Lists these cents as up to four paychecks, each for one of the days or for a run of them.
+fn some_paychecks(
+  edit rng: random.Rng,
+  kind: IncomeKind,
+  cents: Int,
+  days: [Date],
+) -> List<Income> {
+  cuts = (List.filled_by(rng.below(4), _ => rng.below(cents + 1)) + [0, cents]).sorted()
+  var paychecks = List<Income>()
+  for at in 1..cuts.size {
+    first = rng.below(days.size)
+    last = first + rng.below(days.size - first)
+    covers = Period { first_day: days[first], last_day: days[last] }
+    paychecks.push(Income { kind, covers, amount: Money.units(cuts[at] - cuts[at - 1]) })
+  }
+
+  paychecks
 }
 
-// Nobody is paid a fraction of a cent, so income that's expected for only some of the month's days
-// can come just as it was said only if it's a whole number of cents a day.
-fn with_payable_expectations(case: Case, months: [YearMonth]) -> Case {
-  expected_income = case.expected_income.map(income => {
-    var step = 1
-    for month in months.filter(it => has_known_income(case, income.kind, it)) {
-      length = Period.of_month(month).days()
-      step *= length / step.gcd(length)
+test "a month's income costs the same however it's split into paychecks" (seed: u32) {
+  var rng = random.new(seed)
+  for drawn in [samples.some_case(edit rng), samples.some_case_with_a_future(edit rng)] {
+    covers = drawn.policy.covers
+    months = covers.first_day.year_month().through(covers.last_day.year_month())
+    for kind in drawn.policy.subtracts.keys() {
+      covered =
+        covers.overlap(Period.of_month(months[rng.below(months.size)])) else panic("it's covered")
+      income = Income { kind, covers: covered, amount: Money.units(rng.below(3000_00)) }
+      whole = Case { ..drawn, other_income: drawn.other_income + [income] }
+
+      // The 0 says that nothing else is expected for the days between the paychecks.
+      days = covered.first_day.through(covered.last_day)
+      paychecks =
+        some_paychecks(edit rng, kind, income.amount.units, days) + [Income { ..income, amount: 0 }]
+      split = Case { ..drawn, other_income: drawn.other_income + paychecks }
+
+      statement = recalculate(whole) catch _ { break }
+      expect recalculate(split) == statement
     }
-
-    ExpectedIncome { ..income, monthly: Money.units(income.monthly.units / step * step) }
-  })
-
-  Case { ..case, expected_income }
+  }
 }
 
-// The same case once this month is paid, and the expected income has come beside the known.
-fn when_it_comes(case: Case, month: YearMonth) -> Case {
+// The same case once this month is paid, and the expected income has come beside the known. Nobody
+// is paid a fraction of a cent.
+fn when_it_comes(edit rng: random.Rng, case: Case, month: YearMonth) -> Case {
   var later = copy case
   samples.list_months_through(edit later, month)
-  whole = Period.of_month(month)
   for income in case.expected_income {
-    kind = income.kind
-    days = open_days(case, kind, month)
-    if not has_known_income(case, kind, month) {
-      later.other_income.push(Income { kind, covers: whole, amount: income.monthly })
-    } else if days.first() is some(payday) {
-      amount: Amount = Money.units(income.monthly.units / whole.days() * days.size)
-      later.other_income.push(Income {
-        kind,
-        covers: Period { first_day: payday, last_day: payday },
-        amount,
-      })
-    }
+    days = open_days(case, income.kind, month)
+    if days.is_empty() { continue }
+    cents = income.monthly.units * days.size / Period.of_month(month).days()
+    later.other_income.append(some_paychecks(edit rng, income.kind, cents, days))
   }
 
   later
@@ -306,14 +318,14 @@ fn when_it_comes(case: Case, month: YearMonth) -> Case {
 
 test "the future promises for each month just what's due when it comes" (seed: u32) {
   var rng = random.new(seed)
-  for drawn in [samples.some_case(edit rng), samples.some_case_with_a_future(edit rng)] {
-    covers = drawn.policy.covers
+  for case in [samples.some_case(edit rng), samples.some_case_with_a_future(edit rng)] {
+    statement = recalculate(case) catch _ { continue }
+    covers = case.policy.covers
     for month in covers.first_day.year_month().through(covers.last_day.year_month()) {
-      if drawn.payments.any(payment => payment.month >= month) { continue }
-      case = with_payable_expectations(drawn, [month])
-      statement = recalculate(case) catch _ { break }
+      if case.payments.any(payment => payment.month >= month) { continue }
       step = statement.future.last_where(it => it.from <= month) else panic("it has a step")
-      row = recalculate(when_it_comes(case, month)).months.last() else panic("it has a row")
+      later = when_it_comes(edit rng, case, month)
+      row = recalculate(later).months.last() else panic("it has a row")
       expect row.month == month
       expect step.monthly == row.benefit.due
       expect step.award_offset == row.benefit.monthly_award_offset
@@ -325,19 +337,18 @@ test "the future promises for each month just what's due when it comes" (seed: u
 
 test "paid as planned, a later statement has the balance that the plan showed" (seed: u32) {
   var rng = random.new(seed)
-  drawn = samples.some_case_with_a_recovery(edit rng)
-  covers = drawn.policy.covers
+  var case = samples.some_case_with_a_recovery(edit rng)
+  covers = case.policy.covers
   ahead = covers.first_day.year_month()
     .through(covers.last_day.year_month())
-    .filter(month => drawn.payments.all(payment => payment.month < month))
+    .filter(month => case.payments.all(payment => payment.month < month))
 
-  var case = with_payable_expectations(drawn, ahead)
   first = recalculate(case) catch _ { return }
   plan = first.recovery else return
   for month in ahead {
     benefit = first.future.last_where(it => it.from <= month)?.monthly else panic("it has a step")
     sent = plan.months.first_where(it => it.month == month)?.sent else benefit
-    case = when_it_comes(case, month)
+    case = when_it_comes(edit rng, case, month)
     case.payments.push(Payment { month, amount: sent })
 
     later = recalculate(case)
