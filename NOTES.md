@@ -38,14 +38,16 @@ None.
 - Income is earned evenly over the days that it covers.
 - An `other_income` takes the place of expected income of its kind even if its amount is 0, so a
   job that's known to stop can be listed as 0 from then on.
-- Expected income that counts for only part of a month has its offset rounded once, so the promise
-  may be a cent from the later statement. Of 900.00 a month, 21 days of January are 609.677...,
-  which is offset by 304.83 at 50%. Listed later as 609.68, it's offset by 304.84. That isn't "my
-  income is as I said" in rules 7 and 10. With `whole_dollars`, that cent can become a dollar.
+- Expected income that counts for only part of a month has its share rounded down, and that share is
+  "my income as I said" in rules 7 and 10. Of 900.00 a month, 21 days of January are 609.67. Listed
+  later as 609.68, it may cost a cent more, or a dollar with `whole_dollars`.
+- In a future month, days between paychecks still get expected income. That's more income, and not
+  another split of the same in rule 14.
 - Offsets are set against the month's benefit as a whole, so one day's income can take more than
   that day's benefit.
-- Each offset is rounded down for each month, so a fraction of a cent stays with the claimant.
-- Part of a month is its share of that month's calendar days, to the nearest cent.
+- The award's two offsets are each rounded down for each month, apart from any other income of its
+  kind, so a fraction of a cent stays with the claimant.
+- The benefit for part of a month is its share of that month's calendar days, to the nearest cent.
 - A month that the policy covers only in part gets the whole minimum, even for one day.
 - An increase with an exempt reason is exempt whenever it began, even before the policy did.
 - If the lump sum differs from the award's monthly amounts, exempt increases still come out at their

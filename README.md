@@ -85,6 +85,10 @@ changes, and only then.
 paid one, as 0 if nothing was paid. A case that leaves one out is refused, and so is one with no
 payments. **Arrears are settled only if their months are listed.**
 
+In each month, each listed or expected income's share for the days that count is rounded down to a
+cent. The shares of one kind are added, and the kind's percentage of that total is rounded down
+once. Those add up to the month's `income_offset`.
+
 `monthly_total` is what the award's monthly amount and all its increases come to for the lump sum's
 days. In each month, its exempt part and the rest are each to the nearest cent. If it differs from
 the lump sum at all, the report says so under "Spread over its months", but the case is accepted. A

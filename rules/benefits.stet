@@ -3,7 +3,8 @@
 must only panic explicitly
 
 import time { YearMonth }
-import ./cases { Case }
+import ./cases { Case, ExpectedIncome }
+import ./incomes
 import ./money { Amount }
 import ./periods { Period }
 import ./policies { Income, Policy }
@@ -24,6 +25,7 @@ pub spec fn follows_policy(
   case: Case,
   month: YearMonth,
   portion: Amount,
+  expected: [ExpectedIncome],
 ) -> Bool {
   policy = case.policy
   days = Period.of_month(month)
@@ -41,8 +43,7 @@ pub spec fn follows_policy(
     )
     and benefit.monthly_award_offset.units == monthly_award_share(case, month)
     and benefit.lump_sum_offset.units == portion_share(case, month, portion)
-    and benefit.income_offset.units
-      == case.other_income.sum(income => policy.offset(income, days).units)
+    and benefit.income_offset.units == incomes.offset_cents(case, expected, month)
     and if not policy.subtracts.has(case.award.kind) {
       benefit.lump_sum_offset == 0 and benefit.monthly_award_offset == 0
     }
@@ -122,16 +123,21 @@ proof fn monthly_award_share_is_for_later_days(offset: Amount, case: Case, month
   prove later_days(case, days) <= covered - in_lump_sum
 }
 
-internal fn for_month(case: Case, month: YearMonth, portion: Amount) -> Benefit {
+// Only a future month has any `expected` income.
+internal fn for_month(
+  case: Case,
+  month: YearMonth,
+  portion: Amount,
+  expected: [ExpectedIncome],
+) -> Benefit {
   claim if fails { fails Refusal.too_large }
-  claim if case.award.rates_fit()
-      and case.other_income.sum(income => income.amount.units) <= Int.max_value() {
+  claim if case.award.rates_fit() and incomes.all_cents(case, expected) <= Int.max_value() {
     succeeds
   }
 
   // No month is due more than the policy's full benefit.
   claim if succeeds { result.due <= case.policy.monthly_benefit }
-  claim if succeeds { follows_policy(result, case, month, portion) }
+  claim if succeeds { follows_policy(result, case, month, portion, expected) }
   claim if succeeds { subtracts_only_same_days(result, case, month, portion) }
 
   // The lump sum never raises a benefit, or lowers it by more than the month's portion and what
@@ -146,7 +152,7 @@ internal fn for_month(case: Case, month: YearMonth, portion: Amount) -> Benefit 
   if policy.covers.overlap(days) is none { return Benefit {} }
 
   full = policy.full_benefit(month)
-  income_offset = offset_for_other_income(case, days)
+  income_offset = incomes.offset(case, expected, month)
   monthly_award_offset = offset_for_monthly_award(case, month)
   proof monthly_award_share_is_for_later_days(monthly_award_offset, case, month)
   lump_sum_offset = offset_for_portion(case, month, portion)
@@ -159,26 +165,6 @@ internal fn for_month(case: Case, month: YearMonth, portion: Amount) -> Benefit 
     due_without_lump_sum: policy.due(full, [income_offset, monthly_award_offset]),
     due: policy.due(full, [income_offset, monthly_award_offset, lump_sum_offset]),
   }
-}
-
-fn offset_for_other_income(case: Case, days: Period) -> Amount {
-  claim if fails {
-    fails Refusal.too_large
-      and case.other_income.sum(income => income.amount.units) > Int.max_value()
-  }
-
-  claim if succeeds {
-    result.units == case.other_income.sum(income => case.policy.offset(income, days).units)
-  }
-
-  var sum: Amount = 0
-  for at, income in case.other_income {
-    invariant sum.units <= case.other_income[..at].sum(done => done.amount.units)
-
-    sum = money.total([sum, case.policy.offset(income, days)])
-  }
-
-  sum
 }
 
 fn offset_for_portion(case: Case, month: YearMonth, portion: Amount) -> Amount {

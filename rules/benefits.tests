@@ -2,7 +2,7 @@ import ./awards { Increase }
 import ./fixtures { period }
 
 fn benefit_in(case: Case, month: Str, portion: Amount) -> Benefit {
-  for_month(case, fixtures.month(month), portion)
+  for_month(case, fixtures.month(month), portion, [])
 }
 
 test "earnings and the month's portion are both subtracted" {

@@ -2,9 +2,10 @@
 
 must only panic explicitly
 
-import time { Date, YearMonth }
+import time { YearMonth }
 import ./benefits
-import ./cases { Case, ExpectedIncome }
+import ./cases { Case }
+import ./incomes
 import ./money { Amount }
 import ./periods { Period }
 import ./policies { IncomeKind }
@@ -44,33 +45,9 @@ pub spec fn follows_policy(step: FutureBenefit, case: Case, later: [LaterPortion
     and step.lump_sum_offset <= portion
 }
 
-// Whether some `other_income` of this kind covers the day, which is given by its number.
-pub spec fn is_known(case: Case, kind: IncomeKind, day: Int) -> Bool {
-  any income in case.other_income {
-    income.kind == kind
-      and income.covers.first_day.day_number() <= day <= income.covers.last_day.day_number()
-  }
-}
-
-// How many of the month's days the policy covers, and no `other_income` of this kind does.
-pub spec fn expected_days(case: Case, kind: IncomeKind, month: YearMonth) -> Int {
-  covers = case.policy.covers
-  days = Period.of_month(month)
-  first = max(covers.first_day.day_number(), days.first_day.day_number())
-  last = min(covers.last_day.day_number(), days.last_day.day_number())
-  range_list(first, last + 1).count(day => not is_known(case, kind, day))
-}
-
-// The listed share of an expected income's monthly amount, for those days.
-pub spec fn expected_share(case: Case, income: ExpectedIncome, month: YearMonth) -> Int {
-  days = expected_days(case, income.kind, month)
-  case.policy.listed_share(income.kind, income.monthly.units, days, Period.of_month(month).days())
-}
-
-// Other income is subtracted as in a row, and expected income for the days that are left.
+// Other income is subtracted as in a row, with expected income for the days that are left.
 pub spec fn income_share(case: Case, month: YearMonth) -> Int {
-  case.other_income.sum(income => case.policy.offset(income, Period.of_month(month)).units)
-    + case.expected_income.sum(income => expected_share(case, income, month))
+  incomes.offset_cents(case, case.expected_income, month)
 }
 
 // The benefit for the days that the policy covers in any month of the future.
@@ -313,8 +290,10 @@ proof fn whole_month_is_not_prorated(case: Case, month: YearMonth) {
     0
   }
 
-  spec for_income =
-    case.expected_income.sum(income => policy.listed_share(income.kind, income.monthly.units, 1, 1))
+  spec for_income = IncomeKind.all.sum(kind => {
+    cents = case.expected_income.sum(it => if it.kind == kind { it.monthly.units } else { 0 })
+    policy.listed_share(kind, cents, 1, 1)
+  })
 
   require is_steady(case, month), month < policy.covers.last_day.year_month()
 
@@ -330,11 +309,10 @@ proof fn whole_month_is_not_prorated(case: Case, month: YearMonth) {
   prove money.prorated(policy.monthly_benefit.units, days.days(), days.days())
     == policy.monthly_benefit.units
   prove benefits.monthly_award_share(case, month) == for_award
-  prove every income in case.other_income { policy.offset(income, days) == 0 }
-  prove every kind: IncomeKind { expected_days(case, kind, month) == days.days() }
+  prove every income in case.other_income { incomes.known_share(policy, income, month) == 0 }
+  prove every kind: IncomeKind { incomes.expected_days(case, kind, month) == days.days() }
   prove every income in case.expected_income {
-    expected_share(case, income, month)
-      == policy.listed_share(income.kind, income.monthly.units, 1, 1)
+    incomes.expected_share(case, income, month) == income.monthly.units
   }
 }
 
@@ -354,65 +332,12 @@ fn benefit_from(case: Case, later: [LaterPortion], from: YearMonth) -> FutureBen
 
   claim if succeeds { result.from == from and follows_policy(result, case, later) }
 
-  // It has the offsets of the month's row, and one for the expected income.
-  row = benefits.for_month(case, from, portion_in(later, from))
-  income_offset = money.total([row.income_offset, offset_for_expected_income(case, from)])
+  row = benefits.for_month(case, from, portion_in(later, from), case.expected_income)
   FutureBenefit {
     from,
     award_offset: row.monthly_award_offset,
     lump_sum_offset: row.lump_sum_offset,
-    income_offset,
-    monthly: case.policy.due(row.full, [
-      income_offset,
-      row.monthly_award_offset,
-      row.lump_sum_offset,
-    ]),
+    income_offset: row.income_offset,
+    monthly: row.due,
   }
-}
-
-fn offset_for_expected_income(case: Case, month: YearMonth) -> Amount {
-  claim if fails {
-    fails Refusal.too_large
-      and case.expected_income.sum(income => income.monthly.units) > Int.max_value()
-  }
-
-  claim if succeeds {
-    result.units == case.expected_income.sum(income => expected_share(case, income, month))
-  }
-
-  claim if succeeds {
-    result.units <= case.expected_income.sum(income => income.monthly.units)
-  }
-
-  var sum: Amount = 0
-  for at, income in case.expected_income {
-    invariant sum.units <= case.expected_income[..at].sum(done => done.monthly.units)
-    invariant sum.units == case.expected_income[..at].sum(done => expected_share(case, done, month))
-
-    days = count_expected_days(case, income.kind, month)
-    sum = money.total([sum, case.policy.monthly_offset(income.kind, income.monthly, month, days)])
-  }
-
-  sum
-}
-
-fn count_expected_days(case: Case, kind: IncomeKind, month: YearMonth) -> Int {
-  claim result == expected_days(case, kind, month)
-  claim 0 <= result <= Period.of_month(month).days()
-
-  covered = case.policy.covers.overlap(Period.of_month(month)) else return 0
-  known = case.other_income.filter(
-    income => income.kind == kind and income.covers.days_shared_with(covered) > 0
-  )
-
-  var count = 0
-  first = covered.first_day.day_number()
-  for day in first..covered.last_day.day_number() + 1 {
-    invariant count == range_list(first, day).count(done => not is_known(case, kind, done))
-
-    date = Date.from_day_number(day)
-    if not known.any(income => income.covers.has(date)) { count += 1 }
-  }
-
-  count
 }

@@ -4,7 +4,7 @@
 import random
 import time { Date, YearMonth }
 import ./benefits { Benefit }
-import ./cases { Case, Withholding }
+import ./cases { Case, ExpectedIncome, Withholding }
 import ./futures { FutureBenefit, LaterPortion }
 import ./money { Amount, Money }
 import ./periods { Period }
@@ -110,6 +110,28 @@ fn model(case: Case) -> Statement {
   }
 }
 
+fn model_income_offset(case: Case, month: YearMonth, expected: [ExpectedIncome]) -> Int {
+  days = days_of(month)
+  covered = days.filter(day => is_in(day, case.policy.covers))
+
+  var shares = Map<IncomeKind, Int>()
+  for income in case.other_income {
+    shared = covered.count(day => is_in(day, income.covers))
+    length = income.covers.first_day.through(income.covers.last_day).size
+    shares.get_or_insert(income.kind, 0) += income.amount.units * shared / length
+  }
+
+  for income in expected {
+    counted = covered.count(day => {
+      not case.other_income.any(it => it.kind == income.kind and is_in(day, it.covers))
+    })
+
+    shares.get_or_insert(income.kind, 0) += income.monthly.units * counted / days.size
+  }
+
+  shares.map((kind, cents) => subtracted(case, kind, cents, 1, 1)).sum()
+}
+
 fn model_benefit(case: Case, month: YearMonth, portion: Int) -> Benefit {
   policy = case.policy
   award = case.award
@@ -117,12 +139,7 @@ fn model_benefit(case: Case, month: YearMonth, portion: Int) -> Benefit {
   covered = days.filter(day => is_in(day, policy.covers))
   full = prorated(policy.monthly_benefit.units, month, policy.covers)
 
-  var for_income = 0
-  for income in case.other_income {
-    shared = covered.count(day => is_in(day, income.covers))
-    length = income.covers.first_day.through(income.covers.last_day).size
-    for_income += subtracted(case, income.kind, income.amount.units, shared, length)
-  }
+  for_income = model_income_offset(case, month, [])
 
   later = covered.count(day => award.continues and day > award.covers.last_day)
   for_award = subtracted(case, award.kind, countable_in(case, month), later, days.size)
@@ -174,18 +191,8 @@ fn model_future(case: Case, last_paid: YearMonth, later: [LaterPortion]) -> List
       month,
       later.filter(it => it.month == month).sum(it => it.portion.units),
     )
-    days = days_of(month)
     for_award = row.monthly_award_offset.units + row.lump_sum_offset.units
-    var for_income = row.income_offset.units
-    for income in case.expected_income {
-      counted = days.count(day => {
-        is_in(day, policy.covers)
-          and not case.other_income.any(it => it.kind == income.kind and is_in(day, it.covers))
-      })
-
-      for_income += subtracted(case, income.kind, income.monthly.units, counted, days.size)
-    }
-
+    for_income = model_income_offset(case, month, case.expected_income)
     monthly = payable(case, row.full.units - for_award - for_income, policy.minimum.units)
     figures = [row.monthly_award_offset.units, row.lump_sum_offset.units, for_income, monthly]
     if figures == previous { continue }

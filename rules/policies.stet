@@ -67,7 +67,8 @@ pub fn Policy.full_benefit(self, month: YearMonth) -> Amount {
   money.nearest_share(@monthly_benefit, @covers.days_shared_with(days), days.days())
 }
 
-// Returns how much of the income is subtracted from the benefit for these days.
+// Returns how much of the income is subtracted from the benefit for these days, if it's rounded by
+// itself, as the award's two offsets are. Other income is added up by kind first.
 pub fn Policy.offset(self, income: Income, days: Period) -> Amount {
   // It's the listed percentage of what came in for days that the policy covers too, rounded down.
   spec shared = days_in_all(@covers, income.covers, days)
@@ -96,23 +97,6 @@ pub spec fn days_in_all(a: Period, b: Period, c: Period) -> Int {
   first = max(a.first_day.day_number(), max(b.first_day.day_number(), c.first_day.day_number()))
   last = min(a.last_day.day_number(), min(b.last_day.day_number(), c.last_day.day_number()))
   max(last - first + 1, 0)
-}
-
-// Returns the offset for `days` of a month, for income that's the same in every month.
-pub fn Policy.monthly_offset(
-  self,
-  kind: IncomeKind,
-  monthly: Amount,
-  month: YearMonth,
-  days: Int,
-) -> Amount {
-  require 0 <= days <= Period.of_month(month).days()
-  claim if not @subtracts.has(kind) { result == 0 }
-  claim result <= monthly
-  claim result.units == @listed_share(kind, monthly.units, days, Period.of_month(month).days())
-
-  percent = @subtracts.get(kind) else return 0
-  money.share_rounded_down(monthly, percent.units * days, 100_00 * Period.of_month(month).days())
 }
 
 // Subtracts an offset from a month's benefit, as far as the minimum allows.

@@ -1,0 +1,129 @@
+// The offset for a month's other income. `expected` is the case's expected income for a future
+// month, and is empty for a paid one.
+
+must only panic explicitly
+
+import time { Date, YearMonth }
+import ./cases { Case, ExpectedIncome }
+import ./money { Amount, Money }
+import ./periods { Period }
+import ./policies { Income, IncomeKind, Policy }
+import ./refusals { Refusal }
+
+// Whether some `other_income` of this kind covers the day, which is given by its number.
+pub spec fn is_known(case: Case, kind: IncomeKind, day: Int) -> Bool {
+  any income in case.other_income {
+    income.kind == kind
+      and income.covers.first_day.day_number() <= day <= income.covers.last_day.day_number()
+  }
+}
+
+// How many of the month's days the policy covers, and no `other_income` of this kind does.
+pub spec fn expected_days(case: Case, kind: IncomeKind, month: YearMonth) -> Int {
+  covers = case.policy.covers
+  days = Period.of_month(month)
+  first = max(covers.first_day.day_number(), days.first_day.day_number())
+  last = min(covers.last_day.day_number(), days.last_day.day_number())
+  range_list(first, last + 1).count(day => not is_known(case, kind, day))
+}
+
+// An income's share for those of the month's days that the policy covers, rounded down.
+pub spec fn known_share(policy: Policy, income: Income, month: YearMonth) -> Int {
+  opaque
+
+  claim 0 <= result <= income.amount.units
+
+  days = policies.days_in_all(policy.covers, income.covers, Period.of_month(month))
+  income.amount.units * days / income.covers.days()
+}
+
+// An expected income's share for the covered days that are left, rounded down.
+pub spec fn expected_share(case: Case, income: ExpectedIncome, month: YearMonth) -> Int {
+  opaque
+
+  claim 0 <= result <= income.monthly.units
+
+  income.monthly.units * expected_days(case, income.kind, month) / Period.of_month(month).days()
+}
+
+pub spec fn shares_of(
+  case: Case,
+  expected: [ExpectedIncome],
+  kind: IncomeKind,
+  month: YearMonth,
+) -> Int {
+  case.other_income.sum(it => if it.kind == kind { known_share(case.policy, it, month) } else { 0 })
+    + expected.sum(it => if it.kind == kind { expected_share(case, it, month) } else { 0 })
+}
+
+// Each listed kind's percentage of all its shares together, rounded down once.
+pub spec fn offset_cents(case: Case, expected: [ExpectedIncome], month: YearMonth) -> Int {
+  IncomeKind.all.sum(
+    kind => case.policy.listed_share(kind, shares_of(case, expected, kind, month), 1, 1)
+  )
+}
+
+pub spec fn all_cents(case: Case, expected: [ExpectedIncome]) -> Int {
+  case.other_income.sum(it => it.amount.units) + expected.sum(it => it.monthly.units)
+}
+
+internal fn offset(case: Case, expected: [ExpectedIncome], month: YearMonth) -> Amount {
+  claim if fails {
+    fails Refusal.too_large and all_cents(case, expected) > Int.max_value()
+  }
+
+  claim if succeeds { result.units == offset_cents(case, expected, month) }
+
+  var sum: Amount = 0
+  for kind in IncomeKind.all {
+    percent = case.policy.subtracts.get(kind) else continue
+    cents = add_shares(case, expected, kind, month) * percent.units / 100_00
+    sum = money.total([sum, Money.units(Int.of(cents) else fail Refusal.too_large)])
+  }
+
+  sum
+}
+
+// The total is in cents, and may not fit in 64 bits even if the kind's percentage of it does.
+fn add_shares(case: Case, expected: [ExpectedIncome], kind: IncomeKind, month: YearMonth) -> i128 {
+  claim result == shares_of(case, expected, kind, month)
+
+  whole = Period.of_month(month)
+  covered = case.policy.covers.overlap(whole) else return 0
+
+  var cents: i128 = 0
+  for income in case.other_income {
+    if income.kind != kind { continue }
+    days = income.covers.days_shared_with(covered)
+    cents += money.share_rounded_down(income.amount, days, income.covers.days()).units
+  }
+
+  for income in expected {
+    if income.kind != kind { continue }
+    days = count_expected_days(case, kind, month)
+    cents += money.share_rounded_down(income.monthly, days, whole.days()).units
+  }
+
+  cents
+}
+
+fn count_expected_days(case: Case, kind: IncomeKind, month: YearMonth) -> Int {
+  claim result == expected_days(case, kind, month)
+  claim 0 <= result <= Period.of_month(month).days()
+
+  covered = case.policy.covers.overlap(Period.of_month(month)) else return 0
+  known = case.other_income.filter(
+    income => income.kind == kind and income.covers.days_shared_with(covered) > 0
+  )
+
+  var count = 0
+  first = covered.first_day.day_number()
+  for day in first..covered.last_day.day_number() + 1 {
+    invariant count == range_list(first, day).count(done => not is_known(case, kind, done))
+
+    date = Date.from_day_number(day)
+    if not known.any(income => income.covers.has(date)) { count += 1 }
+  }
+
+  count
+}
