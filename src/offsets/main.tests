@@ -793,6 +793,25 @@ test "a share is rounded down before its percentage is taken" with scenarios {
   })
 }
 
+// These work out to 420.75, 420.50 and 420.49, and the future to 420.75.
+test "a benefit is held at the minimum, unless it worked out to less" with scenarios {
+  var case = case_in_whole_dollars()
+  case.policy.minimum = 420.50
+  case.other_income[0].amount = 4858.50
+  case.other_income[1].amount = 4859
+  case.other_income[2].amount = 4859.02
+  case.expected_income[0].monthly = 3958.50
+  with_tool(() => {
+    marked = run_case("", case).lines().filter(line => line.contains("minimum"))
+    expect marked.map(line => line.words().list().join(" ")) == [
+      "2026-10 1,350.00 4,200.00 2,429.25 0.00 1,350.00 420.50 3,750.00 held at the minimum",
+      "2026-11 1,350.00 4,200.00 2,429.50 0.00 1,350.00 420.50 3,750.00 held at the minimum",
+      "2026-12 1,350.00 4,200.00 2,429.51 0.00 1,350.00 420.50 3,750.00 raised to the minimum",
+      "Monthly benefit from 2027-01 420.50 held at the minimum",
+    ]
+  })
+}
+
 test "a missing file or a wrong option exits with 2" with scenarios {
   with_tool(() => {
     expect run_command("x")
