@@ -137,9 +137,11 @@ test "what's kept for months not paid yet is shown only if it's more than 0" {
   expect not lines_for(case).any(line => line.starts_with("for months not paid yet"))
 }
 
-// What a reader would work out from a benefit less its offsets, knowing nothing of the minimum.
-fn as_paid(left: Money, policy: Policy) -> Money {
-  if policy.whole_dollars { Money.units(left.units - left.units.floor_mod(100)) } else { left }
+// The mark for a covered month, whose full benefit less its offsets is `left`.
+fn expected_mark(left: Money, policy: Policy) -> Str {
+  dollars = Money.units(left.units - left.units.floor_mod(100))
+  if left < policy.minimum { return " raised to the minimum" }
+  if policy.whole_dollars and dollars < policy.minimum { " held at the minimum" } else { "" }
 }
 
 // The lines that a statement's report should have, with no blank lines, padding or commas.
@@ -175,8 +177,9 @@ fn expected_lines(statement: Statement, case: Case) -> List<Text> {
     it = row.benefit
     offsets = "{it.income_offset} {it.monthly_award_offset} {it.lump_sum_offset}"
     left = it.full - it.income_offset - it.monthly_award_offset - it.lump_sum_offset
-    adds_up = as_paid(left, policy) == it.due
-    mark = if adds_up { "" } else { " raised to the minimum" }
+    is_covered =
+      row.month.first_day().through(row.month.last_day()).any(day => policy.covers.has(day))
+    mark = if is_covered { expected_mark(left, policy) } else { "" }
     lines.push("{row.month} {row.portion} {it.full} {offsets} {it.due} {row.paid}{mark}")
   }
 
@@ -211,8 +214,7 @@ fn expected_lines(statement: Statement, case: Case) -> List<Text> {
     covered = days.count(day => policy.covers.has(day))
     full = Money.units((2 * policy.monthly_benefit.units * covered + days.size) / (2 * days.size))
     left = full - step.award_offset - step.lump_sum_offset - step.income_offset
-    adds_up = as_paid(left, policy) == step.monthly
-    mark = if adds_up { "" } else { " raised to the minimum" }
+    mark = expected_mark(left, policy)
     lines.push("Monthly benefit from {step.from} {step.monthly}{mark}")
     lines.push("offset for the award {step.award_offset}")
     if step.lump_sum_offset != 0 { lines.push("offset for the lump sum {step.lump_sum_offset}") }
@@ -241,17 +243,35 @@ fn expected_lines(statement: Statement, case: Case) -> List<Text> {
   lines
 }
 
+fn compare(case: Case) {
+  statement = offsets.recalculate(case) catch _ { return }
+  printed = lines_for(case).filter(line => line != "").map(line => line.replace(",", ""))
+  expect printed == expected_lines(statement, case)
+}
+
 test "a report has each figure of its statement, in its place, and nothing else" (seed: u32) {
   var rng = random.new(seed)
   for _ in 0..5 {
-    for case in [
-      samples.some_case(edit rng),
-      samples.some_case_with_a_future(edit rng),
-      samples.some_case_with_a_recovery(edit rng),
-    ] {
-      statement = offsets.recalculate(case) catch _ { continue }
-      printed = lines_for(case).filter(line => line != "").map(line => line.replace(",", ""))
-      expect printed == expected_lines(statement, case)
+    compare(samples.some_case(edit rng))
+    compare(samples.some_case_with_a_future(edit rng))
+    compare(samples.some_case_with_a_recovery(edit rng))
+  }
+}
+
+// A minimum that's drawn by itself is seldom within a dollar of a benefit.
+test "the marks are right when the minimum is close to what a month works out to" (seed: u32) {
+  var rng = random.new(seed)
+  var case = samples.some_case_with_a_future(edit rng)
+  case.policy.minimum = 0
+  case.policy.whole_dollars = false
+  exact = offsets.recalculate(case) catch _ { return }
+  benefits = exact.months.map(row => row.benefit.due) + exact.future.map(step => step.monthly)
+  cents = benefits[rng.below(benefits.size)].units
+  for minimum in [cents + 1, cents, cents - 1, cents / 100 * 100 + 1, cents / 100 * 100] {
+    case.policy.minimum = Money.units(minimum.clamp(0, case.policy.monthly_benefit.units))
+    for whole_dollars in [false, true] {
+      case.policy.whole_dollars = whole_dollars
+      compare(case)
     }
   }
 }
