@@ -60,8 +60,6 @@ None.
 - What the minimum stops from being subtracted isn't carried into another month.
 - With `whole_dollars`, a benefit is rounded once, after all its offsets, including any for expected
   income. The dropped cents aren't carried into another month.
-- With `whole_dollars`, a benefit that the minimum keeps from being rounded down is marked in the
-  report as raised to the minimum.
 - A missing payment is reported before any other reason to refuse a well-formed case.
 - Payments may come in any order, and those for the same month are added together.
 - Months that were paid too little are set against months that were paid too much, with no interest.
@@ -70,8 +68,9 @@ None.
 - A payment for a month that the policy doesn't cover is all overpayment.
 - A future month that the policy covers only in part is paid and offset for just those days, as a
   month of the statement is.
-- The report's mark on a future step is for its first month. If there's no future benefit, the
-  report says so, and doesn't give the policy's last day.
+- The report's mark on a future step is for its first month. A month that the policy doesn't cover
+  has no mark.
+- If there's no future benefit, the report says so, and doesn't give the policy's last day.
 - A repayment of 0 is still a repayment, so it's listed, and the statement has a `recovery`.
 - Withholding from a month that the policy covers only in part has the whole limit, and leaves the
   whole minimum.

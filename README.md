@@ -106,6 +106,8 @@ is rounded down to a whole dollar. The settlement, the future's steps and any wi
 rounded benefits. Nothing else is rounded. The report says so under its table of months.
 
 - Rounding stops at the minimum, so with a minimum of 420.50, a benefit of 420.75 is paid as 420.50.
+  The report marks that "held at the minimum". With or without `whole_dollars`, a row or a step is
+  "raised to the minimum" only if its full benefit less its offsets is below the minimum.
 - Rounding can make the lump sum take away more benefit than the rows' portions come to.
   `repay_from_lump_sum` stops at their total, and the rest of `repay` is out of other money.
 

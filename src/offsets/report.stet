@@ -8,8 +8,6 @@ import offsets {
 }
 import unicode
 
-const minimum_mark = "raised to the minimum"
-
 pub fn text(statement: Statement, case: Case) -> Text {
   var sections: List<Text> = [
     terms_section(case.policy, case.award.kind),
@@ -84,7 +82,7 @@ fn months_section(months: [Month], policy: Policy) -> Text {
     var cells: List<Text> = ["{row.month}"]
     cells.append(amounts.map(written))
     offsets = [benefit.income_offset, benefit.monthly_award_offset, benefit.lump_sum_offset]
-    if is_raised_to_minimum(policy, benefit.full, offsets, benefit.due) { cells.push(minimum_mark) }
+    if minimum_mark(policy, benefit.full, offsets, benefit.due) is some(mark) { cells.push(mark) }
     rows.push(cells)
   }
 
@@ -92,11 +90,12 @@ fn months_section(months: [Month], policy: Policy) -> Text {
     + if policy.whole_dollars { "Benefits are rounded down to a whole dollar.\n" } else { "" }
 }
 
-// The month's own arithmetic, with any rounding, would give less than is due, so it needs an
-// explanation.
-fn is_raised_to_minimum(policy: Policy, full: Amount, offsets: [Amount; 3], due: Amount) -> Bool {
-  if policy.whole_dollars and due.units % 100 != 0 { return true }
-  i128(full.units) - offsets[0].units - offsets[1].units - offsets[2].units < due.units
+// Explains a benefit that's more than the month's own arithmetic, or its rounding, would give. It's
+// compared with `due` and not the minimum, which doesn't apply to a month that isn't covered.
+fn minimum_mark(policy: Policy, full: Amount, offsets: [Amount; 3], due: Amount) -> Text? {
+  left = i128(full.units) - offsets[0].units - offsets[1].units - offsets[2].units
+  if left < due.units { return "raised to the minimum" }
+  if policy.whole_dollars and due.units % 100 != 0 { "held at the minimum" } else { none }
 }
 
 fn later_portions_section(portions: [LaterPortion]) -> Text {
@@ -153,8 +152,8 @@ fn future_section(future: [FutureBenefit], policy: Policy) -> Text {
 fn step_lines(step: FutureBenefit, policy: Policy) -> Text {
   var heading = labeled("Monthly benefit from {step.from}", written(step.monthly))
   offsets = [step.award_offset, step.lump_sum_offset, step.income_offset]
-  if is_raised_to_minimum(policy, policy.full_benefit(step.from), offsets, step.monthly) {
-    heading.add("  {minimum_mark}")
+  if minimum_mark(policy, policy.full_benefit(step.from), offsets, step.monthly) is some(mark) {
+    heading.add("  {mark}")
   }
 
   var lines: List<(Text, Amount)> = [("  offset for the award", step.award_offset)]

@@ -46,8 +46,8 @@ test "with whole dollars, a benefit is marked only if the minimum kept some of i
   expect lines_for(case).has("Monthly benefit from 2026-04 2,000.00")
 
   case.policy.minimum = 2000.50
-  expect lines_for(case).has("{row} 2,000.50 3,000.00 raised to the minimum")
-  expect lines_for(case).has("Monthly benefit from 2026-04 2,000.50 raised to the minimum")
+  expect lines_for(case).has("{row} 2,000.50 3,000.00 held at the minimum")
+  expect lines_for(case).has("Monthly benefit from 2026-04 2,000.50 held at the minimum")
 }
 
 test "the line on rounding comes before the later portions" {
