@@ -185,6 +185,12 @@ internal fn Award.spread(self, policy: Policy, months: [YearMonth]) -> Spread {
     invariant weights == months[..at].map(done => @weight(policy, done))
     invariant exempt_increases.units == @total_exemption(policy, months[..at])
     invariant monthly_total.units == @monthly_total(policy, months[..at])
+    invariant exempt_increases <= monthly_total
+
+    prove @total_weight(policy, months[..at]) + @weight(policy, month)
+      <= @total_weight(policy, months)
+    prove @total_exemption(policy, months[..at]) + @exemption(policy, month)
+      <= @total_exemption(policy, months)
 
     rate = @rate(policy, month)
     whole = Period.of_month(month)

@@ -290,10 +290,10 @@ proof fn whole_month_is_not_prorated(case: Case, month: YearMonth) {
     0
   }
 
-  spec for_income = IncomeKind.all.sum(kind => {
-    cents = case.expected_income.sum(it => if it.kind == kind { it.monthly.units } else { 0 })
-    policy.listed_share(kind, cents, 1, 1)
-  })
+  spec expected = case.expected_income
+  spec for_income = IncomeKind.all.sum(
+    kind => policy.listed_share(kind, incomes.expected_cents(expected, kind), 1, 1)
+  )
 
   require is_steady(case, month), month < policy.covers.last_day.year_month()
 
@@ -311,8 +311,17 @@ proof fn whole_month_is_not_prorated(case: Case, month: YearMonth) {
   prove benefits.monthly_award_share(case, month) == for_award
   prove every income in case.other_income { incomes.known_share(policy, income, month) == 0 }
   prove every kind: IncomeKind { incomes.expected_days(case, kind, month) == days.days() }
-  prove every income in case.expected_income {
+  prove every income in expected {
     incomes.expected_share(case, income, month) == income.monthly.units
+  }
+
+  prove every kind: IncomeKind {
+    incomes.shares_of(case, expected, kind, month) == incomes.expected_cents(expected, kind)
+  }
+
+  prove every kind: IncomeKind {
+    incomes.kind_offset(case, expected, kind, month)
+      == policy.listed_share(kind, incomes.expected_cents(expected, kind), 1, 1)
   }
 }
 

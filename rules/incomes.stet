@@ -56,11 +56,30 @@ pub spec fn shares_of(
     + expected.sum(it => if it.kind == kind { expected_share(case, it, month) } else { 0 })
 }
 
-// Each listed kind's percentage of all its shares together, rounded down once.
+spec fn known_cents(case: Case, kind: IncomeKind) -> Int {
+  case.other_income.sum(it => if it.kind == kind { it.amount.units } else { 0 })
+}
+
+pub spec fn expected_cents(expected: [ExpectedIncome], kind: IncomeKind) -> Int {
+  expected.sum(it => if it.kind == kind { it.monthly.units } else { 0 })
+}
+
+// A kind's percentage of all its shares together, rounded down once.
+pub spec fn kind_offset(
+  case: Case,
+  expected: [ExpectedIncome],
+  kind: IncomeKind,
+  month: YearMonth,
+) -> Int {
+  opaque
+
+  claim 0 <= result <= known_cents(case, kind) + expected_cents(expected, kind)
+
+  case.policy.listed_share(kind, shares_of(case, expected, kind, month), 1, 1)
+}
+
 pub spec fn offset_cents(case: Case, expected: [ExpectedIncome], month: YearMonth) -> Int {
-  IncomeKind.all.sum(
-    kind => case.policy.listed_share(kind, shares_of(case, expected, kind, month), 1, 1)
-  )
+  IncomeKind.all.sum(kind => kind_offset(case, expected, kind, month))
 }
 
 pub spec fn all_cents(case: Case, expected: [ExpectedIncome]) -> Int {
@@ -74,8 +93,16 @@ internal fn offset(case: Case, expected: [ExpectedIncome], month: YearMonth) -> 
 
   claim if succeeds { result.units == offset_cents(case, expected, month) }
 
+  proof offset_is_at_most_the_income(case, expected, month)
+
   var sum: Amount = 0
-  for kind in IncomeKind.all {
+  for at, kind in IncomeKind.all {
+    invariant sum.units
+      == IncomeKind.all[..at].sum(done => kind_offset(case, expected, done, month))
+
+    prove sum.units + kind_offset(case, expected, kind, month)
+      <= offset_cents(case, expected, month)
+
     percent = case.policy.subtracts.get(kind) else continue
     cents = add_shares(case, expected, kind, month) * percent.units / 100_00
     sum = money.total([sum, Money.units(Int.of(cents) else fail Refusal.too_large)])
@@ -87,18 +114,33 @@ internal fn offset(case: Case, expected: [ExpectedIncome], month: YearMonth) -> 
 // The total is in cents, and may not fit in 64 bits even if the kind's percentage of it does.
 fn add_shares(case: Case, expected: [ExpectedIncome], kind: IncomeKind, month: YearMonth) -> i128 {
   claim result == shares_of(case, expected, kind, month)
+  claim 0 <= result <= (case.other_income.size + expected.size) * Int.max_value()
 
   whole = Period.of_month(month)
   covered = case.policy.covers.overlap(whole) else return 0
 
   var cents: i128 = 0
-  for income in case.other_income {
+  for at, income in case.other_income {
+    invariant cents == case.other_income[..at].sum(it => if it.kind == kind {
+      known_share(case.policy, it, month)
+    } else {
+      0
+    })
+
     if income.kind != kind { continue }
     days = income.covers.days_shared_with(covered)
     cents += money.share_rounded_down(income.amount, days, income.covers.days()).units
   }
 
-  for income in expected {
+  spec known = cents
+  for at, income in expected {
+    invariant cents
+      == known + expected[..at].sum(it => if it.kind == kind {
+        expected_share(case, it, month)
+      } else {
+        0
+      })
+
     if income.kind != kind { continue }
     days = count_expected_days(case, kind, month)
     cents += money.share_rounded_down(income.monthly, days, whole.days()).units
@@ -126,4 +168,74 @@ fn count_expected_days(case: Case, kind: IncomeKind, month: YearMonth) -> Int {
   }
 
   count
+}
+
+proof fn offset_is_at_most_the_income(case: Case, expected: [ExpectedIncome], month: YearMonth) {
+  claim offset_cents(case, expected, month) <= all_cents(case, expected)
+
+  sum_le(
+    IncomeKind.all,
+    kind => kind_offset(case, expected, kind, month),
+    kind => known_cents(case, kind) + expected_cents(expected, kind),
+  )
+
+  // Each income is of just one kind.
+  sum_by_rows_or_columns(
+    IncomeKind.all,
+    case.other_income,
+    (kind, it) => if it.kind == kind { it.amount.units } else { 0 },
+    kind => known_cents(case, kind),
+    it => it.amount.units,
+  )
+
+  sum_by_rows_or_columns(
+    IncomeKind.all,
+    expected,
+    (kind, it) => if it.kind == kind { it.monthly.units } else { 0 },
+    kind => expected_cents(expected, kind),
+    it => it.monthly.units,
+  )
+}
+
+// A month's income of one kind, if it's all for that month's covered days, costs the same however
+// it's split into paychecks.
+pub proof fn split_costs_the_same(
+  case: Case,
+  kind: IncomeKind,
+  month: YearMonth,
+  these: [Income],
+  those: [Income],
+  with_these: Case,
+  with_those: Case,
+) {
+  require identical(with_these.policy, case.policy), identical(with_those.policy, case.policy)
+  require with_these.other_income == case.other_income + these
+  require with_those.other_income == case.other_income + those
+  require are_paychecks(these, case.policy, kind, month),
+    are_paychecks(those, case.policy, kind, month)
+  require these.sum(it => it.amount.units) == those.sum(it => it.amount.units)
+  claim offset_cents(with_these, [], month) == offset_cents(with_those, [], month)
+
+  prove every it in these { known_share(case.policy, it, month) == it.amount.units }
+  prove every it in those { known_share(case.policy, it, month) == it.amount.units }
+  prove every other: IncomeKind {
+    shares_of(with_these, [], other, month) == shares_of(with_those, [], other, month)
+  }
+
+  prove every other: IncomeKind {
+    kind_offset(with_these, [], other, month) == kind_offset(with_those, [], other, month)
+  }
+}
+
+// They're all of this kind, and each is just for days of the month that the policy covers.
+pub spec fn are_paychecks(
+  incomes: [Income],
+  policy: Policy,
+  kind: IncomeKind,
+  month: YearMonth,
+) -> Bool {
+  every it in incomes {
+    it.kind == kind
+      and policies.days_in_all(policy.covers, it.covers, Period.of_month(month)) == it.covers.days()
+  }
 }
