@@ -308,7 +308,6 @@ proof fn whole_month_is_not_prorated(case: Case, month: YearMonth) {
   prove policy.covers.days_shared_with(days) == days.days()
   prove money.prorated(policy.monthly_benefit.units, days.days(), days.days())
     == policy.monthly_benefit.units
-  prove benefits.monthly_award_share(case, month) == for_award
   prove every income in case.other_income { incomes.known_share(policy, income, month) == 0 }
   prove every kind: IncomeKind { incomes.expected_days(case, kind, month) == days.days() }
   prove every income in expected {

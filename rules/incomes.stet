@@ -221,10 +221,6 @@ pub proof fn split_costs_the_same(
   prove every other: IncomeKind {
     shares_of(with_these, [], other, month) == shares_of(with_those, [], other, month)
   }
-
-  prove every other: IncomeKind {
-    kind_offset(with_these, [], other, month) == kind_offset(with_those, [], other, month)
-  }
 }
 
 // They're all of this kind, and each is just for days of the month that the policy covers.
