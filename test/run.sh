@@ -75,6 +75,18 @@ in_whole_dollars unpaid.json
 expect_line '^Monthly benefit from 0000-02 +1,789\.00$'
 expect_line '^You keep of the lump sum +108,029,099\.75$'
 expect_line '^  for months not paid yet +108,029,099\.75$'
+expect_line "^The award's monthly amounts come to 120,000,000\.00 "
+
+# With every kind listed, and a pension of 100.00 a day, each future month is at the minimum. Its
+# offset follows the month's length, so it's a new step unless the month before was as long.
+kinds='public_pension dependents_benefit workers_compensation veterans_benefit unemployment
+  sick_pay employer_pension private_insurance other'
+always='{"first_day": "0000-01-01", "last_day": "9999-12-31"}'
+sed "s/\"subtracts\": {/&$(printf '"%s": 100, ' $kinds)/
+  s/\"other_income\": \[/&{\"kind\": \"other\", \"amount\": 365242500, \"covers\": $always},/" \
+  unpaid.json | "$PROGRAM" > out
+test "$(grep -Ec '^  [a-z ]+ +[0-9.]+%' out)" = 11
+test "$(grep -Ec '^Monthly benefit from .* 300\.00  raised to the minimum$' out)" = 100002
 
 # Output that can't be written mustn't look like success.
 if [ -w /dev/full ]; then
