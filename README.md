@@ -150,9 +150,9 @@ table of what's withheld, and with any amount that withholding won't recover.
 ## What's proved, and what's tested
 
 The main claims are at the top of `recalculate`, in [statements.stet](rules/statements.stet), and
-some on withholding are in [recoveries.stet](rules/recoveries.stet). They take the case as it's
-given, so a payment or an income that's listed twice counts twice. They say nothing of any month
-before the statement's first.
+some on withholding are in [recoveries.stet](rules/recoveries.stet). The one on paychecks is in
+[incomes.stet](rules/incomes.stet). They take the case as it's given, so a payment or an income
+that's listed twice counts twice. They say nothing of any month before the statement's first.
 
 Proved, for every statement:
 
@@ -168,14 +168,18 @@ Proved, for every statement:
 - **Whole dollars.** With `whole_dollars`, `due`, `due_without_lump_sum` and each future benefit are
   then rounded down to a whole dollar, but not below the minimum. That never raises a benefit, and
   costs less than a dollar a month. Without `whole_dollars`, they keep their cents.
-- **The offsets.** Nothing is subtracted for a kind of income that the policy doesn't list. Other
-  income, the lump sum's portion and the award's later monthly payments are each subtracted at the
-  listed percentage, rounded down to a cent, for just the days that they share with the month and
-  the policy. The monthly payments count only after the lump sum's last day, and without their
-  exempt increases.
+- **The offsets.** Nothing is subtracted for a kind of income that the policy doesn't list. The lump
+  sum's portion and the award's later monthly payments are each subtracted at the listed percentage,
+  rounded down to a cent, for just the days that they share with the month and the policy. The
+  monthly payments count only after the lump sum's last day, and without their exempt increases.
+- **Other income.** Each income's share for the days that it shares with the month and the policy is
+  rounded down to a cent. Each kind's percentage of its shares' total is then rounded down once. So
+  a paid month's income of one kind, if it's all for that month's covered days, has the same offset
+  however it's split into paychecks.
 - **The lump sum.** The rows' portions, the later portions, the legal fees and the exempt increases
   add up exactly to it. The exempt increases are what they add for its days, to the nearest cent in
-  each month.
+  each month. `monthly_total` is those, plus what the rest of the award pays for its days, to the
+  nearest cent in each month.
 - **The portions.** The rest of the lump sum is shared out in proportion to what the award pays for
   its days in each month, to the nearest cent and without exempt increases. Each portion is less
   than a cent from that share. A month that the lump sum doesn't cover has none.
@@ -186,7 +190,7 @@ Proved, for every statement:
   than `repay`, or than the rows' portions come to. That, the legal fees and `keep` add up exactly
   to the lump sum. `keep` is at least the exempt increases plus the later portions.
 - **The future.** Each later month of the policy has its benefit worked out as in a row, with
-  expected income subtracted too. That's at the listed percentage, rounded down to a cent, for just
+  expected income's shares added to their kinds'. Each is rounded down to a cent, and is for just
   the covered days that no `other_income` of its kind covers. The steps are in order, and each
   changes the benefit or an offset. A step's benefit and offsets are true of every month in it.
 - **The recovery.** A statement has one if the case has a repayment or `withholding`, and not
@@ -207,8 +211,8 @@ Proved, for every case:
   sum, and for the award's monthly amount only if that rounds to nothing in each of the lump sum's
   months.
 - It refuses a case as too large only if one of these doesn't fit in 64-bit cents:
-  - the sum of the payments, of the exempt increases, or of the other and expected income together
-  - the award's monthly amount with all its increases
+  - the sum of the payments, or of the other and expected income together
+  - the award's monthly amount with all its increases, or its `monthly_total`
   - the repayments plus the full monthly benefit for each month, from the first that has a payment
     or a day of the lump sum to the last
 - It refuses withholding only if that has a `by`. The function that plans withholding refuses only
@@ -227,14 +231,17 @@ Only tested:
 - which months get the lump sum's spare cents, by an example and against a model that counts days
   one at a time. That model also checks every other figure of a statement.
 - that a future month's benefit is what a statement finds due once that month is paid, on random
-  cases
+  cases, with its expected income split into any paychecks
+- that a split into paychecks costs nothing in a future month either, if the same days are listed,
+  on random cases
 - that a claimant who's paid as planned gets a later statement with the balance that the plan
   showed, on random cases
 - that a refusal for `by` is worked out from the case's own balance and future, by an example and
   against the model
-- that the report shows each figure of the statement in its place, marks just the rows and future
-  steps that the minimum raised, and speaks of rounding only with `whole_dollars`, by examples and
-  on random cases
+- that the report shows the percentages that were used and each figure of the statement in its
+  place, warns just when the lump sum differs from `monthly_total`, marks just the rows and future
+  steps that the minimum raised or held, and speaks of rounding only with `whole_dollars`, by
+  examples and on random cases
 - reading and writing JSON, the refusals' wording and the exit codes, by examples
 - that another project can add the library and call it, by a script
 
@@ -242,4 +249,5 @@ The time taken grows with the number of future increases and of months, up to th
 payment, a portion or other income, times the number of incomes and increases. Withholding adds a
 little for each month that's left of the policy. A script runs the longest case that dates allow,
 120,000 months with 480 incomes: with every month paid, with only the first, with withholding from
-the rest, and in whole dollars. Each takes a second or two.
+the rest, in whole dollars, and with every kind listed and 100,000 future steps. Each takes a second
+or two.
