@@ -1,4 +1,6 @@
 import ./fixtures { award, period }
+import ./programmer
+import ./statements { recalculate }
 
 fn spread_to_april(paid: Award) -> Spread {
   paid.spread(fixtures.policy(), fixtures.month("2026-01").through(fixtures.month("2026-04")))
@@ -32,6 +34,13 @@ test "an exempt increase is taken out, and any other raises its own months' port
 
   expect spread_to_april(Award { ..award(), lump_sum: 3150, increases })
     == Spread { monthly_total: 3150, exempt_increases: 50, portions: [1000, 1000, 1100, 0] }
+}
+
+test "an increase that began before the policy and the lump sum is exempt too" {
+  statement = recalculate(programmer.with_an_old_increase())
+  expect statement.exempt_increases == 630
+  expect statement.months.map(row => row.portion.units) == List.filled(14, 1350_00)
+  expect (statement.settlement.repay, statement.settlement.keep) == (16_200, 3330)
 }
 
 test "in the monthly total, a month's exempt part and the rest are rounded apart" {

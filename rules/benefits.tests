@@ -1,5 +1,7 @@
 import ./awards { Increase }
-import ./fixtures { period }
+import ./fixtures { period, steps_of }
+import ./programmer
+import ./statements { recalculate }
 
 fn benefit_in(case: Case, month: Str, portion: Amount) -> Benefit {
   for_month(case, fixtures.month(month), portion, [])
@@ -28,6 +30,13 @@ test "an award of an unlisted kind changes nothing" {
   case.award.kind = :veterans_benefit
   expect benefit_in(case, "2026-01", 1000).due == 3000
   expect benefit_in(case, "2026-04", 0).due == 3000
+}
+
+test "a policy that lists no kinds subtracts nothing" {
+  statement = recalculate(programmer.subtracting_nothing())
+  end = statement.settlement
+  expect (end.repay, end.owed_to_claimant, end.keep) == (0, 1350, 19_170)
+  expect steps_of(statement) == ["4200.00 from 2027-01"]
 }
 
 test "a policy that begins in mid-month subtracts only the part of the portion for its days" {

@@ -1,7 +1,9 @@
 import ./awards { Increase }
 import ./cases { ExpectedIncome }
-import ./fixtures { period }
+import ./fixtures { offsets_of, period, steps_of }
 import ./policies { Income }
+import ./programmer
+import ./statements { recalculate }
 
 fn after_march(case: Case) -> List<Text> {
   after(case, fixtures.month("2026-03"), []).map(step => "{step.from} {step.monthly}")
@@ -80,6 +82,14 @@ test "a month in which the policy ends or begins is paid, and offset, for just i
 
   case.policy.covers = period("2026-09-16", "2027-06-06")
   expect after_march(case) == ["2026-09 850.00", "2026-10 1700.00", "2027-06 340.00"]
+}
+
+test "a policy that ends in a leap February has its share of 29 days" {
+  var case = programmer.case()
+  case.policy.covers = period("2026-01-01", "2028-02-15")
+  statement = recalculate(case)
+  expect steps_of(statement) == ["1950.00 from 2027-01", "1008.63 from 2028-02"]
+  expect offsets_of(statement.future[1]) == (931.03, 0, 232.75)
 }
 
 test "expected income skips each day that income of its kind covers, once, even if that's 0" {

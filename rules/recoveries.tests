@@ -1,4 +1,13 @@
-import ./fixtures { month }
+import ./fixtures { in_each_month, month }
+import ./programmer
+import ./statements { recalculate }
+
+fn recovery_for(case: Case) -> Recovery { recalculate(case).recovery else panic("it has one") }
+
+// Each month that something is withheld from, with its benefit, what's withheld and what's sent.
+fn plan_for(case: Case) -> List<Text> {
+  recovery_for(case).months.map(it => "{it.month} {it.benefit} - {it.withheld} = {it.sent}")
+}
 
 // The minimum is 300, and the policy's last month is 2050-12.
 fn withheld(withholding: Withholding, owed: Amount, steps: [(Str, Amount)]) -> List<Text> {
@@ -39,4 +48,14 @@ test "benefits that add up to more than 64-bit cents can clear the largest balan
   largest: Amount = Money.units(Int.max_value())
   expect withheld(Withholding { by: month("2050-02") }, largest, [("2050-01", largest)])
     == ["2050-01 46116860184273879.04", "2050-02 46116860184273879.03"]
+}
+
+test "withholding stops at a minimum that has cents, in whole dollars too" {
+  var case = Case { ..programmer.case(), withholding: Withholding { percent: 100 } }
+  case.policy.whole_dollars = true
+  case.policy.minimum = 420.50
+  expect plan_for(case)
+    == in_each_month("2027-01", "2027-10", "1950.00 - 1529.50 = 420.50")
+      + ["2027-11 1950.00 - 905.00 = 1045.00"]
+  expect recovery_for(case).left == 0
 }

@@ -4,6 +4,7 @@ import ./awards { Increase }
 import ./cases { ExpectedIncome, Payment }
 import ./fixtures { payments, period, repayment }
 import ./policies { Income, IncomeKind }
+import ./programmer
 import ./samples
 
 test "the statement runs from the first month of the lump sum or the payments to the last paid" {
@@ -107,6 +108,14 @@ test "an overpayment with another cause isn't charged to the lump sum" {
   ]
   settlement = recalculate(case).settlement
   expect (settlement.repay, settlement.repay_from_lump_sum, settlement.keep) == (4400, 3000, 0)
+}
+
+test "a payment for a month that the policy doesn't cover is all overpayment" {
+  statement = recalculate(programmer.paid_before_the_policy())
+  december = statement.months[1]
+  expect ("{december.month}", december.paid, december.benefit.due) == ("2025-12", 4200, 0)
+  end = statement.settlement
+  expect (end.repay, end.repay_from_lump_sum, end.keep) == (20_400, 16_200, 2970)
 }
 
 // Each portion is 1,000.25, and takes 1,001.00 from its month's benefit.

@@ -2,6 +2,7 @@ import json
 import offsets { Case, Income, IncomeKind, Money, Percent }
 import random
 import ../../rules/fixtures { repayment }
+import ../../rules/programmer
 import ../../rules/samples
 
 // The report's lines, with single spaces between their words.
@@ -17,6 +18,11 @@ test "a month is marked only if the minimum raised it" {
   case.policy.minimum = 2000.01
   expect lines_for(case)
     .has("2026-01 1,000.00 3,000.00 0.00 0.00 1,000.00 2,000.01 3,000.00 raised to the minimum")
+}
+
+test "a month that the policy doesn't cover has no mark" {
+  expect lines_for(programmer.paid_before_the_policy())
+    .has("2025-12 1,350.00 0.00 0.00 0.00 0.00 0.00 4,200.00")
 }
 
 test "a future benefit is marked only if the minimum raised it, even in a part month" {
@@ -276,6 +282,11 @@ test "the marks are right when the minimum is close to what a month works out to
   }
 }
 
+test "if the policy lists no kinds, the award's is the only line of its terms" {
+  expect lines_for(programmer.subtracting_nothing())[..3]
+    == ["The policy subtracts", "public disability 0.00% the award", ""]
+}
+
 // Reads the kinds and their percentages from the top of a report, each with what follows it.
 fn terms_in(lines: [Text]) -> List<(IncomeKind, Percent, Text)> {
   expect lines[0] == "The policy subtracts"
@@ -304,6 +315,12 @@ test "the terms that a report shows are the policy's, and give the same statemen
     case.policy.subtracts = Map.of(terms, it => (it.0, it.1))
     expect offsets.recalculate(case) == statement
   }
+}
+
+test "an increase that began before the lump sum brings no warning" {
+  expect lines_for(programmer.with_an_old_increase())
+    .join("\n")
+    .contains("\nSpread over its months 18,900.00\n\n")
 }
 
 // What a claimant would get by adding up the award's months by hand.
