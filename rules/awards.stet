@@ -83,6 +83,48 @@ pub fn Award.days_paid_monthly(self, days: Period) -> Period? {
   days.overlap(Period { first_day, last_day: days.last_day })
 }
 
+// The offset for cents that the award paid over `whole` days, of which `part` count. It's rounded
+// down just once, where other income's share for the days is rounded first.
+pub spec fn Award.offset_on(self, policy: Policy, cents: Int, part: Int, whole: Int) -> Int {
+  opaque
+
+  claim if part <= 0 or not policy.subtracts.has(@kind) { result == 0 }
+  claim if cents >= 0 and part >= 0 and whole > 0 { 0 <= result and result * whole <= cents * part }
+
+  percent = policy.subtracts.get(@kind) else return 0
+  if part > 0 and whole > 0 { cents * percent.units * part / (100_00 * whole) } else { 0 }
+}
+
+// Returns what's subtracted from the benefit for `days`, of an amount that the award paid evenly
+// over `paid_for`.
+internal fn Award.offset(
+  self,
+  policy: Policy,
+  amount: Amount,
+  paid_for: Period,
+  days: Period,
+) -> Amount {
+  // It's the listed percentage of what was paid for days that the policy covers too, rounded down.
+  spec shared = periods.days_in_all(policy.covers, paid_for, days)
+  spec exact = amount.units * (policy.subtracts.get(@kind) else 0).units * shared
+  spec scale = 100_00 * paid_for.days()
+
+  claim result.units * scale <= exact < (result.units + 1) * scale
+  claim result.units == @offset_on(policy, amount.units, shared, paid_for.days())
+
+  // Nobody loses benefit over an unlisted kind of award or other days, or loses more than they got.
+  claim if not policy.subtracts.has(@kind) or shared == 0 { result == 0 }
+  claim result <= amount
+
+  percent = policy.subtracts.get(@kind) else return 0
+  covered = policy.covers.overlap(days) else return 0
+  money.share_rounded_down(
+    amount,
+    percent.units * paid_for.days_shared_with(covered),
+    100_00 * paid_for.days(),
+  )
+}
+
 // What's left of a lump sum after the legal fees. There's a portion for each month that was asked
 // for. `monthly_total` is what the monthly amounts come to, which the lump sum may not match.
 internal data Spread { monthly_total: Amount, exempt_increases: Amount, portions: List<Amount> }

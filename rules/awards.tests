@@ -75,3 +75,17 @@ test "the largest lump sum is spread, and a rate or a total that's too large is 
     increases: [increase_of(largest, "2026-04", :other)],
   }) fails Refusal.too_large
 }
+
+test "an offset is the listed percentage for the covered days, and is rounded down just once" {
+  var policy = fixtures.policy()
+  policy.subtracts[:public_disability] = 70
+  week = period("2026-03-30", "2026-04-05")
+  march = period("2026-03-01", "2026-03-31")
+  expect award().offset(policy, 100, week, march) == 20  // other income's would be 19.99
+  expect award().offset(policy, 0.02, week, week) == 0.01
+  expect award().offset(policy, 100, week, period("2026-02-01", "2026-02-28")) == 0
+  expect Award { ..award(), kind: :veterans_benefit }.offset(policy, 100, week, week) == 0
+
+  policy.covers = period("2026-03-31", "2050-12-31")
+  expect award().offset(policy, 100, week, march) == 10
+}

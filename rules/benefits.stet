@@ -7,7 +7,7 @@ import ./cases { Case, ExpectedIncome }
 import ./incomes
 import ./money { Amount }
 import ./periods { Period }
-import ./policies { Income, Policy }
+import ./policies { Policy }
 import ./refusals { Refusal }
 
 pub data Benefit {
@@ -63,15 +63,15 @@ pub spec fn is_fairly_rounded(benefit: Benefit, policy: Policy) -> Bool {
 pub spec fn monthly_award_share(case: Case, month: YearMonth) -> Int {
   countable = case.award.countable_cents(case.policy, month)
   days = Period.of_month(month)
-  case.policy.listed_share(case.award.kind, countable, later_days(case, days), days.days())
+  case.award.offset_on(case.policy, countable, later_days(case, days), days.days())
 }
 
 // The listed share of a month's portion, for those of its days that the policy covers.
 pub spec fn portion_share(case: Case, month: YearMonth, portion: Amount) -> Int {
   award = case.award
   days = Period.of_month(month)
-  shared = policies.days_in_all(case.policy.covers, award.covers, days)
-  case.policy.listed_share(award.kind, portion.units, shared, award.covers.days_shared_with(days))
+  shared = periods.days_in_all(case.policy.covers, award.covers, days)
+  award.offset_on(case.policy, portion.units, shared, award.covers.days_shared_with(days))
 }
 
 // How many of the days both the policy and the award's monthly payments cover.
@@ -92,7 +92,7 @@ pub spec fn subtracts_only_same_days(
 ) -> Bool {
   award = case.award
   days = Period.of_month(month)
-  shared = policies.days_in_all(case.policy.covers, award.covers, days)
+  shared = periods.days_in_all(case.policy.covers, award.covers, days)
   is_paid_monthly = award.continues
     and days.last_day.is_after(award.covers.last_day)
     and case.policy.covers.last_day.is_after(award.covers.last_day)
@@ -108,7 +108,7 @@ pub spec fn charges_no_day_twice(offset: Amount, case: Case, month: YearMonth) -
   opaque
   days = Period.of_month(month)
   covered = case.policy.covers.days_shared_with(days)
-  in_lump_sum = policies.days_in_all(case.policy.covers, case.award.covers, days)
+  in_lump_sum = periods.days_in_all(case.policy.covers, case.award.covers, days)
   offset.units * days.days()
     <= case.award.countable_cents(case.policy, month) * (covered - in_lump_sum)
 }
@@ -119,7 +119,7 @@ proof fn monthly_award_share_is_for_later_days(offset: Amount, case: Case, month
 
   days = Period.of_month(month)
   covered = case.policy.covers.days_shared_with(days)
-  in_lump_sum = policies.days_in_all(case.policy.covers, case.award.covers, days)
+  in_lump_sum = periods.days_in_all(case.policy.covers, case.award.covers, days)
   prove later_days(case, days) <= covered - in_lump_sum
 }
 
@@ -170,15 +170,15 @@ internal fn for_month(
 fn offset_for_portion(case: Case, month: YearMonth, portion: Amount) -> Amount {
   claim result.units == portion_share(case, month, portion)
 
-  covers = case.award.covers.overlap(Period.of_month(month)) else return 0
-  case.policy.offset(Income { kind: case.award.kind, covers, amount: portion }, covers)
+  days = case.award.covers.overlap(Period.of_month(month)) else return 0
+  case.award.offset(case.policy, portion, days, days)
 }
 
 fn offset_for_monthly_award(case: Case, month: YearMonth) -> Amount {
   claim if succeeds { result.units == monthly_award_share(case, month) }
 
-  covers = Period.of_month(month)
-  days = case.award.days_paid_monthly(covers) else return 0
+  whole = Period.of_month(month)
+  days = case.award.days_paid_monthly(whole) else return 0
   amount = case.award.rate(case.policy, month).countable
-  case.policy.offset(Income { kind: case.award.kind, covers, amount }, days)
+  case.award.offset(case.policy, amount, whole, days)
 }

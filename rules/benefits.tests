@@ -1,5 +1,6 @@
 import ./awards { Increase }
 import ./fixtures { period, steps_of }
+import ./policies { Income }
 import ./programmer
 import ./statements { recalculate }
 

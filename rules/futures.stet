@@ -285,15 +285,14 @@ proof fn whole_month_is_not_prorated(case: Case, month: YearMonth) {
   spec policy = case.policy
   spec countable = case.award.countable_cents(policy, month)
   spec for_award = if case.award.continues {
-    policy.listed_share(case.award.kind, countable, 1, 1)
+    policy.offset_on(case.award.kind, countable)
   } else {
     0
   }
 
   spec expected = case.expected_income
-  spec for_income = IncomeKind.all.sum(
-    kind => policy.listed_share(kind, incomes.expected_cents(expected, kind), 1, 1)
-  )
+  spec for_income =
+    IncomeKind.all.sum(kind => policy.offset_on(kind, incomes.expected_cents(expected, kind)))
 
   require is_steady(case, month), month < policy.covers.last_day.year_month()
 
@@ -320,7 +319,7 @@ proof fn whole_month_is_not_prorated(case: Case, month: YearMonth) {
 
   prove every kind: IncomeKind {
     incomes.kind_offset(case, expected, kind, month)
-      == policy.listed_share(kind, incomes.expected_cents(expected, kind), 1, 1)
+      == policy.offset_on(kind, incomes.expected_cents(expected, kind))
   }
 }
 

@@ -33,7 +33,7 @@ pub spec fn known_share(policy: Policy, income: Income, month: YearMonth) -> Int
 
   claim 0 <= result <= income.amount.units
 
-  days = policies.days_in_all(policy.covers, income.covers, Period.of_month(month))
+  days = periods.days_in_all(policy.covers, income.covers, Period.of_month(month))
   income.amount.units * days / income.covers.days()
 }
 
@@ -75,7 +75,7 @@ pub spec fn kind_offset(
 
   claim 0 <= result <= known_cents(case, kind) + expected_cents(expected, kind)
 
-  case.policy.listed_share(kind, shares_of(case, expected, kind, month), 1, 1)
+  case.policy.offset_on(kind, shares_of(case, expected, kind, month))
 }
 
 pub spec fn offset_cents(case: Case, expected: [ExpectedIncome], month: YearMonth) -> Int {
@@ -232,6 +232,6 @@ pub spec fn are_paychecks(
 ) -> Bool {
   every it in incomes {
     it.kind == kind
-      and policies.days_in_all(policy.covers, it.covers, Period.of_month(month)) == it.covers.days()
+      and periods.days_in_all(policy.covers, it.covers, Period.of_month(month)) == it.covers.days()
   }
 }

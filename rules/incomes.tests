@@ -2,10 +2,35 @@ import ./fixtures { earnings, period, steps_of }
 import ./programmer
 import ./statements { recalculate }
 
+fn january_offset(other_income: [Income], policy: Policy = fixtures.policy()) -> Amount {
+  offset(Case { ..fixtures.case(), policy, other_income }, [], fixtures.month("2026-01"))
+}
+
+// The offset for these amounts, if each is for all of January.
 fn in_january(kind: IncomeKind, amounts: [Amount]) -> Amount {
   covers = period("2026-01-01", "2026-01-31")
-  other_income = amounts.map(amount => Income { kind, covers, amount })
-  offset(Case { ..fixtures.case(), other_income }, [], fixtures.month("2026-01"))
+  january_offset(amounts.map(amount => Income { kind, covers, amount }))
+}
+
+test "each listed kind is subtracted at its own percentage, and no other kind is" {
+  expect in_january(:public_disability, [900]) == 900
+  expect in_january(:earnings, [900]) == 450
+  expect in_january(:veterans_benefit, [900]) == 0
+}
+
+test "a pay period that spans two months is divided by its days" {
+  expect january_offset([earnings("2026-01-26", "2026-02-08", 1400)]) == 300
+  expect january_offset([earnings("2026-02-01", "2026-02-14", 1400)]) == 0
+}
+
+test "income from earlier in the month than the policy began isn't subtracted" {
+  policy = Policy { ..fixtures.policy(), covers: period("2026-01-16", "2050-12-31") }
+  expect january_offset([earnings("2026-01-01", "2026-01-15", 1500)], policy) == 0
+  expect january_offset([earnings("2026-01-02", "2026-01-16", 1500)], policy) == 50
+}
+
+test "a fraction of a cent stays with the claimant" {
+  expect january_offset([earnings("2026-01-05", "2026-01-05", 0.03)]) == 0.01
 }
 
 test "fractions of a cent in one kind's offset add up" {

@@ -45,6 +45,13 @@ pub fn Period.days_shared_with(self, other: Period) -> Int {
   if @overlap(other) is some(both) { both.days() } else { 0 }
 }
 
+// How many days are in all three periods.
+pub spec fn days_in_all(a: Period, b: Period, c: Period) -> Int {
+  first = max(a.first_day.day_number(), max(b.first_day.day_number(), c.first_day.day_number()))
+  last = min(a.last_day.day_number(), min(b.last_day.day_number(), c.last_day.day_number()))
+  max(last - first + 1, 0)
+}
+
 // Lists the months from `first` to `last`, including both. Unlike `YearMonth.through`, it has a
 // claim that proofs can use.
 pub fn months_between(first: YearMonth, last: YearMonth) -> List<YearMonth> {

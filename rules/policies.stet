@@ -43,16 +43,15 @@ pub data Policy {
 // Money from elsewhere, which was earned evenly over the days that it covers.
 pub data Income { kind: IncomeKind, covers: Period, amount: Amount }
 
-// The listed percentage of some cents, for `part` of the `whole` days that they cover, rounded
-// down.
-pub spec fn Policy.listed_share(self, kind: IncomeKind, cents: Int, part: Int, whole: Int) -> Int {
+// The offset for some cents of this kind of income, which is its percentage of them, rounded down.
+pub spec fn Policy.offset_on(self, kind: IncomeKind, cents: Int) -> Int {
   opaque
 
-  claim if part <= 0 or not @subtracts.has(kind) { result == 0 }
-  claim if cents >= 0 and part >= 0 and whole > 0 { 0 <= result and result * whole <= cents * part }
+  claim if not @subtracts.has(kind) { result == 0 }
+  claim if cents >= 0 { 0 <= result <= cents }
 
   percent = @subtracts.get(kind) else return 0
-  if part > 0 and whole > 0 { cents * percent.units * part / (100_00 * whole) } else { 0 }
+  cents * percent.units / 100_00
 }
 
 // Returns the benefit for those of a month's days that the policy covers, with nothing subtracted.
@@ -65,38 +64,6 @@ pub fn Policy.full_benefit(self, month: YearMonth) -> Amount {
 
   days = Period.of_month(month)
   money.nearest_share(@monthly_benefit, @covers.days_shared_with(days), days.days())
-}
-
-// Returns how much of the income is subtracted from the benefit for these days, if it's rounded by
-// itself, as the award's two offsets are. Other income is added up by kind first.
-pub fn Policy.offset(self, income: Income, days: Period) -> Amount {
-  // It's the listed percentage of what came in for days that the policy covers too, rounded down.
-  spec shared = days_in_all(@covers, income.covers, days)
-  spec exact = income.amount.units * (@subtracts.get(income.kind) else 0).units * shared
-  spec scale = 100_00 * income.covers.days()
-
-  claim result.units * scale <= exact < (result.units + 1) * scale
-  claim result.units
-    == @listed_share(income.kind, income.amount.units, shared, income.covers.days())
-
-  // Nobody loses benefit over an unlisted kind of income or other days, or loses more than they
-  // got.
-  claim if not @subtracts.has(income.kind) or shared == 0 { result == 0 }
-  claim result <= income.amount
-
-  percent = @subtracts.get(income.kind) else return 0
-  covered = @covers.overlap(days) else return 0
-  money.share_rounded_down(
-    income.amount,
-    percent.units * income.covers.days_shared_with(covered),
-    100_00 * income.covers.days(),
-  )
-}
-
-pub spec fn days_in_all(a: Period, b: Period, c: Period) -> Int {
-  first = max(a.first_day.day_number(), max(b.first_day.day_number(), c.first_day.day_number()))
-  last = min(a.last_day.day_number(), min(b.last_day.day_number(), c.last_day.day_number()))
-  max(last - first + 1, 0)
 }
 
 // Subtracts an offset from a month's benefit, as far as the minimum allows.
