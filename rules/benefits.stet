@@ -41,9 +41,9 @@ pub spec fn follows_policy(
       policy.covers.days_shared_with(days),
       days.days(),
     )
-    and benefit.monthly_award_offset.units == monthly_award_share(case, month)
-    and benefit.lump_sum_offset.units == portion_share(case, month, portion)
-    and benefit.income_offset.units == incomes.offset_cents(case, expected, month)
+    and benefit.monthly_award_offset.units == monthly_award_offset_cents(case, month)
+    and benefit.lump_sum_offset.units == lump_sum_offset_cents(case, month, portion)
+    and benefit.income_offset.units == incomes.total_offset(case, expected, month)
     and if not policy.subtracts.has(case.award.kind) {
       benefit.lump_sum_offset == 0 and benefit.monthly_award_offset == 0
     }
@@ -58,16 +58,16 @@ pub spec fn is_fairly_rounded(benefit: Benefit, policy: Policy) -> Bool {
     and policy.is_fair_rounding(benefit.due, max(left - benefit.lump_sum_offset.units, least))
 }
 
-// The listed share of the award's monthly amount, without its exempt increases, for the days after
-// the lump sum that the policy covers.
-pub spec fn monthly_award_share(case: Case, month: YearMonth) -> Int {
+// The offset for the award's monthly amount, without its exempt increases, for the days after the
+// lump sum that the policy covers.
+pub spec fn monthly_award_offset_cents(case: Case, month: YearMonth) -> Int {
   countable = case.award.countable_cents(case.policy, month)
   days = Period.of_month(month)
   case.award.offset_on(case.policy, countable, later_days(case, days), days.days())
 }
 
-// The listed share of a month's portion, for those of its days that the policy covers.
-pub spec fn portion_share(case: Case, month: YearMonth, portion: Amount) -> Int {
+// The offset for a month's portion of the lump sum, for those of its days that the policy covers.
+pub spec fn lump_sum_offset_cents(case: Case, month: YearMonth, portion: Amount) -> Int {
   award = case.award
   days = Period.of_month(month)
   shared = periods.days_in_all(case.policy.covers, award.covers, days)
@@ -113,8 +113,8 @@ pub spec fn charges_no_day_twice(offset: Amount, case: Case, month: YearMonth) -
     <= case.award.countable_cents(case.policy, month) * (covered - in_lump_sum)
 }
 
-proof fn monthly_award_share_is_for_later_days(offset: Amount, case: Case, month: YearMonth) {
-  require offset.units == monthly_award_share(case, month)
+proof fn monthly_award_offset_is_for_later_days(offset: Amount, case: Case, month: YearMonth) {
+  require offset.units == monthly_award_offset_cents(case, month)
   claim charges_no_day_twice(offset, case, month)
 
   days = Period.of_month(month)
@@ -131,7 +131,7 @@ internal fn for_month(
   expected: [ExpectedIncome],
 ) -> Benefit {
   claim if fails { fails Refusal.too_large }
-  claim if case.award.rates_fit() and incomes.all_cents(case, expected) <= Int.max_value() {
+  claim if case.award.rates_fit() and incomes.total_income(case, expected) <= Int.max_value() {
     succeeds
   }
 
@@ -154,7 +154,7 @@ internal fn for_month(
   full = policy.full_benefit(month)
   income_offset = incomes.offset(case, expected, month)
   monthly_award_offset = offset_for_monthly_award(case, month)
-  proof monthly_award_share_is_for_later_days(monthly_award_offset, case, month)
+  proof monthly_award_offset_is_for_later_days(monthly_award_offset, case, month)
   lump_sum_offset = offset_for_portion(case, month, portion)
 
   Benefit {
@@ -168,14 +168,14 @@ internal fn for_month(
 }
 
 fn offset_for_portion(case: Case, month: YearMonth, portion: Amount) -> Amount {
-  claim result.units == portion_share(case, month, portion)
+  claim result.units == lump_sum_offset_cents(case, month, portion)
 
   days = case.award.covers.overlap(Period.of_month(month)) else return 0
   case.award.offset(case.policy, portion, days, days)
 }
 
 fn offset_for_monthly_award(case: Case, month: YearMonth) -> Amount {
-  claim if succeeds { result.units == monthly_award_share(case, month) }
+  claim if succeeds { result.units == monthly_award_offset_cents(case, month) }
 
   whole = Period.of_month(month)
   days = case.award.days_paid_monthly(whole) else return 0

@@ -5,6 +5,7 @@ must only panic explicitly
 import json { Json }
 import time { Date, YearMonth }
 import ./awards { Award }
+import ./incomes
 import ./money { Amount }
 import ./periods { Period }
 import ./policies { Income, IncomeKind, Percent, Policy }
@@ -88,19 +89,12 @@ pub spec fn Case.cents_paid_for(self, month: YearMonth) -> Int {
 
 pub spec fn Case.cents_repaid(self) -> Int { @repayments.sum(repayment => repayment.amount.units) }
 
-// A future month may subtract both sorts of income, so they have to fit in 64-bit cents together.
-pub spec fn Case.incomes_fit(self) -> Bool {
-  @other_income.sum(income => income.amount.units)
-      + @expected_income.sum(income => income.monthly.units)
-    <= Int.max_value()
-}
-
 // Each total that a statement over these months may need fits in 64-bit cents. The insurer may owe
 // every month's benefit and every repayment.
 pub spec fn Case.totals_fit(self, months: [YearMonth]) -> Bool {
   most = Int.max_value()
   @payments.sum(payment => payment.amount.units) <= most
-    and @incomes_fit()
+    and incomes.total_income(self, @expected_income) <= most
     and @policy.monthly_benefit.units * months.size + @cents_repaid() <= most
     and @award.rates_fit()
     and @award.monthly_total(@policy, months) <= most

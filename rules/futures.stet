@@ -19,7 +19,7 @@ pub data FutureBenefit {
   from: YearMonth,
   award_offset: Amount,         // for what the award pays after the lump sum's last day
   lump_sum_offset: Amount = 0,  // for this month's portion of the lump sum
-  income_offset: Amount,        // for other income, both known and expected
+  income_offset: Amount,        // for `other_income` and `expected_income`
   monthly: Amount,
 }
 
@@ -46,8 +46,8 @@ pub spec fn follows_policy(step: FutureBenefit, case: Case, later: [LaterPortion
 }
 
 // Other income is subtracted as in a row, with expected income for the days that are left.
-pub spec fn income_share(case: Case, month: YearMonth) -> Int {
-  incomes.offset_cents(case, case.expected_income, month)
+pub spec fn income_offset_cents(case: Case, month: YearMonth) -> Int {
+  incomes.total_offset(case, case.expected_income, month)
 }
 
 // The benefit for the days that the policy covers in any month of the future.
@@ -69,9 +69,9 @@ pub spec fn cents_before_rounding(case: Case, portion: Amount, month: YearMonth)
   days = Period.of_month(month)
   covered = policy.covers.days_shared_with(days)
   full = money.prorated(policy.monthly_benefit.units, covered, days.days())
-  for_award =
-    benefits.monthly_award_share(case, month) + benefits.portion_share(case, month, portion)
-  max(full - for_award - income_share(case, month), policy.minimum.units)
+  for_award = benefits.monthly_award_offset_cents(case, month)
+    + benefits.lump_sum_offset_cents(case, month, portion)
+  max(full - for_award - income_offset_cents(case, month), policy.minimum.units)
 }
 
 // Whether the month is after the last paid one, and the policy covers a day of it.
@@ -101,7 +101,8 @@ pub spec fn step_for(steps: [FutureBenefit], month: YearMonth) -> FutureBenefit?
   if step.from <= month { step } else { step_for(steps[..steps.size - 1], month) }
 }
 
-pub spec fn listed_for(steps: [FutureBenefit], month: YearMonth) -> Amount? {
+// The benefit that the steps promise for a month.
+pub spec fn promised_for(steps: [FutureBenefit], month: YearMonth) -> Amount? {
   step_for(steps, month)?.monthly
 }
 
@@ -112,7 +113,7 @@ pub spec fn is_in_order(steps: [FutureBenefit]) -> Bool {
 // Looks up the benefit for a month of the future.
 internal fn benefit_in(steps: [FutureBenefit], month: YearMonth) -> Amount {
   proved require is_in_order(steps), steps.size > 0, steps[0].from <= month
-  claim listed_for(steps, month) == result
+  claim promised_for(steps, month) == result
   claim any step in steps { step.monthly == result }
 
   at = steps.partition_point(step => step.from <= month) - 1
@@ -134,9 +135,9 @@ proof fn step_lasts_until_the_next(steps: [FutureBenefit], at: Int, month: YearM
 // The step's benefit and each of its offsets are those of this month.
 pub spec fn is_true_of(step: FutureBenefit, case: Case, portion: Amount, month: YearMonth) -> Bool {
   step.monthly.units == cents_due(case, portion, month)
-    and step.award_offset.units == benefits.monthly_award_share(case, month)
-    and step.lump_sum_offset.units == benefits.portion_share(case, month, portion)
-    and step.income_offset.units == income_share(case, month)
+    and step.award_offset.units == benefits.monthly_award_offset_cents(case, month)
+    and step.lump_sum_offset.units == benefits.lump_sum_offset_cents(case, month, portion)
+    and step.income_offset.units == income_offset_cents(case, month)
 }
 
 // The steps give the right benefit and offsets for this month.
@@ -153,7 +154,10 @@ pub spec fn is_right_for(
 internal fn after(case: Case, last_paid: YearMonth, later: [LaterPortion]) -> List<FutureBenefit> {
   proved require lists_later_months(later, case, last_paid)
   claim if fails { fails Refusal.too_large }
-  claim if case.award.rates_fit() and case.incomes_fit() { succeeds }
+  claim if case.award.rates_fit()
+      and incomes.total_income(case, case.expected_income) <= Int.max_value() {
+    succeeds
+  }
 
   claim if succeeds {
     every step in result { follows_policy(step, case, later) }
@@ -291,14 +295,15 @@ proof fn whole_month_is_not_prorated(case: Case, month: YearMonth) {
   }
 
   spec expected = case.expected_income
-  spec for_income =
-    IncomeKind.all.sum(kind => policy.offset_on(kind, incomes.expected_cents(expected, kind)))
+  spec for_income = IncomeKind.all.sum(
+    kind => policy.offset_on(kind, incomes.expected_income_of_kind(expected, kind))
+  )
 
   require is_steady(case, month), month < policy.covers.last_day.year_month()
 
-  claim benefits.monthly_award_share(case, month) == for_award
-  claim benefits.portion_share(case, month, 0) == 0
-  claim income_share(case, month) == for_income
+  claim benefits.monthly_award_offset_cents(case, month) == for_award
+  claim benefits.lump_sum_offset_cents(case, month, 0) == 0
+  claim income_offset_cents(case, month) == for_income
   claim cents_due(case, 0, month) == policy.rounded(
     max(policy.monthly_benefit.units - for_award - for_income, policy.minimum.units)
   )
@@ -307,19 +312,20 @@ proof fn whole_month_is_not_prorated(case: Case, month: YearMonth) {
   prove policy.covers.days_shared_with(days) == days.days()
   prove money.prorated(policy.monthly_benefit.units, days.days(), days.days())
     == policy.monthly_benefit.units
-  prove every income in case.other_income { incomes.known_share(policy, income, month) == 0 }
+  prove every income in case.other_income { incomes.other_income_share(policy, income, month) == 0 }
   prove every kind: IncomeKind { incomes.expected_days(case, kind, month) == days.days() }
   prove every income in expected {
-    incomes.expected_share(case, income, month) == income.monthly.units
+    incomes.expected_income_share(case, income, month) == income.monthly.units
   }
 
   prove every kind: IncomeKind {
-    incomes.shares_of(case, expected, kind, month) == incomes.expected_cents(expected, kind)
+    incomes.total_share(case, expected, kind, month)
+      == incomes.expected_income_of_kind(expected, kind)
   }
 
   prove every kind: IncomeKind {
     incomes.kind_offset(case, expected, kind, month)
-      == policy.offset_on(kind, incomes.expected_cents(expected, kind))
+      == policy.offset_on(kind, incomes.expected_income_of_kind(expected, kind))
   }
 }
 
@@ -335,7 +341,10 @@ fn benefit_from(case: Case, later: [LaterPortion], from: YearMonth) -> FutureBen
   proved require case.policy.covers.days_shared_with(Period.of_month(from)) > 0
   proved require every i, entry in later { later[0].month.months_until(entry.month) == i }
   claim if fails { fails Refusal.too_large }
-  claim if case.award.rates_fit() and case.incomes_fit() { succeeds }
+  claim if case.award.rates_fit()
+      and incomes.total_income(case, case.expected_income) <= Int.max_value() {
+    succeeds
+  }
 
   claim if succeeds { result.from == from and follows_policy(result, case, later) }
 

@@ -1,5 +1,8 @@
 // The offset for a month's other income. `expected` is the case's expected income for a future
 // month, and is empty for a paid one.
+//
+// An income's share is the part of it that's for some days, before any percentage. An offset is
+// what the policy subtracts, after its percentage. The spec functions give both in cents.
 
 must only panic explicitly
 
@@ -11,7 +14,7 @@ import ./policies { Income, IncomeKind, Policy }
 import ./refusals { Refusal }
 
 // Whether some `other_income` of this kind covers the day, which is given by its number.
-pub spec fn is_known(case: Case, kind: IncomeKind, day: Int) -> Bool {
+pub spec fn has_other_income(case: Case, kind: IncomeKind, day: Int) -> Bool {
   any income in case.other_income {
     income.kind == kind
       and income.covers.first_day.day_number() <= day <= income.covers.last_day.day_number()
@@ -24,11 +27,11 @@ pub spec fn expected_days(case: Case, kind: IncomeKind, month: YearMonth) -> Int
   days = Period.of_month(month)
   first = max(covers.first_day.day_number(), days.first_day.day_number())
   last = min(covers.last_day.day_number(), days.last_day.day_number())
-  range_list(first, last + 1).count(day => not is_known(case, kind, day))
+  range_list(first, last + 1).count(day => not has_other_income(case, kind, day))
 }
 
 // An income's share for those of the month's days that the policy covers, rounded down.
-pub spec fn known_share(policy: Policy, income: Income, month: YearMonth) -> Int {
+pub spec fn other_income_share(policy: Policy, income: Income, month: YearMonth) -> Int {
   opaque
 
   claim 0 <= result <= income.amount.units
@@ -38,7 +41,7 @@ pub spec fn known_share(policy: Policy, income: Income, month: YearMonth) -> Int
 }
 
 // An expected income's share for the covered days that are left, rounded down.
-pub spec fn expected_share(case: Case, income: ExpectedIncome, month: YearMonth) -> Int {
+pub spec fn expected_income_share(case: Case, income: ExpectedIncome, month: YearMonth) -> Int {
   opaque
 
   claim 0 <= result <= income.monthly.units
@@ -46,21 +49,27 @@ pub spec fn expected_share(case: Case, income: ExpectedIncome, month: YearMonth)
   income.monthly.units * expected_days(case, income.kind, month) / Period.of_month(month).days()
 }
 
-pub spec fn shares_of(
+// The month's shares of all the income of this kind.
+pub spec fn total_share(
   case: Case,
   expected: [ExpectedIncome],
   kind: IncomeKind,
   month: YearMonth,
 ) -> Int {
-  case.other_income.sum(it => if it.kind == kind { known_share(case.policy, it, month) } else { 0 })
-    + expected.sum(it => if it.kind == kind { expected_share(case, it, month) } else { 0 })
+  case.other_income.sum(it => if it.kind == kind {
+    other_income_share(case.policy, it, month)
+  } else {
+    0
+  }) + expected.sum(it => if it.kind == kind { expected_income_share(case, it, month) } else { 0 })
 }
 
-spec fn known_cents(case: Case, kind: IncomeKind) -> Int {
+// The whole amounts of the `other_income` of this kind, whichever days they cover.
+spec fn other_income_of_kind(case: Case, kind: IncomeKind) -> Int {
   case.other_income.sum(it => if it.kind == kind { it.amount.units } else { 0 })
 }
 
-pub spec fn expected_cents(expected: [ExpectedIncome], kind: IncomeKind) -> Int {
+// What's expected of this kind in a whole month.
+pub spec fn expected_income_of_kind(expected: [ExpectedIncome], kind: IncomeKind) -> Int {
   expected.sum(it => if it.kind == kind { it.monthly.units } else { 0 })
 }
 
@@ -73,25 +82,27 @@ pub spec fn kind_offset(
 ) -> Int {
   opaque
 
-  claim 0 <= result <= known_cents(case, kind) + expected_cents(expected, kind)
+  claim 0 <= result <= other_income_of_kind(case, kind) + expected_income_of_kind(expected, kind)
 
-  case.policy.offset_on(kind, shares_of(case, expected, kind, month))
+  case.policy.offset_on(kind, total_share(case, expected, kind, month))
 }
 
-pub spec fn offset_cents(case: Case, expected: [ExpectedIncome], month: YearMonth) -> Int {
+// The month's offset for every kind together.
+pub spec fn total_offset(case: Case, expected: [ExpectedIncome], month: YearMonth) -> Int {
   IncomeKind.all.sum(kind => kind_offset(case, expected, kind, month))
 }
 
-pub spec fn all_cents(case: Case, expected: [ExpectedIncome]) -> Int {
+// The whole amounts of all the income, of every kind. No month's offset is more than this.
+pub spec fn total_income(case: Case, expected: [ExpectedIncome]) -> Int {
   case.other_income.sum(it => it.amount.units) + expected.sum(it => it.monthly.units)
 }
 
 internal fn offset(case: Case, expected: [ExpectedIncome], month: YearMonth) -> Amount {
   claim if fails {
-    fails Refusal.too_large and all_cents(case, expected) > Int.max_value()
+    fails Refusal.too_large and total_income(case, expected) > Int.max_value()
   }
 
-  claim if succeeds { result.units == offset_cents(case, expected, month) }
+  claim if succeeds { result.units == total_offset(case, expected, month) }
 
   proof offset_is_at_most_the_income(case, expected, month)
 
@@ -101,7 +112,7 @@ internal fn offset(case: Case, expected: [ExpectedIncome], month: YearMonth) -> 
       == IncomeKind.all[..at].sum(done => kind_offset(case, expected, done, month))
 
     prove sum.units + kind_offset(case, expected, kind, month)
-      <= offset_cents(case, expected, month)
+      <= total_offset(case, expected, month)
 
     percent = case.policy.subtracts.get(kind) else continue
     cents = add_shares(case, expected, kind, month) * percent.units / 100_00
@@ -113,7 +124,7 @@ internal fn offset(case: Case, expected: [ExpectedIncome], month: YearMonth) -> 
 
 // The total is in cents, and may not fit in 64 bits even if the kind's percentage of it does.
 fn add_shares(case: Case, expected: [ExpectedIncome], kind: IncomeKind, month: YearMonth) -> i128 {
-  claim result == shares_of(case, expected, kind, month)
+  claim result == total_share(case, expected, kind, month)
   claim 0 <= result <= (case.other_income.size + expected.size) * Int.max_value()
 
   whole = Period.of_month(month)
@@ -122,7 +133,7 @@ fn add_shares(case: Case, expected: [ExpectedIncome], kind: IncomeKind, month: Y
   var cents: i128 = 0
   for at, income in case.other_income {
     invariant cents == case.other_income[..at].sum(it => if it.kind == kind {
-      known_share(case.policy, it, month)
+      other_income_share(case.policy, it, month)
     } else {
       0
     })
@@ -132,11 +143,11 @@ fn add_shares(case: Case, expected: [ExpectedIncome], kind: IncomeKind, month: Y
     cents += money.share_rounded_down(income.amount, days, income.covers.days()).units
   }
 
-  spec known = cents
+  spec of_other_income = cents
   for at, income in expected {
     invariant cents
-      == known + expected[..at].sum(it => if it.kind == kind {
-        expected_share(case, it, month)
+      == of_other_income + expected[..at].sum(it => if it.kind == kind {
+        expected_income_share(case, it, month)
       } else {
         0
       })
@@ -154,29 +165,29 @@ fn count_expected_days(case: Case, kind: IncomeKind, month: YearMonth) -> Int {
   claim 0 <= result <= Period.of_month(month).days()
 
   covered = case.policy.covers.overlap(Period.of_month(month)) else return 0
-  known = case.other_income.filter(
+  overlapping = case.other_income.filter(
     income => income.kind == kind and income.covers.days_shared_with(covered) > 0
   )
 
   var count = 0
   first = covered.first_day.day_number()
   for day in first..covered.last_day.day_number() + 1 {
-    invariant count == range_list(first, day).count(done => not is_known(case, kind, done))
+    invariant count == range_list(first, day).count(done => not has_other_income(case, kind, done))
 
     date = Date.from_day_number(day)
-    if not known.any(income => income.covers.has(date)) { count += 1 }
+    if not overlapping.any(income => income.covers.has(date)) { count += 1 }
   }
 
   count
 }
 
 proof fn offset_is_at_most_the_income(case: Case, expected: [ExpectedIncome], month: YearMonth) {
-  claim offset_cents(case, expected, month) <= all_cents(case, expected)
+  claim total_offset(case, expected, month) <= total_income(case, expected)
 
   sum_le(
     IncomeKind.all,
     kind => kind_offset(case, expected, kind, month),
-    kind => known_cents(case, kind) + expected_cents(expected, kind),
+    kind => other_income_of_kind(case, kind) + expected_income_of_kind(expected, kind),
   )
 
   // Each income is of just one kind.
@@ -184,7 +195,7 @@ proof fn offset_is_at_most_the_income(case: Case, expected: [ExpectedIncome], mo
     IncomeKind.all,
     case.other_income,
     (kind, it) => if it.kind == kind { it.amount.units } else { 0 },
-    kind => known_cents(case, kind),
+    kind => other_income_of_kind(case, kind),
     it => it.amount.units,
   )
 
@@ -192,7 +203,7 @@ proof fn offset_is_at_most_the_income(case: Case, expected: [ExpectedIncome], mo
     IncomeKind.all,
     expected,
     (kind, it) => if it.kind == kind { it.monthly.units } else { 0 },
-    kind => expected_cents(expected, kind),
+    kind => expected_income_of_kind(expected, kind),
     it => it.monthly.units,
   )
 }
@@ -214,12 +225,18 @@ pub proof fn split_costs_the_same(
   require are_paychecks(these, case.policy, kind, month),
     are_paychecks(those, case.policy, kind, month)
   require these.sum(it => it.amount.units) == those.sum(it => it.amount.units)
-  claim offset_cents(with_these, [], month) == offset_cents(with_those, [], month)
+  claim total_offset(with_these, [], month) == total_offset(with_those, [], month)
 
-  prove every it in these { known_share(case.policy, it, month) == it.amount.units }
-  prove every it in those { known_share(case.policy, it, month) == it.amount.units }
+  prove every it in these {
+    other_income_share(case.policy, it, month) == it.amount.units
+  }
+
+  prove every it in those {
+    other_income_share(case.policy, it, month) == it.amount.units
+  }
+
   prove every other: IncomeKind {
-    shares_of(with_these, [], other, month) == shares_of(with_those, [], other, month)
+    total_share(with_these, [], other, month) == total_share(with_those, [], other, month)
   }
 }
 

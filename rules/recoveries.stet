@@ -136,7 +136,7 @@ internal fn plan(case: Case, repay: Amount, repaid: Amount, future: [FutureBenef
     every row in recovery.months {
       case.withholding is some(terms)
         and is_open(case.policy, future, terms.from, row.month)
-        and futures.listed_for(future, row.month) == row.benefit
+        and futures.promised_for(future, row.month) == row.benefit
         and row.sent >= minimum
     }
   }
@@ -180,7 +180,7 @@ fn open_months(policy: Policy, future: [FutureBenefit], from: YearMonth?) -> Lis
   claim every i, it in result { result[0].month.months_until(it.month) == i }
   claim every it in result {
     is_open(policy, future, from, it.month)
-      and futures.listed_for(future, it.month) == it.benefit
+      and futures.promised_for(future, it.month) == it.benefit
       and it.benefit >= policy.minimum
   }
 

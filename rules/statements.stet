@@ -120,7 +120,7 @@ pub fn recalculate(case: Case) -> Statement uses nothing {
     every month: YearMonth {
       if futures.is_ahead(case, last_paid, month) {
         portion = futures.portion_for(result.later_portions, month)
-        futures.listed_for(result.future, month) is some(monthly)
+        futures.promised_for(result.future, month) is some(monthly)
           and case.policy.is_fair_rounding(
             monthly,
             futures.cents_before_rounding(case, portion, month),
@@ -237,7 +237,7 @@ pub fn recalculate(case: Case) -> Statement uses nothing {
       case.withholding is some(terms)
         and recoveries.is_open(case.policy, result.future, terms.from, row.month)
         and futures.is_ahead(case, last_paid, row.month)
-        and futures.listed_for(result.future, row.month) == row.benefit
+        and futures.promised_for(result.future, row.month) == row.benefit
         and row.sent >= case.policy.minimum
     }
   }
