@@ -3,8 +3,8 @@
 must only panic explicitly
 
 import time { YearMonth }
-import ./cases { Case, ExpectedIncome }
-import ./incomes
+import ./cases { Case }
+import ./incomes { Timing }
 import ./money { Amount }
 import ./periods { Period }
 import ./policies { Policy }
@@ -23,9 +23,9 @@ pub data Benefit {
 pub spec fn follows_policy(
   benefit: Benefit,
   case: Case,
+  timing: Timing,
   month: YearMonth,
   portion: Amount,
-  expected: [ExpectedIncome],
 ) -> Bool {
   policy = case.policy
   days = Period.of_month(month)
@@ -43,7 +43,7 @@ pub spec fn follows_policy(
     )
     and benefit.monthly_award_offset.units == monthly_award_offset_cents(case, month)
     and benefit.lump_sum_offset.units == lump_sum_offset_cents(case, month, portion)
-    and benefit.income_offset.units == incomes.total_offset(case, expected, month)
+    and benefit.income_offset.units == incomes.total_offset(case, timing, month)
     and if not policy.subtracts.has(case.award.kind) {
       benefit.lump_sum_offset == 0 and benefit.monthly_award_offset == 0
     }
@@ -123,21 +123,14 @@ proof fn monthly_award_offset_is_for_later_days(offset: Amount, case: Case, mont
   prove later_days(case, days) <= covered - in_lump_sum
 }
 
-// Only a future month has any `expected` income.
-internal fn for_month(
-  case: Case,
-  month: YearMonth,
-  portion: Amount,
-  expected: [ExpectedIncome],
-) -> Benefit {
+// Works out the benefit for a month, whose portion of the lump sum is `portion`.
+internal fn for_month(case: Case, timing: Timing, month: YearMonth, portion: Amount) -> Benefit {
   claim if fails { fails Refusal.too_large }
-  claim if case.award.rates_fit() and incomes.total_income(case, expected) <= Int.max_value() {
-    succeeds
-  }
+  claim if case.award.rates_fit() and incomes.fit(case, timing) { succeeds }
 
   // No month is due more than the policy's full benefit.
   claim if succeeds { result.due <= case.policy.monthly_benefit }
-  claim if succeeds { follows_policy(result, case, month, portion, expected) }
+  claim if succeeds { follows_policy(result, case, timing, month, portion) }
   claim if succeeds { subtracts_only_same_days(result, case, month, portion) }
 
   // The lump sum never raises a benefit, or lowers it by more than the month's portion and what
@@ -152,7 +145,7 @@ internal fn for_month(
   if policy.covers.overlap(days) is none { return Benefit {} }
 
   full = policy.full_benefit(month)
-  income_offset = incomes.offset(case, expected, month)
+  income_offset = incomes.offset(case, timing, month)
   monthly_award_offset = offset_for_monthly_award(case, month)
   proof monthly_award_offset_is_for_later_days(monthly_award_offset, case, month)
   lump_sum_offset = offset_for_portion(case, month, portion)

@@ -5,7 +5,7 @@ import ./programmer
 import ./statements { recalculate }
 
 fn benefit_in(case: Case, month: Str, portion: Amount) -> Benefit {
-  for_month(case, fixtures.month(month), portion, [])
+  for_month(case, :paid, fixtures.month(month), portion)
 }
 
 test "earnings and the month's portion are both subtracted" {

@@ -94,7 +94,7 @@ pub spec fn Case.cents_repaid(self) -> Int { @repayments.sum(repayment => repaym
 pub spec fn Case.totals_fit(self, months: [YearMonth]) -> Bool {
   most = Int.max_value()
   @payments.sum(payment => payment.amount.units) <= most
-    and incomes.total_income(self, @expected_income) <= most
+    and incomes.fit(self, :future)
     and @policy.monthly_benefit.units * months.size + @cents_repaid() <= most
     and @award.rates_fit()
     and @award.monthly_total(@policy, months) <= most

@@ -45,11 +45,6 @@ pub spec fn follows_policy(step: FutureBenefit, case: Case, later: [LaterPortion
     and step.lump_sum_offset <= portion
 }
 
-// Other income is subtracted as in a row, with expected income for the days that are left.
-pub spec fn income_offset_cents(case: Case, month: YearMonth) -> Int {
-  incomes.total_offset(case, case.expected_income, month)
-}
-
 // The benefit for the days that the policy covers in any month of the future.
 pub spec fn cents_due(case: Case, portion: Amount, month: YearMonth) -> Int {
   opaque
@@ -71,7 +66,7 @@ pub spec fn cents_before_rounding(case: Case, portion: Amount, month: YearMonth)
   full = money.prorated(policy.monthly_benefit.units, covered, days.days())
   for_award = benefits.monthly_award_offset_cents(case, month)
     + benefits.lump_sum_offset_cents(case, month, portion)
-  max(full - for_award - income_offset_cents(case, month), policy.minimum.units)
+  max(full - for_award - incomes.total_offset(case, :future, month), policy.minimum.units)
 }
 
 // Whether the month is after the last paid one, and the policy covers a day of it.
@@ -137,7 +132,7 @@ pub spec fn is_true_of(step: FutureBenefit, case: Case, portion: Amount, month: 
   step.monthly.units == cents_due(case, portion, month)
     and step.award_offset.units == benefits.monthly_award_offset_cents(case, month)
     and step.lump_sum_offset.units == benefits.lump_sum_offset_cents(case, month, portion)
-    and step.income_offset.units == income_offset_cents(case, month)
+    and step.income_offset.units == incomes.total_offset(case, :future, month)
 }
 
 // The steps give the right benefit and offsets for this month.
@@ -154,10 +149,7 @@ pub spec fn is_right_for(
 internal fn after(case: Case, last_paid: YearMonth, later: [LaterPortion]) -> List<FutureBenefit> {
   proved require lists_later_months(later, case, last_paid)
   claim if fails { fails Refusal.too_large }
-  claim if case.award.rates_fit()
-      and incomes.total_income(case, case.expected_income) <= Int.max_value() {
-    succeeds
-  }
+  claim if case.award.rates_fit() and incomes.fit(case, :future) { succeeds }
 
   claim if succeeds {
     every step in result { follows_policy(step, case, later) }
@@ -294,16 +286,15 @@ proof fn whole_month_is_not_prorated(case: Case, month: YearMonth) {
     0
   }
 
-  spec expected = case.expected_income
   spec for_income = IncomeKind.all.sum(
-    kind => policy.offset_on(kind, incomes.expected_income_of_kind(expected, kind))
+    kind => policy.offset_on(kind, incomes.expected_income_of_kind(case, :future, kind))
   )
 
   require is_steady(case, month), month < policy.covers.last_day.year_month()
 
   claim benefits.monthly_award_offset_cents(case, month) == for_award
   claim benefits.lump_sum_offset_cents(case, month, 0) == 0
-  claim income_offset_cents(case, month) == for_income
+  claim incomes.total_offset(case, :future, month) == for_income
   claim cents_due(case, 0, month) == policy.rounded(
     max(policy.monthly_benefit.units - for_award - for_income, policy.minimum.units)
   )
@@ -314,18 +305,18 @@ proof fn whole_month_is_not_prorated(case: Case, month: YearMonth) {
     == policy.monthly_benefit.units
   prove every income in case.other_income { incomes.other_income_share(policy, income, month) == 0 }
   prove every kind: IncomeKind { incomes.expected_days(case, kind, month) == days.days() }
-  prove every income in expected {
+  prove every income in case.expected_income {
     incomes.expected_income_share(case, income, month) == income.monthly.units
   }
 
   prove every kind: IncomeKind {
-    incomes.total_share(case, expected, kind, month)
-      == incomes.expected_income_of_kind(expected, kind)
+    incomes.total_share(case, :future, kind, month)
+      == incomes.expected_income_of_kind(case, :future, kind)
   }
 
   prove every kind: IncomeKind {
-    incomes.kind_offset(case, expected, kind, month)
-      == policy.offset_on(kind, incomes.expected_income_of_kind(expected, kind))
+    incomes.kind_offset(case, :future, kind, month)
+      == policy.offset_on(kind, incomes.expected_income_of_kind(case, :future, kind))
   }
 }
 
@@ -341,14 +332,11 @@ fn benefit_from(case: Case, later: [LaterPortion], from: YearMonth) -> FutureBen
   proved require case.policy.covers.days_shared_with(Period.of_month(from)) > 0
   proved require every i, entry in later { later[0].month.months_until(entry.month) == i }
   claim if fails { fails Refusal.too_large }
-  claim if case.award.rates_fit()
-      and incomes.total_income(case, case.expected_income) <= Int.max_value() {
-    succeeds
-  }
+  claim if case.award.rates_fit() and incomes.fit(case, :future) { succeeds }
 
   claim if succeeds { result.from == from and follows_policy(result, case, later) }
 
-  row = benefits.for_month(case, from, portion_in(later, from), case.expected_income)
+  row = benefits.for_month(case, :future, from, portion_in(later, from))
   FutureBenefit {
     from,
     award_offset: row.monthly_award_offset,

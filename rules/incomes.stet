@@ -1,5 +1,4 @@
-// The offset for a month's other income. `expected` is the case's expected income for a future
-// month, and is empty for a paid one.
+// The offset for a month's `other_income` and `expected_income`.
 //
 // An income's share is the part of it that's for some days, before any percentage. An offset is
 // what the policy subtracts, after its percentage. The spec functions give both in cents.
@@ -12,6 +11,13 @@ import ./money { Amount, Money }
 import ./periods { Period }
 import ./policies { Income, IncomeKind, Policy }
 import ./refusals { Refusal }
+
+// Whether a month is paid already. Only a future month has any expected income.
+pub type Timing = paid | future
+
+pub spec fn expected_in(case: Case, timing: Timing) -> [ExpectedIncome] {
+  if timing is :future { case.expected_income } else { [] }
+}
 
 // Whether some `other_income` of this kind covers the day, which is given by its number.
 pub spec fn has_other_income(case: Case, kind: IncomeKind, day: Int) -> Bool {
@@ -50,17 +56,16 @@ pub spec fn expected_income_share(case: Case, income: ExpectedIncome, month: Yea
 }
 
 // The month's shares of all the income of this kind.
-pub spec fn total_share(
-  case: Case,
-  expected: [ExpectedIncome],
-  kind: IncomeKind,
-  month: YearMonth,
-) -> Int {
-  case.other_income.sum(it => if it.kind == kind {
+pub spec fn total_share(case: Case, timing: Timing, kind: IncomeKind, month: YearMonth) -> Int {
+  of_other_income = case.other_income.sum(it => if it.kind == kind {
     other_income_share(case.policy, it, month)
   } else {
     0
-  }) + expected.sum(it => if it.kind == kind { expected_income_share(case, it, month) } else { 0 })
+  })
+
+  of_expected_income = expected_in(case, timing)
+    .sum(it => if it.kind == kind { expected_income_share(case, it, month) } else { 0 })
+  of_other_income + of_expected_income
 }
 
 // The whole amounts of the `other_income` of this kind, whichever days they cover.
@@ -69,53 +74,50 @@ spec fn other_income_of_kind(case: Case, kind: IncomeKind) -> Int {
 }
 
 // What's expected of this kind in a whole month.
-pub spec fn expected_income_of_kind(expected: [ExpectedIncome], kind: IncomeKind) -> Int {
-  expected.sum(it => if it.kind == kind { it.monthly.units } else { 0 })
+pub spec fn expected_income_of_kind(case: Case, timing: Timing, kind: IncomeKind) -> Int {
+  expected_in(case, timing).sum(it => if it.kind == kind { it.monthly.units } else { 0 })
 }
 
 // A kind's percentage of all its shares together, rounded down once.
-pub spec fn kind_offset(
-  case: Case,
-  expected: [ExpectedIncome],
-  kind: IncomeKind,
-  month: YearMonth,
-) -> Int {
+pub spec fn kind_offset(case: Case, timing: Timing, kind: IncomeKind, month: YearMonth) -> Int {
   opaque
 
-  claim 0 <= result <= other_income_of_kind(case, kind) + expected_income_of_kind(expected, kind)
+  claim result >= 0
+  claim result <= other_income_of_kind(case, kind) + expected_income_of_kind(case, timing, kind)
 
-  case.policy.offset_on(kind, total_share(case, expected, kind, month))
+  case.policy.offset_on(kind, total_share(case, timing, kind, month))
 }
 
 // The month's offset for every kind together.
-pub spec fn total_offset(case: Case, expected: [ExpectedIncome], month: YearMonth) -> Int {
-  IncomeKind.all.sum(kind => kind_offset(case, expected, kind, month))
+pub spec fn total_offset(case: Case, timing: Timing, month: YearMonth) -> Int {
+  IncomeKind.all.sum(kind => kind_offset(case, timing, kind, month))
 }
 
 // The whole amounts of all the income, of every kind. No month's offset is more than this.
-pub spec fn total_income(case: Case, expected: [ExpectedIncome]) -> Int {
-  case.other_income.sum(it => it.amount.units) + expected.sum(it => it.monthly.units)
+pub spec fn total_income(case: Case, timing: Timing) -> Int {
+  case.other_income.sum(it => it.amount.units)
+    + expected_in(case, timing).sum(it => it.monthly.units)
 }
 
-internal fn offset(case: Case, expected: [ExpectedIncome], month: YearMonth) -> Amount {
-  claim if fails {
-    fails Refusal.too_large and total_income(case, expected) > Int.max_value()
-  }
+// All the income that a month may subtract fits in 64-bit cents together.
+pub spec fn fit(case: Case, timing: Timing) -> Bool {
+  total_income(case, timing) <= Int.max_value()
+}
 
-  claim if succeeds { result.units == total_offset(case, expected, month) }
+internal fn offset(case: Case, timing: Timing, month: YearMonth) -> Amount {
+  claim if fails { fails Refusal.too_large and not fit(case, timing) }
+  claim if succeeds { result.units == total_offset(case, timing, month) }
 
-  proof offset_is_at_most_the_income(case, expected, month)
+  proof offset_is_at_most_the_income(case, timing, month)
 
   var sum: Amount = 0
   for at, kind in IncomeKind.all {
-    invariant sum.units
-      == IncomeKind.all[..at].sum(done => kind_offset(case, expected, done, month))
+    invariant sum.units == IncomeKind.all[..at].sum(done => kind_offset(case, timing, done, month))
 
-    prove sum.units + kind_offset(case, expected, kind, month)
-      <= total_offset(case, expected, month)
+    prove sum.units + kind_offset(case, timing, kind, month) <= total_offset(case, timing, month)
 
     percent = case.policy.subtracts.get(kind) else continue
-    cents = add_shares(case, expected, kind, month) * percent.units / 100_00
+    cents = add_shares(case, timing, kind, month) * percent.units / 100_00
     sum = money.total([sum, Money.units(Int.of(cents) else fail Refusal.too_large)])
   }
 
@@ -123,9 +125,9 @@ internal fn offset(case: Case, expected: [ExpectedIncome], month: YearMonth) -> 
 }
 
 // The total is in cents, and may not fit in 64 bits even if the kind's percentage of it does.
-fn add_shares(case: Case, expected: [ExpectedIncome], kind: IncomeKind, month: YearMonth) -> i128 {
-  claim result == total_share(case, expected, kind, month)
-  claim 0 <= result <= (case.other_income.size + expected.size) * Int.max_value()
+fn add_shares(case: Case, timing: Timing, kind: IncomeKind, month: YearMonth) -> i128 {
+  claim result == total_share(case, timing, kind, month)
+  claim 0 <= result <= (case.other_income.size + case.expected_income.size) * Int.max_value()
 
   whole = Period.of_month(month)
   covered = case.policy.covers.overlap(whole) else return 0
@@ -143,10 +145,12 @@ fn add_shares(case: Case, expected: [ExpectedIncome], kind: IncomeKind, month: Y
     cents += money.share_rounded_down(income.amount, days, income.covers.days()).units
   }
 
+  if timing is :paid { return cents }
+
   spec of_other_income = cents
-  for at, income in expected {
+  for at, income in case.expected_income {
     invariant cents
-      == of_other_income + expected[..at].sum(it => if it.kind == kind {
+      == of_other_income + case.expected_income[..at].sum(it => if it.kind == kind {
         expected_income_share(case, it, month)
       } else {
         0
@@ -181,13 +185,13 @@ fn count_expected_days(case: Case, kind: IncomeKind, month: YearMonth) -> Int {
   count
 }
 
-proof fn offset_is_at_most_the_income(case: Case, expected: [ExpectedIncome], month: YearMonth) {
-  claim total_offset(case, expected, month) <= total_income(case, expected)
+proof fn offset_is_at_most_the_income(case: Case, timing: Timing, month: YearMonth) {
+  claim total_offset(case, timing, month) <= total_income(case, timing)
 
   sum_le(
     IncomeKind.all,
-    kind => kind_offset(case, expected, kind, month),
-    kind => other_income_of_kind(case, kind) + expected_income_of_kind(expected, kind),
+    kind => kind_offset(case, timing, kind, month),
+    kind => other_income_of_kind(case, kind) + expected_income_of_kind(case, timing, kind),
   )
 
   // Each income is of just one kind.
@@ -201,9 +205,9 @@ proof fn offset_is_at_most_the_income(case: Case, expected: [ExpectedIncome], mo
 
   sum_by_rows_or_columns(
     IncomeKind.all,
-    expected,
+    expected_in(case, timing),
     (kind, it) => if it.kind == kind { it.monthly.units } else { 0 },
-    kind => expected_income_of_kind(expected, kind),
+    kind => expected_income_of_kind(case, timing, kind),
     it => it.monthly.units,
   )
 }
@@ -225,7 +229,7 @@ pub proof fn split_costs_the_same(
   require are_paychecks(these, case.policy, kind, month),
     are_paychecks(those, case.policy, kind, month)
   require these.sum(it => it.amount.units) == those.sum(it => it.amount.units)
-  claim total_offset(with_these, [], month) == total_offset(with_those, [], month)
+  claim total_offset(with_these, :paid, month) == total_offset(with_those, :paid, month)
 
   prove every it in these {
     other_income_share(case.policy, it, month) == it.amount.units
@@ -236,7 +240,7 @@ pub proof fn split_costs_the_same(
   }
 
   prove every other: IncomeKind {
-    total_share(with_these, [], other, month) == total_share(with_those, [], other, month)
+    total_share(with_these, :paid, other, month) == total_share(with_those, :paid, other, month)
   }
 }
 

@@ -3,7 +3,7 @@ import ./programmer
 import ./statements { recalculate }
 
 fn january_offset(other_income: [Income], policy: Policy = fixtures.policy()) -> Amount {
-  offset(Case { ..fixtures.case(), policy, other_income }, [], fixtures.month("2026-01"))
+  offset(Case { ..fixtures.case(), policy, other_income }, :paid, fixtures.month("2026-01"))
 }
 
 // The offset for these amounts, if each is for all of January.

@@ -88,7 +88,7 @@ pub fn recalculate(case: Case) -> Statement uses nothing {
   // Only income of a listed kind, covering the same days, is subtracted.
   claim if succeeds {
     every row in result.months {
-      benefits.follows_policy(row.benefit, case, row.month, row.portion, [])
+      benefits.follows_policy(row.benefit, case, :paid, row.month, row.portion)
         and benefits.subtracts_only_same_days(row.benefit, case, row.month, row.portion)
     }
   }
@@ -254,7 +254,7 @@ pub fn recalculate(case: Case) -> Statement uses nothing {
   var months = List<Month>()
   for at, month in calendar[..paid.size] {
     portion = spread.portions[at]
-    benefit = benefits.for_month(case, month, portion, [])
+    benefit = benefits.for_month(case, :paid, month, portion)
     months.push(Month { month, portion, benefit, paid: paid[at] })
   }
 
