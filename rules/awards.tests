@@ -1,4 +1,4 @@
-import ./fixtures { award, period }
+import ./fixtures { award, largest, period }
 import ./programmer
 import ./statements { recalculate }
 
@@ -66,7 +66,6 @@ test "an award with no monthly amount is refused" {
 }
 
 test "the largest lump sum is spread, and a rate or a total that's too large is refused" {
-  largest: Amount = Money.units(Int.max_value())
   huge = Award { ..award(), lump_sum: largest, monthly: Money.units(Int.max_value() / 3) }
   expect money.total(spread_to_april(huge).portions) == largest
   expect spread_to_april(Award { ..huge, monthly: largest }) fails Refusal.too_large

@@ -4,10 +4,12 @@ import time { Date, YearMonth }
 import ./awards { Award }
 import ./cases { Case, Payment, Repayment }
 import ./futures { FutureBenefit }
-import ./money { Amount }
+import ./money { Amount, Money }
 import ./periods { Period }
 import ./policies { Income, Policy }
 import ./statements { Statement }
+
+pub const largest: Amount = Money.units(Int.max_value())
 
 pub fn day(text: Str) -> Date { Date.parse(text) else panic("not a date") }
 pub fn month(text: Str) -> YearMonth { YearMonth.parse(text) else panic("not a month") }

@@ -1,4 +1,4 @@
-import ./fixtures { earnings, period, steps_of }
+import ./fixtures { earnings, largest, period, steps_of }
 import ./programmer
 import ./statements { recalculate }
 
@@ -38,7 +38,6 @@ test "fractions of a cent in one kind's offset add up" {
 }
 
 test "shares may add up to more than 64-bit cents, so long as their offset doesn't" {
-  largest: Amount = Money.units(Int.max_value())
   expect in_january(:veterans_benefit, [largest, largest]) == 0
   expect in_january(:earnings, [largest, largest, 0.01]) == largest
   expect in_january(:earnings, [largest, largest, 0.02]) fails Refusal.too_large

@@ -1,4 +1,4 @@
-const largest: Amount = Money.units(Int.max_value())
+import ./fixtures { largest }
 
 test "a total is exact, or else refused" {
   expect total([]) == 0

@@ -1,4 +1,4 @@
-import ./fixtures { in_each_month, month }
+import ./fixtures { in_each_month, largest, month }
 import ./programmer
 import ./statements { recalculate }
 
@@ -45,7 +45,6 @@ test "only months from the start of withholding to the policy's end count toward
 }
 
 test "benefits that add up to more than 64-bit cents can clear the largest balance" {
-  largest: Amount = Money.units(Int.max_value())
   expect withheld(Withholding { by: month("2050-02") }, largest, [("2050-01", largest)])
     == ["2050-01 46116860184273879.04", "2050-02 46116860184273879.03"]
 }

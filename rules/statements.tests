@@ -2,7 +2,7 @@ import random
 import time { Date }
 import ./awards { Increase }
 import ./cases { ExpectedIncome, Payment }
-import ./fixtures { payments, period, repayment }
+import ./fixtures { largest, payments, period, repayment }
 import ./policies { Income, IncomeKind }
 import ./programmer
 import ./samples
@@ -140,7 +140,7 @@ test "rounding isn't charged to the legal fees, the exempt increases or a later 
 
 test "rounding that takes away more than the largest amount isn't a reason to refuse" {
   var case = Case { ..fixtures.case(), payments: payments("2026-01", "2026-03", 0) }
-  case.award.lump_sum = Money.units(Int.max_value())
+  case.award.lump_sum = largest
   case.policy.monthly_benefit = 40_000_000_000_000_000
   case.policy.whole_dollars = true
   statement = recalculate(case)
@@ -150,7 +150,7 @@ test "rounding that takes away more than the largest amount isn't a reason to re
 
 test "payments that add up to more than can be counted are refused" {
   var case = fixtures.case()
-  case.payments = payments("2026-01", "2026-02", Money.units(Int.max_value()))
+  case.payments = payments("2026-01", "2026-02", largest)
   expect recalculate(case) fails Refusal.too_large
 }
 
@@ -167,7 +167,6 @@ type Total =
 
 // A case in which this total comes to `cents` more than the largest amount.
 fn case_at_limit(total: Total, cents: Int) -> Case {
-  largest: Amount = Money.units(Int.max_value())
   halves: List<Amount> = [Money.units(1 << 62), Money.units((1 << 62) - 1 + cents)]
   january = period("2026-01-01", "2026-01-31")
   var case = Case { ..fixtures.case(), payments: payments("2026-01", "2026-02", 0) }

@@ -1,7 +1,7 @@
 import json
 import offsets { Case, Income, IncomeKind, Money, Percent }
 import random
-import ../../rules/fixtures { repayment }
+import ../../rules/fixtures { largest, repayment }
 import ../../rules/programmer
 import ../../rules/samples
 
@@ -85,7 +85,6 @@ test "each offset has its own column, and counts toward the mark" {
 }
 
 test "offsets that add up to more than 64-bit cents can hold are still reported" {
-  largest: Amount = Money.units(Int.max_value())
   february = fixtures.period("2026-02-01", "2026-02-28")
   var case = fixtures.case()
   case.award.covers = february
