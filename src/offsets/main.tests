@@ -1,29 +1,37 @@
 // These tests run the real main on a simulated machine.
 import offsets { Amount, Award, FutureBenefit, Income, Increase, Recovery, Statement, Withholding }
+import random
 import server/scenarios { CommandResult, run_command }
 import ../../rules/fixtures { payments, period, repayment }
+import ../../rules/programmer
+import ../../rules/samples
 
-const example: [u8] = embed "../../examples/programmer.json"
 const example_statement: [u8] = embed "../../examples/programmer.txt"
 
-fn example_text() -> Text { example.utf8_lossy() }
-
-fn example_case() -> Case { json.decode_strict<Case>(example) }
-
 fn with_tool(scene: fn()) {
-  scenarios.run(main, autostart: false, files: [("case.json", example_text())], scene)
+  scenarios.run(main, autostart: false, files: [("case.json", programmer.text())], scene)
 }
 
-fn expect_refused(original: Str, replacement: Str, message: Str) {
-  expect run_command("", input: example_text().replace(original, replacement))
-    == CommandResult { exit_code: 1, stderr: "offsets: {message}\n" }
+// Runs the command on the example, with some of its text replaced.
+fn run_changed(original: Str, replacement: Str, options: Str = "") -> CommandResult {
+  expect programmer.text().contains(original)
+  run_command(options, input: programmer.text().replace(original, replacement))
+}
+
+// Adds a field to the example, next to the one that's named by `beside`.
+fn run_adding(field: Str, beside: Str = "payments", options: Str = "") -> CommandResult {
+  run_changed("\"{beside}\"", "{field}, \"{beside}\"", options)
+}
+
+fn refusal(message: Str) -> CommandResult {
+  CommandResult { exit_code: 1, stderr: "offsets: {message}\n" }
 }
 
 // 25,470 - 6,300 in fees - 6 * 45 in increases is 1,350 for each of 14 months, and 12 are covered.
 test "the programmer's case, as JSON" with scenarios {
   with_tool(() => {
     printed = run_command("--json case.json")
-    expect printed == run_command("--json", input: example_text())
+    expect printed == run_command("--json", input: programmer.text())
 
     statement = json.decode_strict<Statement>(printed.stdout)
     expect (statement.monthly_total, statement.exempt_increases) == (25_470, 270)
@@ -37,6 +45,25 @@ test "the programmer's case, as JSON" with scenarios {
 test "the programmer's case, to read" with scenarios {
   with_tool(() => {
     expect run_command("case.json") == CommandResult { stdout: example_statement.utf8_lossy() }
+  })
+}
+
+// So the rules and the report can be tested without the command.
+test "any case gets just the library's statement or refusal" (seed: u32) with scenarios {
+  var rng = random.new(seed)
+  var case = samples.some_case_with_a_recovery(edit rng)
+  if rng.below(2) == 0 { samples.redraw_kinds(edit rng, edit case) }
+  with_tool(() => {
+    printed = run_command("", input: json.encode(case))
+    as_json = run_command("--json", input: json.encode(case))
+    statement = offsets.recalculate(case) catch reason {
+      expect printed == refusal("{reason}") and as_json == printed
+      return
+    }
+
+    expect printed == CommandResult { stdout: report.text(statement, case) }
+    expect (as_json.exit_code, as_json.stderr) == (0, "")
+    expect json.decode_strict<Statement>(as_json.stdout) == statement
   })
 }
 
@@ -73,7 +100,7 @@ test "a case with no optional fields, and every field of its JSON" with scenario
 }
 
 test "a statement that was saved without later portions can still be read" {
-  statement = offsets.recalculate(example_case())
+  statement = offsets.recalculate(programmer.case())
   saved = json.encode(statement)
     .replace(`"later_portions":[],`, "")
     .replace(`"lump_sum_offset":0.00,"income_offset"`, `"income_offset"`)
@@ -83,7 +110,7 @@ test "a statement that was saved without later portions can still be read" {
 }
 
 test "a statement that was saved without its monthly total can still be read" {
-  statement = offsets.recalculate(example_case())
+  statement = offsets.recalculate(programmer.case())
   saved = json.encode(statement).replace(`"monthly_total":25470.00,`, "")
   expect json.decode_strict<Statement>(saved) == Statement { ..statement, monthly_total: 0 }
 }
@@ -91,55 +118,37 @@ test "a statement that was saved without its monthly total can still be read" {
 // A default or a second value would silently change what the claimant owes.
 test "a field that's missing or repeated is refused" with scenarios {
   with_tool(() => {
-    expect_refused(`"minimum": 420,`, "", `"policy.minimum": is needed`)
-    expect_refused(`"monthly": 1800,`, "", `"award.monthly": is needed`)
-    expect_refused(",\n    \"continues\": true", "", `"award.continues": is needed`)
-    expect_refused(
-      ",\n    \"exempt_increases\": [\"cost_of_living\"]",
-      "",
-      `"policy.exempt_increases": is needed`,
-    )
-    expect_refused(": 50", `: 50, "earnings": 100`, `"policy.subtracts.*, line 6": appears twice`)
+    expect run_changed(`"minimum": 420,`, "") == refusal(`"policy.minimum": is needed`)
+    expect run_changed(`"monthly": 1800,`, "") == refusal(`"award.monthly": is needed`)
+    expect run_changed(",\n    \"continues\": true", "") == refusal(`"award.continues": is needed`)
+    expect run_changed(",\n    \"exempt_increases\": [\"cost_of_living\"]", "")
+      == refusal(`"policy.exempt_increases": is needed`)
+    expect run_changed(": 50", `: 50, "earnings": 100`)
+      == refusal(`"policy.subtracts.*, line 6": appears twice`)
   })
 }
 
 test "a mistake in a case is refused, and the message says where it is" with scenarios {
   with_tool(() => {
-    expect_refused(
-      "legal_fees",
-      "legal_fee",
-      `"award": line 32: legal_fee isn't allowed here. Did you mean legal_fees?`,
-    )
-    expect_refused("6300", "-1", `"award.legal_fees": can't be negative`)
-    expect_refused(
-      "6300",
-      "6300.001",
-      `"award.legal_fees": must have at most 2 digits after the point`,
-    )
-    expect_refused("6300", "1e30", `"award.legal_fees": is out of range`)
-    expect_refused(
-      "6300",
-      "26300",
-      "the legal fees and exempt increases come to more than the lump sum",
-    )
-    expect_refused(
-      "1800",
-      "0",
-      "the award's monthly amount comes to nothing, so it can't guide the spread",
-    )
-    expect_refused(
-      "3750",
-      "90000000000000000",
-      "the amounts add up to more than can be counted in 64-bit cents",
-    )
-    expect_refused("420,", "9420,", `"policy": minimum is above monthly_benefit`)
-    expect_refused("2025-11-01", "2027-11-01", `"award.covers": last_day is before first_day`)
-    expect_refused(": 50", ": 150", `"policy.subtracts.*, line 6": must be from 0 to 100`)
-    expect_refused(
-      `"kind": "public_disability"`,
-      `"kind": "public_disabilty"`,
-      `"award.kind": must be a kind of income, such as earnings or public_disability`,
-    )
+    expect run_changed("legal_fees", "legal_fee")
+      == refusal(`"award": line 32: legal_fee isn't allowed here. Did you mean legal_fees?`)
+    expect run_changed("6300", "-1") == refusal(`"award.legal_fees": can't be negative`)
+    expect run_changed("6300", "6300.001")
+      == refusal(`"award.legal_fees": must have at most 2 digits after the point`)
+    expect run_changed("6300", "1e30") == refusal(`"award.legal_fees": is out of range`)
+    expect run_changed("6300", "26300")
+      == refusal("the legal fees and exempt increases come to more than the lump sum")
+    expect run_changed("1800", "0")
+      == refusal("the award's monthly amount comes to nothing, so it can't guide the spread")
+    expect run_changed("3750", "90000000000000000")
+      == refusal("the amounts add up to more than can be counted in 64-bit cents")
+    expect run_changed("420,", "9420,") == refusal(`"policy": minimum is above monthly_benefit`)
+    expect run_changed("2025-11-01", "2027-11-01")
+      == refusal(`"award.covers": last_day is before first_day`)
+    expect run_changed(": 50", ": 150")
+      == refusal(`"policy.subtracts.*, line 6": must be from 0 to 100`)
+    expect run_changed(`"kind": "public_disability"`, `"kind": "public_disabilty"`)
+      == refusal(`"award.kind": must be a kind of income, such as earnings or public_disability`)
   })
 }
 
@@ -147,30 +156,25 @@ const march = `{ "month": "2026-03", "amount": 4200 }`
 
 test "a mistyped month is refused, and the message names the month that's left out" with scenarios {
   with_tool(() => {
-    expect_refused(
-      march,
-      `{ "month": "2062-03", "amount": 4200 }`,
-      "no payment is listed for 2026-03. List it, as 0 if nothing was paid",
-    )
+    expect run_changed(march, `{ "month": "2062-03", "amount": 4200 }`)
+      == refusal("no payment is listed for 2026-03. List it, as 0 if nothing was paid")
   })
 }
 
 test "a case with no payments is refused" with scenarios {
-  var case = example_case()
+  var case = programmer.case()
   case.payments = []
   with_tool(() => {
-    expect run_command("", input: json.encode(case)) == CommandResult {
-      exit_code: 1,
-      stderr: "offsets: no payments are listed. List each month, as 0 if nothing was paid\n",
-    }
+    expect run_command("", input: json.encode(case))
+      == refusal("no payments are listed. List each month, as 0 if nothing was paid")
   })
 }
 
 // The policy doesn't cover the lump sum's first two months, so they need no payment.
 test "a month that's listed as 0 is settled as arrears" with scenarios {
   with_tool(() => {
-    input = example_text().replace(march, `{ "month": "2026-03", "amount": 0 }`)
-    statement = json.decode_strict<Statement>(run_command("--json", input: input).stdout)
+    printed = run_changed(march, `{ "month": "2026-03", "amount": 0 }`, "--json")
+    statement = json.decode_strict<Statement>(printed.stdout)
     expect (statement.settlement.repay, statement.settlement.keep) == (12_000, 7170)
   })
 }
@@ -192,7 +196,7 @@ fn offsets_of(step: FutureBenefit) -> (Amount, Amount, Amount) {
 }
 
 test "a settlement for five years, with one year paid, lowers the other four" with scenarios {
-  var case = Case { ..example_case(), other_income: [], expected_income: [] }
+  var case = Case { ..programmer.case(), other_income: [], expected_income: [] }
   case.policy.subtracts[:workers_compensation] = 100
   case.payments = payments("2026-01", "2026-12", 4200)
   case.award = Award {
@@ -216,7 +220,7 @@ test "a settlement for five years, with one year paid, lowers the other four" wi
 }
 
 test "a lump sum that runs a week past the last paid month" with scenarios {
-  var case = example_case()
+  var case = programmer.case()
   case.award.lump_sum = 25_886.61
   case.award.covers = period("2025-11-01", "2027-01-07")
   with_tool(() => {
@@ -231,7 +235,7 @@ test "a lump sum that runs a week past the last paid month" with scenarios {
 }
 
 test "the lump sum's last month isn't paid yet" with scenarios {
-  var case = example_case()
+  var case = programmer.case()
   case.payments.truncate(11)
   with_tool(() => {
     statement = statement_for(case)
@@ -252,7 +256,7 @@ test "the lump sum's last month isn't paid yet" with scenarios {
 }
 
 fn case_with_sick_pay() -> Case {
-  var case = example_case()
+  var case = programmer.case()
   case.policy.subtracts[:sick_pay] = 100
   case.other_income.push(Income {
     kind: :sick_pay,
@@ -277,7 +281,7 @@ test "sick pay that runs past the last paid month lowers the future benefit" wit
 }
 
 fn case_ending_in_march() -> Case {
-  var case = example_case()
+  var case = programmer.case()
   case.policy.covers = period("2026-01-01", "2027-03-10")
   case.other_income.push(Income {
     kind: :earnings,
@@ -306,14 +310,14 @@ fn recovery_for(case: Case) -> Recovery {
 
 fn case_repaid_in_full() -> Case {
   repayments = [repayment("2027-02-01", 6200), repayment("2027-01-15", 10_000)]
-  Case { ..example_case(), repayments }
+  Case { ..programmer.case(), repayments }
 }
 
 test "repayments clear the balance, and any excess is owed back" with scenarios {
   var case = case_repaid_in_full()
   with_tool(() => {
     expect statement_for(case) == Statement {
-      ..statement_for(example_case()),
+      ..statement_for(programmer.case()),
       recovery: Recovery { repaid: 16_200, balance: 0, months: [], left: 0 },
     }
 
@@ -333,7 +337,7 @@ test "repayments clear the balance, and any excess is owed back" with scenarios 
 }
 
 fn case_repaid_in_part() -> Case {
-  Case { ..example_case(), repayments: [repayment("2027-01-15", 10_000)] }
+  Case { ..programmer.case(), repayments: [repayment("2027-01-15", 10_000)] }
 }
 
 test "without withholding, the whole balance is left" with scenarios {
@@ -396,7 +400,7 @@ test "four months later, the plan goes on from where it was" with scenarios {
 }
 
 test "a percentage is rounded down, and a limit of 0 recovers nothing" with scenarios {
-  var case = Case { ..example_case(), withholding: Withholding { percent: 33.33 } }
+  var case = Case { ..programmer.case(), withholding: Withholding { percent: 33.33 } }
   with_tool(() => {
     expect withheld_for(case)
       == in_each_month("2027-01", "2028-12", "649.93 of 1950.00") + ["2029-01 601.68 of 1950.00"]
@@ -439,7 +443,7 @@ test "a balance of 0 is cleared by any month" with scenarios {
 }
 
 test "what isn't withheld before the policy ends is left" with scenarios {
-  var case = Case { ..example_case(), withholding: Withholding { percent: 100 } }
+  var case = Case { ..programmer.case(), withholding: Withholding { percent: 100 } }
   case.policy.covers = period("2026-01-01", "2027-03-10")
   with_tool(() => {
     expect plan_for(case) == [
@@ -465,7 +469,7 @@ test "what isn't withheld before the policy ends is left" with scenarios {
 }
 
 test "a percentage follows the benefit, in a month with a later portion too" with scenarios {
-  var case = Case { ..example_case(), withholding: Withholding { percent: 50 } }
+  var case = Case { ..programmer.case(), withholding: Withholding { percent: 50 } }
   case.payments.truncate(11)
   with_tool(() => {
     expect (recovery_for(case).balance, recovery_for(case).left) == (14_850, 0)
@@ -478,29 +482,21 @@ test "a percentage follows the benefit, in a month with a later portion too" wit
   })
 }
 
-// Runs the example with another field, which is given as JSON.
-fn run_with(field: Str, options: Str = "") -> CommandResult {
-  run_command(options, input: example_text().replace(`"payments"`, "{field}, \"payments\""))
-}
-
-fn refusal(message: Str) -> CommandResult {
-  CommandResult { exit_code: 1, stderr: "offsets: {message}\n" }
-}
-
 test "an empty list of repayments changes nothing" with scenarios {
   with_tool(() => {
     options = each("", "--json")
-    expect run_with(`"repayments": []`, options) == run_command(options, input: example_text())
+    expect run_adding(`"repayments": []`, options: options)
+      == run_command(options, input: programmer.text())
   })
 }
 
 test "a mistake in a repayment is refused" with scenarios {
   with_tool(() => {
-    expect run_with(`"repayments": [{"day": "2027-01-15", "amount": -1}]`)
+    expect run_adding(`"repayments": [{"day": "2027-01-15", "amount": -1}]`)
       == refusal(`"repayments[0].amount": can't be negative`)
-    expect run_with(`"repayments": [{"day": "2027-02-30", "amount": 1}]`)
+    expect run_adding(`"repayments": [{"day": "2027-02-30", "amount": 1}]`)
       == refusal(`"repayments[0].day": must be a date, such as 2026-01-02`)
-    expect run_with(`"repayments": [{"amount": 1}]`) == refusal(`"repayments[0].day": is needed`)
+    expect run_adding(`"repayments": [{"amount": 1}]`) == refusal(`"repayments[0].day": is needed`)
   })
 }
 
@@ -513,7 +509,7 @@ test "every field of a recovery's JSON" with scenarios {
   with_tool(() => {
     repayments = `"repayments": [{"day": "2027-01-15", "amount": 16000}]`
     withholding = `"withholding": {"from": "2051-05", "monthly": 150}`
-    printed = run_with("{repayments}, {withholding}", "--json").stdout
+    printed = run_adding("{repayments}, {withholding}", options: "--json").stdout
     expect printed.words().list().join("").ends_with(expected.words().list().join(""))
   })
 }
@@ -521,34 +517,31 @@ test "every field of a recovery's JSON" with scenarios {
 test "a mistake in withholding is refused" with scenarios {
   with_tool(() => {
     not_one = refusal(`"withholding": needs exactly one of monthly, percent and by`)
-    expect run_with(`"withholding": {"from": "2027-03"}`) == not_one
-    expect run_with(`"withholding": {"monthly": 0, "percent": 0}`) == not_one
-    expect run_with(`"withholding": {"monthly": 2000, "by": "2028-07"}`) == not_one
-    expect run_with(`"withholding": {"by": "2028-13"}`)
+    expect run_adding(`"withholding": {"from": "2027-03"}`) == not_one
+    expect run_adding(`"withholding": {"monthly": 0, "percent": 0}`) == not_one
+    expect run_adding(`"withholding": {"monthly": 2000, "by": "2028-07"}`) == not_one
+    expect run_adding(`"withholding": {"by": "2028-13"}`)
       == refusal(`"withholding.by": must be a year and month, such as 2026-01`)
-    expect run_with(`"withholding": {"percent": 101}`)
+    expect run_adding(`"withholding": {"percent": 101}`)
       == refusal(`"withholding.percent": must be from 0 to 100`)
-    expect run_with(`"withholding": {"monthly": -1}`)
+    expect run_adding(`"withholding": {"monthly": -1}`)
       == refusal(`"withholding.monthly": can't be negative`)
-    expect run_with(`"withholding": {"monthly": 1, "form": "2027-03"}`)
+    expect run_adding(`"withholding": {"monthly": 1, "form": "2027-03"}`)
       == refusal(`"withholding": line 9: form isn't allowed here. Did you mean from?`)
   })
-}
-
-// Runs the example with a value for `whole_dollars`, which is given as JSON.
-fn run_with_whole_dollars(value: Str, options: Str = "") -> CommandResult {
-  field = "\"whole_dollars\": {value}"
-  run_command(options, input: example_text().replace(`"minimum"`, "{field}, \"minimum\""))
 }
 
 test "with no cents to drop, whole dollars add just a line to the report" with scenarios {
   before = example_statement.utf8_lossy()
   line = "Benefits are rounded down to a whole dollar."
   with_tool(() => {
-    expect run_with_whole_dollars("true")
+    expect run_adding(`"whole_dollars": true`, beside: "minimum")
       == CommandResult { stdout: before.replace("\n\nThe insurer", "\n{line}\n\nThe insurer") }
-    expect run_with_whole_dollars("false") == CommandResult { stdout: before }
-    expect run_with_whole_dollars(each("true", "false"), "--json")
+    expect run_adding(`"whole_dollars": false`, beside: "minimum")
+      == CommandResult { stdout: before }
+
+    field = each(`"whole_dollars": true`, `"whole_dollars": false`)
+    expect run_adding(field, beside: "minimum", options: "--json")
       == run_command("--json case.json")
   })
 }
@@ -557,13 +550,14 @@ test "whole_dollars is true or false, like award.continues" with scenarios {
   with_tool(() => {
     value = each(`"yes"`, `"true"`, "1", "0", "null", "[]")
     reason = if value == "null" { "is null" } else { "must be true or false" }
-    expect run_with_whole_dollars(value) == refusal("\"policy.whole_dollars\": {reason}")
-    expect_refused("true", value, "\"award.continues\": {reason}")
+    expect run_adding("\"whole_dollars\": {value}", beside: "minimum")
+      == refusal("\"policy.whole_dollars\": {reason}")
+    expect run_changed("true", value) == refusal("\"award.continues\": {reason}")
   })
 }
 
 fn case_in_whole_dollars() -> Case {
-  var case = example_case()
+  var case = programmer.case()
   case.policy.whole_dollars = true
   case
 }
@@ -662,7 +656,7 @@ test "a payment keeps its cents, in whole dollars too" with scenarios {
 }
 
 test "the report begins with what the policy subtracts, and the award's kind" with scenarios {
-  var case = example_case()
+  var case = programmer.case()
   with_tool(() => {
     expect run_case("", case).starts_with("""
       The policy subtracts
@@ -694,7 +688,7 @@ fn expect_warning(case: Case, total: Str) {
 }
 
 test "a lump sum that differs from the monthly amounts is accepted, with a warning" with scenarios {
-  var case = example_case()
+  var case = programmer.case()
   with_tool(() => {
     case.award.lump_sum = 19_170
     expect_warning(case, "25,470.00")
@@ -713,7 +707,7 @@ test "a lump sum that differs from the monthly amounts is accepted, with a warni
 }
 
 test "a lump sum that begins in mid-month, and matches, has no warning" with scenarios {
-  var case = example_case()
+  var case = programmer.case()
   case.award.lump_sum = 24_330
   case.award.covers = period("2025-11-20", "2026-12-31")
   with_tool(() => {
@@ -724,7 +718,7 @@ test "a lump sum that begins in mid-month, and matches, has no warning" with sce
 }
 
 test "the future has a step when the award takes over from the lump sum" with scenarios {
-  var case = example_case()
+  var case = programmer.case()
   case.award.legal_fees = 0
   case.award.lump_sum = 27_315
   case.award.covers = period("2025-11-01", "2027-01-31")
@@ -740,7 +734,7 @@ fn earnings(first: Str, last: Str, amount: Amount) -> Income {
 }
 
 fn case_with_two_paychecks(first: Amount, second: Amount, paid: Amount) -> Case {
-  var case = example_case()
+  var case = programmer.case()
   case.payments.append(payments("2027-01", "2027-01", paid))
   case.other_income.push(earnings("2027-01-01", "2027-01-15", first))
   case.other_income.push(earnings("2027-01-16", "2027-01-31", second))
@@ -765,7 +759,7 @@ test "two paychecks that add up to the expected earnings are due what was promis
 
 // The other 16 days' share of the expected 900 is 464.51.
 test "a paycheck and the expected income are added before the percentage" with scenarios {
-  var case = example_case()
+  var case = programmer.case()
   case.other_income.push(earnings("2027-01-01", "2027-01-15", 450.01))
   with_tool(() => {
     january = statement_for(case).future[0]
@@ -774,7 +768,7 @@ test "a paycheck and the expected income are added before the percentage" with s
 }
 
 test "each kind's offset is rounded apart" with scenarios {
-  var case = example_case()
+  var case = programmer.case()
   case.policy.subtracts[:sick_pay] = 50
   wages = earnings("2026-03-01", "2026-03-31", 100.01)
   case.other_income.append([wages, Income { ..wages, kind: :sick_pay }])
@@ -785,7 +779,7 @@ test "each kind's offset is rounded apart" with scenarios {
 
 // The shares are 28.57 for March and 71.42 for April.
 test "a share is rounded down before its percentage is taken" with scenarios {
-  var case = example_case()
+  var case = programmer.case()
   case.policy.subtracts[:earnings] = 70
   case.other_income.push(earnings("2026-03-30", "2026-04-05", 100))
   with_tool(() => {
