@@ -2,8 +2,9 @@
 // 16,200.00, keep 2,970.00 and a future benefit of 1,950.00 from 2027-01.
 
 import json
-import ./cases { Case }
-import ./fixtures { payments }
+import ./cases { Case, Withholding }
+import ./fixtures { payments, period, repayment }
+import ./policies { Income }
 
 const example: [u8] = embed "../examples/programmer.json"
 
@@ -27,5 +28,49 @@ pub fn with_an_old_increase() -> Case {
 pub fn subtracting_nothing() -> Case {
   var changed = case()
   changed.policy.subtracts = Map()
+  changed
+}
+
+pub fn with_sick_pay() -> Case {
+  var changed = case()
+  changed.policy.subtracts[:sick_pay] = 100
+  changed.other_income.push(Income {
+    kind: :sick_pay,
+    covers: period("2026-12-17", "2027-02-14"),
+    amount: 3000,
+  })
+
+  changed
+}
+
+pub fn repaid_in_full() -> Case {
+  repayments = [repayment("2027-02-01", 6200), repayment("2027-01-15", 10_000)]
+  Case { ..case(), repayments }
+}
+
+pub fn repaid_in_part() -> Case {
+  Case { ..case(), repayments: [repayment("2027-01-15", 10_000)] }
+}
+
+pub fn withheld_from_march() -> Case {
+  withholding = Withholding { from: fixtures.month("2027-03"), monthly: 2000 }
+  Case { ..repaid_in_part(), withholding }
+}
+
+pub fn in_whole_dollars() -> Case {
+  var changed = case()
+  changed.policy.whole_dollars = true
+  changed
+}
+
+pub fn withheld_until_the_policy_ends() -> Case {
+  var changed = Case { ..case(), withholding: Withholding { percent: 100 } }
+  changed.policy.covers = period("2026-01-01", "2027-03-10")
+  changed
+}
+
+pub fn with_december_unpaid() -> Case {
+  var changed = case()
+  changed.payments.truncate(11)
   changed
 }

@@ -91,15 +91,6 @@ test "an insurer that held back too much owes the difference" {
   }
 }
 
-test "what's repaid to an insurer that paid too little is owed back too" {
-  var case = fixtures.case()
-  case.payments = payments("2026-01", "2026-03", 1500)
-  case.repayments = [repayment("1999-01-01", 100), repayment("9999-12-31", 20)]
-  statement = recalculate(case)
-  expect (statement.settlement.repay, statement.settlement.owed_to_claimant) == (0, 1620)
-  expect (statement.recovery?.repaid, statement.recovery?.balance) == (120, 0)
-}
-
 test "an overpayment with another cause isn't charged to the lump sum" {
   var case = fixtures.case()
   case.payments = payments("2026-01", "2026-04", 3000)

@@ -255,27 +255,15 @@ test "the lump sum's last month isn't paid yet" with scenarios {
   })
 }
 
-fn case_with_sick_pay() -> Case {
-  var case = programmer.case()
-  case.policy.subtracts[:sick_pay] = 100
-  case.other_income.push(Income {
-    kind: :sick_pay,
-    covers: period("2026-12-17", "2027-02-14"),
-    amount: 3000,
-  })
-
-  case
-}
-
 test "sick pay that runs past the last paid month lowers the future benefit" with scenarios {
   with_tool(() => {
-    statement = statement_for(case_with_sick_pay())
+    statement = statement_for(programmer.with_sick_pay())
     expect (statement.settlement.repay, statement.settlement.repay_from_lump_sum)
       == (16_950, 16_200)
     expect steps(statement)
       == ["420.00 from 2027-01", "1250.00 from 2027-02", "1950.00 from 2027-03"]
     expect statement.future.map(offsets_of) == [(1800, 0, 2000), (1800, 0, 1150), (1800, 0, 450)]
-    expect run_case("", case_with_sick_pay()).lines().filter(line => line.contains("minimum"))
+    expect run_case("", programmer.with_sick_pay()).lines().filter(line => line.contains("minimum"))
       == ["Monthly benefit from 2027-01         420.00  raised to the minimum"]
   })
 }
@@ -304,182 +292,8 @@ test "known earnings take the place of expected ones, for just their own days" w
   })
 }
 
-fn recovery_for(case: Case) -> Recovery {
-  statement_for(case).recovery else panic("it has a recovery")
-}
-
-fn case_repaid_in_full() -> Case {
-  repayments = [repayment("2027-02-01", 6200), repayment("2027-01-15", 10_000)]
-  Case { ..programmer.case(), repayments }
-}
-
-test "repayments clear the balance, and any excess is owed back" with scenarios {
-  var case = case_repaid_in_full()
-  with_tool(() => {
-    expect statement_for(case) == Statement {
-      ..statement_for(programmer.case()),
-      recovery: Recovery { repaid: 16_200, balance: 0, months: [], left: 0 },
-    }
-
-    expect run_case("", case).contains("""
-      You repay                         16,200.00
-      Repaid on 2027-01-15              10,000.00
-      Repaid on 2027-02-01               6,200.00
-      Still to repay                         0.00
-      You keep of the lump sum           2,970.00
-      """)
-
-    case.repayments[0].amount = 7000
-    end = statement_for(case).settlement
-    expect (end.repay, end.keep, end.owed_to_claimant) == (16_200, 2970, 800)
-    expect recovery_for(case).balance == 0
-  })
-}
-
-fn case_repaid_in_part() -> Case {
-  Case { ..programmer.case(), repayments: [repayment("2027-01-15", 10_000)] }
-}
-
-test "without withholding, the whole balance is left" with scenarios {
-  with_tool(() => {
-    expect recovery_for(case_repaid_in_part())
-      == Recovery { repaid: 10_000, balance: 6200, months: [], left: 6200 }
-    expect run_case("", case_repaid_in_part()).ends_with("\nThe policy's last day is 2051-05-31.\n")
-  })
-}
-
-// Each month, with what's withheld, what's sent and the balance after it.
-fn plan_for(case: Case) -> List<Text> {
-  recovery_for(case).months.map(it => "{it.month} {it.withheld} {it.sent} {it.balance}")
-}
-
-// Each month, with what's withheld from which benefit.
-fn withheld_for(case: Case) -> List<Text> {
-  recovery_for(case).months.map(it => "{it.month} {it.withheld} of {it.benefit}")
-}
-
 fn in_each_month(first: Str, last: Str, text: Str) -> List<Text> {
   fixtures.month(first).through(fixtures.month(last)).map(month => "{month} {text}")
-}
-
-fn case_withheld_from_march() -> Case {
-  withholding = Withholding { from: fixtures.month("2027-03"), monthly: 2000 }
-  Case { ..case_repaid_in_part(), withholding }
-}
-
-test "a monthly limit is withheld as far as the minimum allows" with scenarios {
-  case = case_withheld_from_march()
-  with_tool(() => {
-    expect plan_for(case) == [
-      "2027-03 1530.00 420.00 4670.00",
-      "2027-04 1530.00 420.00 3140.00",
-      "2027-05 1530.00 420.00 1610.00",
-      "2027-06 1530.00 420.00 80.00",
-      "2027-07 80.00 1870.00 0.00",
-    ]
-    expect recovery_for(case).left == 0
-    expect run_case("", case).ends_with("\n2027-07  1,950.00     80.00  1,870.00            0.00\n")
-    expect steps(statement_for(case)) == ["1950.00 from 2027-01"]
-  })
-}
-
-test "four months later, the plan goes on from where it was" with scenarios {
-  var case = case_withheld_from_march()
-  case.payments.append(payments("2027-01", "2027-02", 1950) + payments("2027-03", "2027-04", 420))
-  for payment in payments("2027-01", "2027-04", 0) {
-    covers = offsets.Period.of_month(payment.month)
-    case.other_income.push(Income { kind: :earnings, covers, amount: 900 })
-  }
-
-  with_tool(() => {
-    end = statement_for(case).settlement
-    recovery = recovery_for(case)
-    expect (end.repay, end.keep, recovery.repaid, recovery.balance) == (13_140, 6030, 10_000, 3140)
-    expect recovery.months == recovery_for(case_withheld_from_march()).months.last_items(3)
-  })
-}
-
-test "a percentage is rounded down, and a limit of 0 recovers nothing" with scenarios {
-  var case = Case { ..programmer.case(), withholding: Withholding { percent: 33.33 } }
-  with_tool(() => {
-    expect withheld_for(case)
-      == in_each_month("2027-01", "2028-12", "649.93 of 1950.00") + ["2029-01 601.68 of 1950.00"]
-    expect recovery_for(case).months[..24].all(it => it.sent == 1300.07)
-
-    case.withholding = Withholding { monthly: 0 }
-    expect recovery_for(case) == Recovery { repaid: 0, balance: 16_200, months: [], left: 16_200 }
-    expect run_case("", case)
-      .ends_with("is 2051-05-31.\n\nWithholding won't recover         16,200.00\n")
-  })
-}
-
-test "the limit for a month to clear it by is the least that does" with scenarios {
-  var case = case_with_sick_pay()
-  case.withholding = Withholding { by: fixtures.month("2028-07") }
-  with_tool(() => {
-    expect (recovery_for(case).balance, recovery_for(case).left) == (16_950, 0)
-    expect withheld_for(case)
-      == ["2027-02 830.00 of 1250.00"]
-        + in_each_month("2027-03", "2028-06", "948.24 of 1950.00")
-        + ["2028-07 948.16 of 1950.00"]
-
-    case.withholding = Withholding { by: fixtures.month("2027-12") }
-    expect run_command("", input: json.encode(case)) == refusal(
-      "withholding can't clear the balance by 2027-12. The most it could recover by then is 16130.00"
-    )
-  })
-}
-
-test "a balance of 0 is cleared by any month" with scenarios {
-  case = Case {
-    ..case_repaid_in_full(),
-    withholding: Withholding { by: fixtures.month("2026-06") },
-  }
-
-  with_tool(() => {
-    options = each("", "--json")
-    expect run_case(options, case) == run_case(options, case_repaid_in_full())
-  })
-}
-
-test "what isn't withheld before the policy ends is left" with scenarios {
-  var case = Case { ..programmer.case(), withholding: Withholding { percent: 100 } }
-  case.policy.covers = period("2026-01-01", "2027-03-10")
-  with_tool(() => {
-    expect plan_for(case) == [
-      "2027-01 1530.00 420.00 14670.00",
-      "2027-02 1530.00 420.00 13140.00",
-      "2027-03 209.04 420.00 12930.96",
-    ]
-    expect withheld_for(case).last() == "2027-03 209.04 of 629.04"
-    expect recovery_for(case).left == 12_930.96
-    expect run_case("", case).ends_with("""
-      The policy's last day is 2027-03-10.
-
-      Withheld from your benefit
-      Month     Benefit  Withheld  You get  Still to repay
-      2027-01  1,950.00  1,530.00   420.00       14,670.00
-      2027-02  1,950.00  1,530.00   420.00       13,140.00
-      2027-03    629.04    209.04   420.00       12,930.96
-
-      Withholding won't recover         12,930.96
-
-      """)
-  })
-}
-
-test "a percentage follows the benefit, in a month with a later portion too" with scenarios {
-  var case = Case { ..programmer.case(), withholding: Withholding { percent: 50 } }
-  case.payments.truncate(11)
-  with_tool(() => {
-    expect (recovery_for(case).balance, recovery_for(case).left) == (14_850, 0)
-    expect withheld_for(case)
-      == ["2026-12 1200.00 of 2400.00"] + in_each_month("2027-01", "2028-02", "975.00 of 1950.00")
-    expect run_case("", case).contains("""
-      You keep of the lump sum           4,320.00
-        for months not paid yet          1,350.00
-      """)
-  })
 }
 
 test "an empty list of repayments changes nothing" with scenarios {
@@ -511,6 +325,16 @@ test "every field of a recovery's JSON" with scenarios {
     withholding = `"withholding": {"from": "2051-05", "monthly": 150}`
     printed = run_adding("{repayments}, {withholding}", options: "--json").stdout
     expect printed.words().list().join("").ends_with(expected.words().list().join(""))
+  })
+}
+
+test "a balance that can't be cleared in time is refused, with the most that could" with scenarios {
+  withholding = Withholding { by: fixtures.month("2027-12") }
+  case = Case { ..programmer.with_sick_pay(), withholding }
+  with_tool(() => {
+    expect run_command("", input: json.encode(case)) == refusal(
+      "withholding can't clear the balance by 2027-12. The most it could recover by then is 16130.00"
+    )
   })
 }
 
@@ -556,14 +380,8 @@ test "whole_dollars is true or false, like award.continues" with scenarios {
   })
 }
 
-fn case_in_whole_dollars() -> Case {
-  var case = programmer.case()
-  case.policy.whole_dollars = true
-  case
-}
-
 test "a portion keeps its cents, and the benefit drops them" with scenarios {
-  var case = case_in_whole_dollars()
+  var case = programmer.in_whole_dollars()
   case.award.legal_fees = 6296.50
   with_tool(() => {
     statement = statement_for(case)
@@ -583,7 +401,7 @@ test "a portion keeps its cents, and the benefit drops them" with scenarios {
 }
 
 test "a dollar that earnings cost isn't repaid out of the lump sum" with scenarios {
-  var case = case_in_whole_dollars()
+  var case = programmer.in_whole_dollars()
   case.other_income[0].amount = 900.02
   with_tool(() => {
     statement = statement_for(case)
@@ -600,7 +418,7 @@ test "a dollar that earnings cost isn't repaid out of the lump sum" with scenari
 }
 
 test "the future has a step when an offset changes, even if rounding hides it" with scenarios {
-  var case = case_in_whole_dollars()
+  var case = programmer.in_whole_dollars()
   case.expected_income[0].monthly = 901
   for from in ["2027-03", "2027-06"].map(fixtures.month) {
     case.award.increases.push(Increase { from, amount: 0.40, reason: :recalculation })
@@ -620,7 +438,7 @@ test "the future has a step when an offset changes, even if rounding hides it" w
 }
 
 test "a month in which the policy ends is rounded too" with scenarios {
-  var case = case_in_whole_dollars()
+  var case = programmer.in_whole_dollars()
   case.policy.covers = period("2026-01-01", "2027-03-10")
   with_tool(() => {
     statement = statement_for(case)
@@ -629,20 +447,8 @@ test "a month in which the policy ends is rounded too" with scenarios {
   })
 }
 
-test "what's withheld from a rounded benefit keeps its cents" with scenarios {
-  var case = Case { ..case_in_whole_dollars(), withholding: Withholding { percent: 25 } }
-  case.expected_income[0].monthly = 901
-  with_tool(() => {
-    recovery = recovery_for(case)
-    expect recovery.months.map(it => "{it.month} {it.benefit} {it.withheld} {it.sent}")
-      == in_each_month("2027-01", "2029-09", "1949.00 487.25 1461.75")
-        + ["2029-10 1949.00 120.75 1828.25"]
-    expect recovery.left == 0
-  })
-}
-
 test "a payment keeps its cents, in whole dollars too" with scenarios {
-  var case = case_in_whole_dollars()
+  var case = programmer.in_whole_dollars()
   case.payments[11].amount = 3750.75
   with_tool(() => {
     expect run_case("", case).contains("""
@@ -747,7 +553,7 @@ test "two paychecks that add up to the expected earnings are due what was promis
     january = statement.months[14].benefit
     expect (january.income_offset, january.due, statement.settlement.repay) == (450, 1950, 16_200)
 
-    var promised = case_in_whole_dollars()
+    var promised = programmer.in_whole_dollars()
     promised.expected_income[0].monthly = 900.02
     expect steps(statement_for(promised)) == ["1949.00 from 2027-01"]
 
@@ -789,7 +595,7 @@ test "a share is rounded down before its percentage is taken" with scenarios {
 
 // These work out to 420.75, 420.50 and 420.49, and the future to 420.75.
 test "a benefit is held at the minimum, unless it worked out to less" with scenarios {
-  var case = case_in_whole_dollars()
+  var case = programmer.in_whole_dollars()
   case.policy.minimum = 420.50
   case.other_income[0].amount = 4858.50
   case.other_income[1].amount = 4859

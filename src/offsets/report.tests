@@ -1,12 +1,14 @@
 // Examples for each part of the report, in the report's order. report_model.tests has random cases.
 
-import offsets { Income }
+import offsets { Income, Withholding }
 import ../../rules/fixtures { largest, repayment }
 import ../../rules/programmer
 
+fn report_for(case: Case) -> Text { text(offsets.recalculate(case), case) }
+
 // The report's lines, with single spaces between their words.
 pub fn lines_for(case: Case) -> List<Text> {
-  text(offsets.recalculate(case), case).lines().map(line => line.words().list().join(" "))
+  report_for(case).lines().map(line => line.words().list().join(" "))
 }
 
 // --- The terms ---
@@ -153,6 +155,24 @@ test "what's kept for months not paid yet is shown only if it's more than 0" {
   expect not lines_for(case).any(line => line.starts_with("for months not paid yet"))
 }
 
+test "repayments that clear the balance leave nothing still to repay" {
+  expect report_for(programmer.repaid_in_full()).contains("""
+    You repay                         16,200.00
+    Repaid on 2027-01-15              10,000.00
+    Repaid on 2027-02-01               6,200.00
+    Still to repay                         0.00
+    You keep of the lump sum           2,970.00
+    """)
+}
+
+test "what's kept for months not paid yet is under what's kept, with or without withholding" {
+  var case = programmer.with_december_unpaid()
+  if each(false, true) { case.withholding = Withholding { percent: 50 } }
+  expect report_for(case).contains(
+    "\nYou keep of the lump sum           4,320.00\n  for months not paid yet          1,350.00\n"
+  )
+}
+
 // --- The future ---
 
 test "an underpayment and the end of the policy are both reported" {
@@ -162,4 +182,42 @@ test "an underpayment and the end of the policy are both reported" {
   lines = lines_for(case)
   expect lines.has("The insurer owes you 6,000.00")
   expect lines.last() == "The policy covers no later month, so there's no future benefit."
+}
+
+// --- Withholding ---
+
+test "without withholding, the report doesn't say what's left" {
+  expect report_for(programmer.repaid_in_part())
+    .ends_with("\nThe policy's last day is 2051-05-31.\n")
+}
+
+test "withholding that clears the balance ends with its last month" {
+  expect report_for(programmer.withheld_from_march())
+    .ends_with("\n2027-07  1,950.00     80.00  1,870.00            0.00\n")
+}
+
+test "what withholding won't recover follows the table of what it will" {
+  expect report_for(programmer.withheld_until_the_policy_ends()).ends_with("""
+    The policy's last day is 2027-03-10.
+
+    Withheld from your benefit
+    Month     Benefit  Withheld  You get  Still to repay
+    2027-01  1,950.00  1,530.00   420.00       14,670.00
+    2027-02  1,950.00  1,530.00   420.00       13,140.00
+    2027-03    629.04    209.04   420.00       12,930.96
+
+    Withholding won't recover         12,930.96
+
+    """)
+}
+
+test "a limit of 0 has no table" {
+  expect report_for(Case { ..programmer.case(), withholding: Withholding { monthly: 0 } })
+    .ends_with("is 2051-05-31.\n\nWithholding won't recover         16,200.00\n")
+}
+
+test "withholding from a balance of 0 adds nothing" {
+  case = programmer.repaid_in_full()
+  expect report_for(Case { ..case, withholding: Withholding { by: fixtures.month("2026-06") } })
+    == report_for(case)
 }
