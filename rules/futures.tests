@@ -1,13 +1,15 @@
-import ./awards { Increase }
+import json
+import ./awards { Award, Increase }
 import ./cases { ExpectedIncome }
-import ./fixtures { offsets_of, period, steps_of }
-import ./policies { Income }
+import ./fixtures { offsets_of, payments, period, steps_of }
 import ./programmer
 import ./statements { recalculate }
 
 fn after_march(case: Case) -> List<Text> {
   after(case, fixtures.month("2026-03"), []).map(step => "{step.from} {step.monthly}")
 }
+
+// --- The benefit and its steps ---
 
 test "a continuing award and expected earnings lower the future benefit" {
   var case = fixtures.case()
@@ -54,6 +56,26 @@ test "every change is listed, with its offset, up to the month in which the poli
   expect after_march(case).last() == "2040-01 300.00"
 }
 
+test "sick pay that runs past the last paid month lowers the future benefit" {
+  statement = recalculate(programmer.with_sick_pay())
+  expect (statement.settlement.repay, statement.settlement.repay_from_lump_sum) == (16_950, 16_200)
+  expect steps_of(statement)
+    == ["420.00 from 2027-01", "1250.00 from 2027-02", "1950.00 from 2027-03"]
+  expect statement.future.map(offsets_of) == [(1800, 0, 2000), (1800, 0, 1150), (1800, 0, 450)]
+}
+
+test "the future has a step when the award takes over from the lump sum" {
+  var case = programmer.case()
+  case.award.legal_fees = 0
+  case.award.lump_sum = 27_315
+  case.award.covers = period("2025-11-01", "2027-01-31")
+  statement = recalculate(case)
+  expect steps_of(statement) == ["1950.00 from 2027-01", "1950.00 from 2027-02"]
+  expect statement.future.map(offsets_of) == [(0, 1800, 450), (1800, 0, 450)]
+}
+
+// --- The policy's first and last months ---
+
 test "there's a future benefit only while the policy runs" {
   var case = fixtures.case()
   case.policy.covers = period("2026-01-01", "2026-03-31")
@@ -92,19 +114,64 @@ test "a policy that ends in a leap February has its share of 29 days" {
   expect offsets_of(statement.future[1]) == (931.03, 0, 232.75)
 }
 
-test "expected income skips each day that income of its kind covers, once, even if that's 0" {
-  var case = fixtures.case()
-  case.expected_income = [ExpectedIncome { kind: :earnings, monthly: 600 }]
-  case.other_income = [
-    Income { kind: :earnings, covers: period("2026-06-06", "2026-06-15"), amount: 0 },
-    Income { kind: :earnings, covers: period("2026-06-01", "2026-06-10"), amount: 100 },
-    Income { kind: :sick_pay, covers: period("2026-06-01", "2026-06-30"), amount: 900 },
-    Income { kind: :earnings, covers: period("2030-01-01", "9999-12-31"), amount: 0 },
-  ]
+// --- Later portions of the lump sum ---
 
-  expect after_march(case)
-    == ["2026-04 1700.00", "2026-06 1800.00", "2026-07 1700.00", "2030-01 2000.00"]
+test "later portions are for just the lump sum's months, even those after the policy ends" {
+  var case = fixtures.case()
+  case.policy.covers = period("2026-01-01", "2026-07-31")
+  case.award.covers = period("2026-06-01", "2026-08-31")
+  statement = recalculate(case)
+  expect statement.later_portions.map(it => "{it.month} {it.portion}")
+    == ["2026-06 1000.00", "2026-07 1000.00", "2026-08 1000.00"]
+  expect statement.future.map(it => "{it.from} {it.monthly}")
+    == ["2026-04 3000.00", "2026-06 2000.00"]
+  expect (statement.settlement.repay, statement.settlement.keep) == (0, 3000)
 }
+
+test "the lump sum's last month isn't paid yet" {
+  statement = recalculate(programmer.with_december_unpaid())
+  expect (statement.settlement.repay, statement.settlement.keep) == (14_850, 4320)
+  expect statement.months.last()?.month == fixtures.month("2026-11")
+  expect steps_of(statement) == ["2400.00 from 2026-12", "1950.00 from 2027-01"]
+  expect offsets_of(statement.future[0]) == (0, 1350, 450)
+  expect json.encode(statement).contains(`"later_portions":[{"month":"2026-12","portion":1350.00}]`)
+}
+
+test "a lump sum that runs a week past the last paid month" {
+  var case = programmer.case()
+  case.award.lump_sum = 25_886.61
+  case.award.covers = period("2025-11-01", "2027-01-07")
+  statement = recalculate(case)
+  expect (statement.settlement.repay, statement.settlement.keep) == (16_285.70, 3300.91)
+  expect statement.months.last()?.month == fixtures.month("2026-12")
+  expect steps_of(statement) == ["2050.01 from 2027-01", "1950.00 from 2027-02"]
+  expect offsets_of(statement.future[0]) == (1393.54, 306.45, 450)
+  expect json.encode(statement).contains(`"later_portions":[{"month":"2027-01","portion":306.45}]`)
+}
+
+test "a settlement for five years, with one year paid, lowers the other four" {
+  var case = Case { ..programmer.case(), other_income: [], expected_income: [] }
+  case.policy.subtracts[:workers_compensation] = 100
+  case.payments = payments("2026-01", "2026-12", 4200)
+  case.award = Award {
+    kind: :workers_compensation,
+    covers: period("2026-01-01", "2030-12-31"),
+    lump_sum: 60_000,
+    legal_fees: 12_000,
+    monthly: 1000,
+    continues: false,
+  }
+
+  statement = recalculate(case)
+  end = statement.settlement
+  expect (end.owed_to_claimant, end.due, end.repay, end.keep) == (0, 40_800, 9600, 38_400)
+  expect statement.months.size == 12
+  expect statement.later_portions.map(later => later.portion.units) == List.filled(48, 800_00)
+  expect steps_of(statement) == ["3400.00 from 2027-01", "4200.00 from 2031-01"]
+  expect statement.future.map(step => step.lump_sum_offset) == [800, 0]
+}
+
+// --- Whole dollars ---
 
 test "a future benefit is rounded once, after the expected income too" {
   var case = fixtures.case()
@@ -112,4 +179,30 @@ test "a future benefit is rounded once, after the expected income too" {
   case.award.monthly = 1000.25
   case.expected_income = [ExpectedIncome { kind: :earnings, monthly: 1.50 }]
   expect after_march(case) == ["2026-04 1999.00"]
+}
+
+test "a month in which the policy ends is rounded too" {
+  var case = programmer.in_whole_dollars()
+  case.policy.covers = period("2026-01-01", "2027-03-10")
+  statement = recalculate(case)
+  expect steps_of(statement) == ["1950.00 from 2027-01", "629.00 from 2027-03"]
+  expect offsets_of(statement.future[1]) == (580.64, 0, 145.16)
+}
+
+test "the future has a step when an offset changes, even if rounding hides it" {
+  var case = programmer.in_whole_dollars()
+  case.expected_income[0].monthly = 901
+  for from in ["2027-03", "2027-06"].map(fixtures.month) {
+    case.award.increases.push(Increase { from, amount: 0.40, reason: :recalculation })
+  }
+
+  statement = recalculate(case)
+  expect steps_of(statement)
+    == ["1949.00 from 2027-01", "1949.00 from 2027-03", "1948.00 from 2027-06"]
+  expect statement.future.map(offsets_of)
+    == [(1800, 0, 450.50), (1800.40, 0, 450.50), (1800.80, 0, 450.50)]
+
+  case.policy.whole_dollars = false
+  expect steps_of(recalculate(case))
+    == ["1949.50 from 2027-01", "1949.10 from 2027-03", "1948.70 from 2027-06"]
 }

@@ -3,7 +3,7 @@
 
 import json
 import ./cases { Case, Withholding }
-import ./fixtures { payments, period, repayment }
+import ./fixtures { earnings, payments, period, repayment }
 import ./policies { Income }
 
 const example: [u8] = embed "../examples/programmer.json"
@@ -64,13 +64,23 @@ pub fn in_whole_dollars() -> Case {
 }
 
 pub fn withheld_until_the_policy_ends() -> Case {
-  var changed = Case { ..case(), withholding: Withholding { percent: 100 } }
-  changed.policy.covers = period("2026-01-01", "2027-03-10")
-  changed
+  Case { ..ending_in_march(), withholding: Withholding { percent: 100 } }
 }
 
 pub fn with_december_unpaid() -> Case {
   var changed = case()
   changed.payments.truncate(11)
+  changed
+}
+
+pub fn ending_in_march() -> Case {
+  var changed = case()
+  changed.policy.covers = period("2026-01-01", "2027-03-10")
+  changed
+}
+
+pub fn ending_in_march_with_a_paycheck() -> Case {
+  var changed = ending_in_march()
+  changed.other_income.push(earnings("2027-01-01", "2027-01-10", 600))
   changed
 }

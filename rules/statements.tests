@@ -18,18 +18,6 @@ test "the statement runs from the first month of the lump sum or the payments to
   expect months.map(row => row.paid) == [0, 0, 0, 0, 3000]
 }
 
-test "later portions are for just the lump sum's months, even those after the policy ends" {
-  var case = fixtures.case()
-  case.policy.covers = period("2026-01-01", "2026-07-31")
-  case.award.covers = period("2026-06-01", "2026-08-31")
-  statement = recalculate(case)
-  expect statement.later_portions.map(it => "{it.month} {it.portion}")
-    == ["2026-06 1000.00", "2026-07 1000.00", "2026-08 1000.00"]
-  expect statement.future.map(it => "{it.from} {it.monthly}")
-    == ["2026-04 3000.00", "2026-06 2000.00"]
-  expect (statement.settlement.repay, statement.settlement.keep) == (0, 3000)
-}
-
 test "payments may come in any order, and several may be for one month" {
   var case = fixtures.case()
   case.payments = payments("2026-02", "2026-03", 100) + payments("2025-12", "2026-02", 2000)

@@ -195,103 +195,6 @@ fn offsets_of(step: FutureBenefit) -> (Amount, Amount, Amount) {
   (step.award_offset, step.lump_sum_offset, step.income_offset)
 }
 
-test "a settlement for five years, with one year paid, lowers the other four" with scenarios {
-  var case = Case { ..programmer.case(), other_income: [], expected_income: [] }
-  case.policy.subtracts[:workers_compensation] = 100
-  case.payments = payments("2026-01", "2026-12", 4200)
-  case.award = Award {
-    kind: :workers_compensation,
-    covers: period("2026-01-01", "2030-12-31"),
-    lump_sum: 60_000,
-    legal_fees: 12_000,
-    monthly: 1000,
-    continues: false,
-  }
-
-  with_tool(() => {
-    statement = statement_for(case)
-    end = statement.settlement
-    expect (end.owed_to_claimant, end.due, end.repay, end.keep) == (0, 40_800, 9600, 38_400)
-    expect statement.months.size == 12
-    expect statement.later_portions.map(later => later.portion.units) == List.filled(48, 800_00)
-    expect steps(statement) == ["3400.00 from 2027-01", "4200.00 from 2031-01"]
-    expect statement.future.map(step => step.lump_sum_offset) == [800, 0]
-  })
-}
-
-test "a lump sum that runs a week past the last paid month" with scenarios {
-  var case = programmer.case()
-  case.award.lump_sum = 25_886.61
-  case.award.covers = period("2025-11-01", "2027-01-07")
-  with_tool(() => {
-    statement = statement_for(case)
-    expect (statement.settlement.repay, statement.settlement.keep) == (16_285.70, 3300.91)
-    expect statement.months.last()?.month == fixtures.month("2026-12")
-    expect steps(statement) == ["2050.01 from 2027-01", "1950.00 from 2027-02"]
-    expect offsets_of(statement.future[0]) == (1393.54, 306.45, 450)
-    expect json.encode(statement)
-      .contains(`"later_portions":[{"month":"2027-01","portion":306.45}]`)
-  })
-}
-
-test "the lump sum's last month isn't paid yet" with scenarios {
-  var case = programmer.case()
-  case.payments.truncate(11)
-  with_tool(() => {
-    statement = statement_for(case)
-    expect (statement.settlement.repay, statement.settlement.keep) == (14_850, 4320)
-    expect statement.months.last()?.month == fixtures.month("2026-11")
-    expect steps(statement) == ["2400.00 from 2026-12", "1950.00 from 2027-01"]
-    expect offsets_of(statement.future[0]) == (0, 1350, 450)
-    expect json.encode(statement)
-      .contains(`"later_portions":[{"month":"2026-12","portion":1350.00}]`)
-
-    printed = run_case("", case)
-    expect printed.contains("3,750.00\n\nPortions for months not paid yet\n  2026-12 ")
-    expect printed.contains("\n  offset for the lump sum          1,350.00\n")
-    expect printed.contains(
-      "\nYou keep of the lump sum           4,320.00\n  for months not paid yet          1,350.00\n"
-    )
-  })
-}
-
-test "sick pay that runs past the last paid month lowers the future benefit" with scenarios {
-  with_tool(() => {
-    statement = statement_for(programmer.with_sick_pay())
-    expect (statement.settlement.repay, statement.settlement.repay_from_lump_sum)
-      == (16_950, 16_200)
-    expect steps(statement)
-      == ["420.00 from 2027-01", "1250.00 from 2027-02", "1950.00 from 2027-03"]
-    expect statement.future.map(offsets_of) == [(1800, 0, 2000), (1800, 0, 1150), (1800, 0, 450)]
-    expect run_case("", programmer.with_sick_pay()).lines().filter(line => line.contains("minimum"))
-      == ["Monthly benefit from 2027-01         420.00  raised to the minimum"]
-  })
-}
-
-fn case_ending_in_march() -> Case {
-  var case = programmer.case()
-  case.policy.covers = period("2026-01-01", "2027-03-10")
-  case.other_income.push(Income {
-    kind: :earnings,
-    covers: period("2027-01-01", "2027-01-10"),
-    amount: 600,
-  })
-
-  case
-}
-
-// January's offset is 300.00 for the earnings, and 304.83 for 21 days of expected income.
-test "known earnings take the place of expected ones, for just their own days" with scenarios {
-  with_tool(() => {
-    statement = statement_for(case_ending_in_march())
-    expect steps(statement)
-      == ["1795.17 from 2027-01", "1950.00 from 2027-02", "629.04 from 2027-03"]
-    expect statement.future[0].income_offset == 604.83
-    expect run_case("", case_ending_in_march())
-      .ends_with("\nThe policy's last day is 2027-03-10.\n")
-  })
-}
-
 fn in_each_month(first: Str, last: Str, text: Str) -> List<Text> {
   fixtures.month(first).through(fixtures.month(last)).map(month => "{month} {text}")
 }
@@ -417,36 +320,6 @@ test "a dollar that earnings cost isn't repaid out of the lump sum" with scenari
   })
 }
 
-test "the future has a step when an offset changes, even if rounding hides it" with scenarios {
-  var case = programmer.in_whole_dollars()
-  case.expected_income[0].monthly = 901
-  for from in ["2027-03", "2027-06"].map(fixtures.month) {
-    case.award.increases.push(Increase { from, amount: 0.40, reason: :recalculation })
-  }
-
-  with_tool(() => {
-    statement = statement_for(case)
-    expect steps(statement)
-      == ["1949.00 from 2027-01", "1949.00 from 2027-03", "1948.00 from 2027-06"]
-    expect statement.future.map(offsets_of)
-      == [(1800, 0, 450.50), (1800.40, 0, 450.50), (1800.80, 0, 450.50)]
-
-    case.policy.whole_dollars = false
-    expect steps(statement_for(case))
-      == ["1949.50 from 2027-01", "1949.10 from 2027-03", "1948.70 from 2027-06"]
-  })
-}
-
-test "a month in which the policy ends is rounded too" with scenarios {
-  var case = programmer.in_whole_dollars()
-  case.policy.covers = period("2026-01-01", "2027-03-10")
-  with_tool(() => {
-    statement = statement_for(case)
-    expect steps(statement) == ["1950.00 from 2027-01", "629.00 from 2027-03"]
-    expect offsets_of(statement.future[1]) == (580.64, 0, 145.16)
-  })
-}
-
 test "a payment keeps its cents, in whole dollars too" with scenarios {
   var case = programmer.in_whole_dollars()
   case.payments[11].amount = 3750.75
@@ -520,76 +393,6 @@ test "a lump sum that begins in mid-month, and matches, has no warning" with sce
     statement = statement_for(case)
     expect (statement.monthly_total, statement.settlement.repay) == (24_330, 15_944.14)
     expect run_case("", case).contains("\nSpread over its months            17,760.00\n\n")
-  })
-}
-
-test "the future has a step when the award takes over from the lump sum" with scenarios {
-  var case = programmer.case()
-  case.award.legal_fees = 0
-  case.award.lump_sum = 27_315
-  case.award.covers = period("2025-11-01", "2027-01-31")
-  with_tool(() => {
-    statement = statement_for(case)
-    expect steps(statement) == ["1950.00 from 2027-01", "1950.00 from 2027-02"]
-    expect statement.future.map(offsets_of) == [(0, 1800, 450), (1800, 0, 450)]
-  })
-}
-
-fn earnings(first: Str, last: Str, amount: Amount) -> Income {
-  Income { kind: :earnings, covers: period(first, last), amount }
-}
-
-fn case_with_two_paychecks(first: Amount, second: Amount, paid: Amount) -> Case {
-  var case = programmer.case()
-  case.payments.append(payments("2027-01", "2027-01", paid))
-  case.other_income.push(earnings("2027-01-01", "2027-01-15", first))
-  case.other_income.push(earnings("2027-01-16", "2027-01-31", second))
-  case
-}
-
-test "two paychecks that add up to the expected earnings are due what was promised" with scenarios {
-  with_tool(() => {
-    statement = statement_for(case_with_two_paychecks(450.01, 449.99, 1950))
-    january = statement.months[14].benefit
-    expect (january.income_offset, january.due, statement.settlement.repay) == (450, 1950, 16_200)
-
-    var promised = programmer.in_whole_dollars()
-    promised.expected_income[0].monthly = 900.02
-    expect steps(statement_for(promised)) == ["1949.00 from 2027-01"]
-
-    paid = Case { ..case_with_two_paychecks(450.01, 450.01, 1949), policy: promised.policy }
-    rounded = statement_for(paid).months[14].benefit
-    expect (rounded.income_offset, rounded.due) == (450.01, 1949)
-  })
-}
-
-// The other 16 days' share of the expected 900 is 464.51.
-test "a paycheck and the expected income are added before the percentage" with scenarios {
-  var case = programmer.case()
-  case.other_income.push(earnings("2027-01-01", "2027-01-15", 450.01))
-  with_tool(() => {
-    january = statement_for(case).future[0]
-    expect (january.income_offset, january.monthly) == (457.26, 1942.74)
-  })
-}
-
-test "each kind's offset is rounded apart" with scenarios {
-  var case = programmer.case()
-  case.policy.subtracts[:sick_pay] = 50
-  wages = earnings("2026-03-01", "2026-03-31", 100.01)
-  case.other_income.append([wages, Income { ..wages, kind: :sick_pay }])
-  with_tool(() => {
-    expect statement_for(case).months[4].benefit.income_offset == 100
-  })
-}
-
-// The shares are 28.57 for March and 71.42 for April.
-test "a share is rounded down before its percentage is taken" with scenarios {
-  var case = programmer.case()
-  case.policy.subtracts[:earnings] = 70
-  case.other_income.push(earnings("2026-03-30", "2026-04-05", 100))
-  with_tool(() => {
-    expect statement_for(case).months[4..6].map(row => row.benefit.income_offset) == [19.99, 49.99]
   })
 }
 

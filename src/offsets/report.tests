@@ -67,6 +67,11 @@ test "the line on rounding comes before the later portions" {
     """)
 }
 
+test "the later portions follow the table" {
+  expect report_for(programmer.with_december_unpaid())
+    .contains("3,750.00\n\nPortions for months not paid yet\n  2026-12 ")
+}
+
 // --- The marks for the minimum ---
 
 test "a month is marked only if the minimum raised it" {
@@ -113,6 +118,11 @@ test "with whole dollars, a benefit is marked only if the minimum kept some of i
   case.policy.minimum = 2000.50
   expect lines_for(case).has("{row} 2,000.50 3,000.00 held at the minimum")
   expect lines_for(case).has("Monthly benefit from 2026-04 2,000.50 held at the minimum")
+}
+
+test "only the step that the minimum raised is marked" {
+  expect report_for(programmer.with_sick_pay()).lines().filter(line => line.contains("minimum"))
+    == ["Monthly benefit from 2027-01         420.00  raised to the minimum"]
 }
 
 // --- The settlement ---
@@ -182,6 +192,16 @@ test "an underpayment and the end of the policy are both reported" {
   lines = lines_for(case)
   expect lines.has("The insurer owes you 6,000.00")
   expect lines.last() == "The policy covers no later month, so there's no future benefit."
+}
+
+test "a step with a later portion shows its offset" {
+  expect report_for(programmer.with_december_unpaid())
+    .contains("\n  offset for the lump sum          1,350.00\n")
+}
+
+test "the policy's last day follows the step for its part month" {
+  expect report_for(programmer.ending_in_march_with_a_paycheck())
+    .ends_with("\nThe policy's last day is 2027-03-10.\n")
 }
 
 // --- Withholding ---
