@@ -54,6 +54,18 @@ test "in the monthly total, a month's exempt part and the rest are rounded apart
   expect spread_to_april(half).monthly_total == 500.02
 }
 
+test "a lump sum that begins in mid-month has a monthly total for just its days" {
+  statement = recalculate(programmer.with_a_lump_sum_from_mid_month())
+  expect (statement.monthly_total, statement.settlement.repay) == (24_330, 15_944.14)
+}
+
+test "a lump sum that differs from the monthly amounts is accepted" {
+  statement = recalculate(programmer.with_a_lump_sum_of(19_170))
+  expect statement.monthly_total == 25_470
+  expect (statement.settlement.repay, statement.settlement.keep) == (10_800, 2070)
+  expect recalculate(programmer.with_too_large_an_increase()).settlement.repay == 6942.84
+}
+
 test "exclusions may use up the lump sum, but no more" {
   raised = Award { ..award(), increases: [increase_of(25, "2026-03", :cost_of_living)] }
   expect spread_to_april(Award { ..raised, legal_fees: 2975 }).portions == [0, 0, 0, 0]

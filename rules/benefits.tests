@@ -1,5 +1,5 @@
 import ./awards { Increase }
-import ./fixtures { period, steps_of }
+import ./fixtures { in_each_month, period, steps_of }
 import ./policies { Income }
 import ./programmer
 import ./statements { recalculate }
@@ -69,4 +69,20 @@ test "monthly payments take over from the lump sum on the next day, if the award
   case.award.continues = false
   expect benefit_in(case, "2026-02", 250).due == 2750
   expect benefit_in(case, "2026-03", 0).due == 3000
+}
+
+test "a portion keeps its cents, and the benefit drops them" {
+  var case = programmer.in_whole_dollars()
+  case.award.legal_fees = 6296.50
+  statement = recalculate(case)
+  expect statement.months.all(row => row.portion == 1350.25)
+  expect statement.months[2..].map(it => "{it.month} {it.benefit.lump_sum_offset} {it.benefit.due}")
+    == in_each_month("2026-01", "2026-09", "1350.25 2849.00")
+      + in_each_month("2026-10", "2026-12", "1350.25 2399.00")
+  end = statement.settlement
+  expect (end.repay, end.repay_from_lump_sum, end.keep) == (16_212, 16_212, 2961.50)
+
+  case.policy.whole_dollars = false
+  in_cents = recalculate(case).settlement
+  expect (in_cents.repay, in_cents.keep) == (16_203, 2970.50)
 }

@@ -79,6 +79,14 @@ test "an insurer that held back too much owes the difference" {
   }
 }
 
+// The policy doesn't cover the lump sum's first two months, so they need no payment.
+test "a month that's listed as 0 is settled as arrears" {
+  var case = programmer.case()
+  case.payments[2].amount = 0
+  end = recalculate(case).settlement
+  expect (end.repay, end.keep) == (12_000, 7170)
+}
+
 test "an overpayment with another cause isn't charged to the lump sum" {
   var case = fixtures.case()
   case.payments = payments("2026-01", "2026-04", 3000)
@@ -95,6 +103,14 @@ test "a payment for a month that the policy doesn't cover is all overpayment" {
   expect ("{december.month}", december.paid, december.benefit.due) == ("2025-12", 4200, 0)
   end = statement.settlement
   expect (end.repay, end.repay_from_lump_sum, end.keep) == (20_400, 16_200, 2970)
+}
+
+test "a dollar that earnings cost isn't repaid out of the lump sum" {
+  statement = recalculate(programmer.with_a_dollar_lost_to_earnings())
+  october = statement.months[11].benefit
+  expect (october.income_offset, october.due_without_lump_sum, october.due) == (450.01, 3749, 2399)
+  end = statement.settlement
+  expect (end.repay, end.repay_from_lump_sum, end.keep) == (16_201, 16_200, 2970)
 }
 
 // Each portion is 1,000.25, and takes 1,001.00 from its month's benefit.
@@ -348,4 +364,20 @@ test "paid as planned, a later statement has the balance that the plan showed" (
       expect later.recovery?.months == plan.months.filter(it => it.month > month)
     }
   }
+}
+
+test "a statement that was saved without later portions can still be read" {
+  statement = recalculate(programmer.case())
+  saved = json.encode(statement)
+    .replace(`"later_portions":[],`, "")
+    .replace(`"lump_sum_offset":0.00,"income_offset"`, `"income_offset"`)
+  expect not saved.contains("later_portions")
+    and saved.count("lump_sum_offset") == statement.months.size
+  expect json.decode_strict<Statement>(saved) == statement
+}
+
+test "a statement that was saved without its monthly total can still be read" {
+  statement = recalculate(programmer.case())
+  saved = json.encode(statement).replace(`"monthly_total":25470.00,`, "")
+  expect json.decode_strict<Statement>(saved) == Statement { ..statement, monthly_total: 0 }
 }

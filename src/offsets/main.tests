@@ -1,8 +1,10 @@
-// These tests run the real main on a simulated machine.
-import offsets { Amount, Award, FutureBenefit, Income, Increase, Recovery, Statement, Withholding }
+// The command's own jobs, with the real main on a simulated machine. Each rule's tests are beside
+// it in rules/, and the report's are in report.tests.
+
+import offsets { Statement, Withholding }
 import random
 import server/scenarios { CommandResult, run_command }
-import ../../rules/fixtures { payments, period, repayment }
+import ../../rules/fixtures
 import ../../rules/programmer
 import ../../rules/samples
 
@@ -26,6 +28,8 @@ fn run_adding(field: Str, beside: Str = "payments", options: Str = "") -> Comman
 fn refusal(message: Str) -> CommandResult {
   CommandResult { exit_code: 1, stderr: "offsets: {message}\n" }
 }
+
+// --- Options, input and output ---
 
 // 25,470 - 6,300 in fees - 6 * 45 in increases is 1,350 for each of 14 months, and 12 are covered.
 test "the programmer's case, as JSON" with scenarios {
@@ -67,6 +71,16 @@ test "any case gets just the library's statement or refusal" (seed: u32) with sc
   })
 }
 
+test "a missing file or a wrong option exits with 2" with scenarios {
+  with_tool(() => {
+    expect run_command("x")
+      == CommandResult { exit_code: 2, stderr: "offsets: \"x\": no such file or folder\n" }
+    expect run_command("--wrong").exit_code == 2
+  })
+}
+
+// --- The JSON's fields ---
+
 // Other programs read these names, and a round trip wouldn't notice if one changed.
 test "a case with no optional fields, and every field of its JSON" with scenarios {
   input = """
@@ -99,21 +113,44 @@ test "a case with no optional fields, and every field of its JSON" with scenario
   })
 }
 
-test "a statement that was saved without later portions can still be read" {
-  statement = offsets.recalculate(programmer.case())
-  saved = json.encode(statement)
-    .replace(`"later_portions":[],`, "")
-    .replace(`"lump_sum_offset":0.00,"income_offset"`, `"income_offset"`)
-  expect not saved.contains("later_portions")
-    and saved.count("lump_sum_offset") == statement.months.size
-  expect json.decode_strict<Statement>(saved) == statement
+test "every field of a recovery's JSON" with scenarios {
+  expected = """
+    "recovery": \{"repaid": 16000.00, "balance": 200.00, "months": [\{"month": "2051-05",
+      "benefit": 1950.00, "withheld": 150.00, "sent": 1800.00, "balance": 50.00}], "left": 50.00}}
+    """
+
+  with_tool(() => {
+    repayments = `"repayments": [{"day": "2027-01-15", "amount": 16000}]`
+    withholding = `"withholding": {"from": "2051-05", "monthly": 150}`
+    printed = run_adding("{repayments}, {withholding}", options: "--json").stdout
+    expect printed.words().list().join("").ends_with(expected.words().list().join(""))
+  })
 }
 
-test "a statement that was saved without its monthly total can still be read" {
-  statement = offsets.recalculate(programmer.case())
-  saved = json.encode(statement).replace(`"monthly_total":25470.00,`, "")
-  expect json.decode_strict<Statement>(saved) == Statement { ..statement, monthly_total: 0 }
+test "an empty list of repayments changes nothing" with scenarios {
+  with_tool(() => {
+    options = each("", "--json")
+    expect run_adding(`"repayments": []`, options: options)
+      == run_command(options, input: programmer.text())
+  })
 }
+
+test "with no cents to drop, whole dollars add just a line to the report" with scenarios {
+  before = example_statement.utf8_lossy()
+  line = "Benefits are rounded down to a whole dollar."
+  with_tool(() => {
+    expect run_adding(`"whole_dollars": true`, beside: "minimum")
+      == CommandResult { stdout: before.replace("\n\nThe insurer", "\n{line}\n\nThe insurer") }
+    expect run_adding(`"whole_dollars": false`, beside: "minimum")
+      == CommandResult { stdout: before }
+
+    field = each(`"whole_dollars": true`, `"whole_dollars": false`)
+    expect run_adding(field, beside: "minimum", options: "--json")
+      == run_command("--json case.json")
+  })
+}
+
+// --- Refusals and their wording ---
 
 // A default or a second value would silently change what the claimant owes.
 test "a field that's missing or repeated is refused" with scenarios {
@@ -152,61 +189,6 @@ test "a mistake in a case is refused, and the message says where it is" with sce
   })
 }
 
-const march = `{ "month": "2026-03", "amount": 4200 }`
-
-test "a mistyped month is refused, and the message names the month that's left out" with scenarios {
-  with_tool(() => {
-    expect run_changed(march, `{ "month": "2062-03", "amount": 4200 }`)
-      == refusal("no payment is listed for 2026-03. List it, as 0 if nothing was paid")
-  })
-}
-
-test "a case with no payments is refused" with scenarios {
-  var case = programmer.case()
-  case.payments = []
-  with_tool(() => {
-    expect run_command("", input: json.encode(case))
-      == refusal("no payments are listed. List each month, as 0 if nothing was paid")
-  })
-}
-
-// The policy doesn't cover the lump sum's first two months, so they need no payment.
-test "a month that's listed as 0 is settled as arrears" with scenarios {
-  with_tool(() => {
-    printed = run_changed(march, `{ "month": "2026-03", "amount": 0 }`, "--json")
-    statement = json.decode_strict<Statement>(printed.stdout)
-    expect (statement.settlement.repay, statement.settlement.keep) == (12_000, 7170)
-  })
-}
-
-fn run_case(options: Str, case: Case) -> Text {
-  run_command(options, input: json.encode(case)).stdout
-}
-
-fn statement_for(case: Case) -> Statement {
-  json.decode_strict<Statement>(run_case("--json", case))
-}
-
-fn steps(statement: Statement) -> List<Text> {
-  statement.future.map(step => "{step.monthly} from {step.from}")
-}
-
-fn offsets_of(step: FutureBenefit) -> (Amount, Amount, Amount) {
-  (step.award_offset, step.lump_sum_offset, step.income_offset)
-}
-
-fn in_each_month(first: Str, last: Str, text: Str) -> List<Text> {
-  fixtures.month(first).through(fixtures.month(last)).map(month => "{month} {text}")
-}
-
-test "an empty list of repayments changes nothing" with scenarios {
-  with_tool(() => {
-    options = each("", "--json")
-    expect run_adding(`"repayments": []`, options: options)
-      == run_command(options, input: programmer.text())
-  })
-}
-
 test "a mistake in a repayment is refused" with scenarios {
   with_tool(() => {
     expect run_adding(`"repayments": [{"day": "2027-01-15", "amount": -1}]`)
@@ -214,30 +196,6 @@ test "a mistake in a repayment is refused" with scenarios {
     expect run_adding(`"repayments": [{"day": "2027-02-30", "amount": 1}]`)
       == refusal(`"repayments[0].day": must be a date, such as 2026-01-02`)
     expect run_adding(`"repayments": [{"amount": 1}]`) == refusal(`"repayments[0].day": is needed`)
-  })
-}
-
-test "every field of a recovery's JSON" with scenarios {
-  expected = """
-    "recovery": \{"repaid": 16000.00, "balance": 200.00, "months": [\{"month": "2051-05",
-      "benefit": 1950.00, "withheld": 150.00, "sent": 1800.00, "balance": 50.00}], "left": 50.00}}
-    """
-
-  with_tool(() => {
-    repayments = `"repayments": [{"day": "2027-01-15", "amount": 16000}]`
-    withholding = `"withholding": {"from": "2051-05", "monthly": 150}`
-    printed = run_adding("{repayments}, {withholding}", options: "--json").stdout
-    expect printed.words().list().join("").ends_with(expected.words().list().join(""))
-  })
-}
-
-test "a balance that can't be cleared in time is refused, with the most that could" with scenarios {
-  withholding = Withholding { by: fixtures.month("2027-12") }
-  case = Case { ..programmer.with_sick_pay(), withholding }
-  with_tool(() => {
-    expect run_command("", input: json.encode(case)) == refusal(
-      "withholding can't clear the balance by 2027-12. The most it could recover by then is 16130.00"
-    )
   })
 }
 
@@ -258,21 +216,6 @@ test "a mistake in withholding is refused" with scenarios {
   })
 }
 
-test "with no cents to drop, whole dollars add just a line to the report" with scenarios {
-  before = example_statement.utf8_lossy()
-  line = "Benefits are rounded down to a whole dollar."
-  with_tool(() => {
-    expect run_adding(`"whole_dollars": true`, beside: "minimum")
-      == CommandResult { stdout: before.replace("\n\nThe insurer", "\n{line}\n\nThe insurer") }
-    expect run_adding(`"whole_dollars": false`, beside: "minimum")
-      == CommandResult { stdout: before }
-
-    field = each(`"whole_dollars": true`, `"whole_dollars": false`)
-    expect run_adding(field, beside: "minimum", options: "--json")
-      == run_command("--json case.json")
-  })
-}
-
 test "whole_dollars is true or false, like award.continues" with scenarios {
   with_tool(() => {
     value = each(`"yes"`, `"true"`, "1", "0", "null", "[]")
@@ -283,142 +226,28 @@ test "whole_dollars is true or false, like award.continues" with scenarios {
   })
 }
 
-test "a portion keeps its cents, and the benefit drops them" with scenarios {
-  var case = programmer.in_whole_dollars()
-  case.award.legal_fees = 6296.50
+test "a mistyped month is refused, and the message names the month that's left out" with scenarios {
   with_tool(() => {
-    statement = statement_for(case)
-    expect statement.months.all(row => row.portion == 1350.25)
-    expect statement.months[2..].map(
-      it => "{it.month} {it.benefit.lump_sum_offset} {it.benefit.due}"
+    expect run_changed("2026-03", "2062-03")
+      == refusal("no payment is listed for 2026-03. List it, as 0 if nothing was paid")
+  })
+}
+
+test "a case with no payments is refused" with scenarios {
+  var case = programmer.case()
+  case.payments = []
+  with_tool(() => {
+    expect run_command("", input: json.encode(case))
+      == refusal("no payments are listed. List each month, as 0 if nothing was paid")
+  })
+}
+
+test "a balance that can't be cleared in time is refused, with the most that could" with scenarios {
+  withholding = Withholding { by: fixtures.month("2027-12") }
+  case = Case { ..programmer.with_sick_pay(), withholding }
+  with_tool(() => {
+    expect run_command("", input: json.encode(case)) == refusal(
+      "withholding can't clear the balance by 2027-12. The most it could recover by then is 16130.00"
     )
-      == in_each_month("2026-01", "2026-09", "1350.25 2849.00")
-        + in_each_month("2026-10", "2026-12", "1350.25 2399.00")
-    end = statement.settlement
-    expect (end.repay, end.repay_from_lump_sum, end.keep) == (16_212, 16_212, 2961.50)
-
-    case.policy.whole_dollars = false
-    in_cents = statement_for(case).settlement
-    expect (in_cents.repay, in_cents.keep) == (16_203, 2970.50)
-  })
-}
-
-test "a dollar that earnings cost isn't repaid out of the lump sum" with scenarios {
-  var case = programmer.in_whole_dollars()
-  case.other_income[0].amount = 900.02
-  with_tool(() => {
-    statement = statement_for(case)
-    october = statement.months[11].benefit
-    expect (october.income_offset, october.due_without_lump_sum, october.due)
-      == (450.01, 3749, 2399)
-    expect run_case("", case).contains("""
-      You repay                         16,201.00
-        out of the lump sum             16,200.00
-        out of other money                   1.00
-      You keep of the lump sum           2,970.00
-      """)
-  })
-}
-
-test "a payment keeps its cents, in whole dollars too" with scenarios {
-  var case = programmer.in_whole_dollars()
-  case.payments[11].amount = 3750.75
-  with_tool(() => {
-    expect run_case("", case).contains("""
-      The insurer paid                  49,050.75
-      You were due                      32,850.00
-      You repay                         16,200.75
-        out of the lump sum             16,200.00
-        out of other money                   0.75
-      """)
-  })
-}
-
-test "the report begins with what the policy subtracts, and the award's kind" with scenarios {
-  var case = programmer.case()
-  with_tool(() => {
-    expect run_case("", case).starts_with("""
-      The policy subtracts
-        earnings                           50.00%
-        public disability                 100.00%  the award
-
-      Lump sum
-      """)
-
-    case.policy.subtracts = Map.of_pairs([(:public_pension, 100), (:earnings, 0.5)])
-    expect run_case("", case).starts_with("""
-      The policy subtracts
-        earnings                            0.50%
-        public disability                   0.00%  the award
-        public pension                    100.00%
-
-      Lump sum
-      """)
-  })
-}
-
-fn expect_warning(case: Case, total: Str) {
-  (_, some(rest)) = run_case("", case).cut_text("Spread over its months") else panic("it has one")
-  expect rest.lines()[1..4] == [
-    "The award's monthly amounts come to {total} for the lump sum's days.",
-    "Check them, and that the lump sum is the amount before legal fees.",
-    "",
-  ]
-}
-
-test "a lump sum that differs from the monthly amounts is accepted, with a warning" with scenarios {
-  var case = programmer.case()
-  with_tool(() => {
-    case.award.lump_sum = 19_170
-    expect_warning(case, "25,470.00")
-    statement = statement_for(case)
-    expect statement.monthly_total == 25_470
-    expect (statement.settlement.repay, statement.settlement.keep) == (10_800, 2070)
-
-    case.award.lump_sum = 25_470.01
-    expect_warning(case, "25,470.00")
-
-    case.award.lump_sum = 25_470
-    case.award.increases[0].amount = 1845
-    expect_warning(case, "36,270.00")
-    expect statement_for(case).settlement.repay == 6942.84
-  })
-}
-
-test "a lump sum that begins in mid-month, and matches, has no warning" with scenarios {
-  var case = programmer.case()
-  case.award.lump_sum = 24_330
-  case.award.covers = period("2025-11-20", "2026-12-31")
-  with_tool(() => {
-    statement = statement_for(case)
-    expect (statement.monthly_total, statement.settlement.repay) == (24_330, 15_944.14)
-    expect run_case("", case).contains("\nSpread over its months            17,760.00\n\n")
-  })
-}
-
-// These work out to 420.75, 420.50 and 420.49, and the future to 420.75.
-test "a benefit is held at the minimum, unless it worked out to less" with scenarios {
-  var case = programmer.in_whole_dollars()
-  case.policy.minimum = 420.50
-  case.other_income[0].amount = 4858.50
-  case.other_income[1].amount = 4859
-  case.other_income[2].amount = 4859.02
-  case.expected_income[0].monthly = 3958.50
-  with_tool(() => {
-    marked = run_case("", case).lines().filter(line => line.contains("minimum"))
-    expect marked.map(line => line.words().list().join(" ")) == [
-      "2026-10 1,350.00 4,200.00 2,429.25 0.00 1,350.00 420.50 3,750.00 held at the minimum",
-      "2026-11 1,350.00 4,200.00 2,429.50 0.00 1,350.00 420.50 3,750.00 held at the minimum",
-      "2026-12 1,350.00 4,200.00 2,429.51 0.00 1,350.00 420.50 3,750.00 raised to the minimum",
-      "Monthly benefit from 2027-01 420.50 held at the minimum",
-    ]
-  })
-}
-
-test "a missing file or a wrong option exits with 2" with scenarios {
-  with_tool(() => {
-    expect run_command("x")
-      == CommandResult { exit_code: 2, stderr: "offsets: \"x\": no such file or folder\n" }
-    expect run_command("--wrong").exit_code == 2
   })
 }

@@ -11,7 +11,38 @@ pub fn lines_for(case: Case) -> List<Text> {
   report_for(case).lines().map(line => line.words().list().join(" "))
 }
 
+// The warning follows what's spread, and gives this total.
+fn expect_warning(case: Case, total: Str) {
+  (_, some(rest)) = report_for(case).cut_text("Spread over its months") else panic("it has one")
+  expect rest.lines()[1..4] == [
+    "The award's monthly amounts come to {total} for the lump sum's days.",
+    "Check them, and that the lump sum is the amount before legal fees.",
+    "",
+  ]
+}
+
 // --- The terms ---
+
+test "the report begins with what the policy subtracts, and the award's kind" {
+  var case = programmer.case()
+  expect report_for(case).starts_with("""
+    The policy subtracts
+      earnings                           50.00%
+      public disability                 100.00%  the award
+
+    Lump sum
+    """)
+
+  case.policy.subtracts = Map.of_pairs([(:public_pension, 100), (:earnings, 0.5)])
+  expect report_for(case).starts_with("""
+    The policy subtracts
+      earnings                            0.50%
+      public disability                   0.00%  the award
+      public pension                    100.00%
+
+    Lump sum
+    """)
+}
 
 test "if the policy lists no kinds, the award's is the only line of its terms" {
   expect lines_for(programmer.subtracting_nothing())[..3]
@@ -19,6 +50,17 @@ test "if the policy lists no kinds, the award's is the only line of its terms" {
 }
 
 // --- The lump sum and its warning ---
+
+test "a lump sum that differs from the monthly amounts brings a warning" {
+  expect_warning(programmer.with_a_lump_sum_of(19_170), "25,470.00")
+  expect_warning(programmer.with_a_lump_sum_of(25_470.01), "25,470.00")
+  expect_warning(programmer.with_too_large_an_increase(), "36,270.00")
+}
+
+test "a lump sum that begins in mid-month, and matches, has no warning" {
+  expect report_for(programmer.with_a_lump_sum_from_mid_month())
+    .contains("\nSpread over its months            17,760.00\n\n")
+}
 
 test "an increase that began before the lump sum brings no warning" {
   expect lines_for(programmer.with_an_old_increase())
@@ -125,6 +167,23 @@ test "only the step that the minimum raised is marked" {
     == ["Monthly benefit from 2027-01         420.00  raised to the minimum"]
 }
 
+// These work out to 420.75, 420.50 and 420.49, and the future to 420.75.
+test "a benefit is held at the minimum, unless it worked out to less" {
+  var case = programmer.in_whole_dollars()
+  case.policy.minimum = 420.50
+  case.other_income[0].amount = 4858.50
+  case.other_income[1].amount = 4859
+  case.other_income[2].amount = 4859.02
+  case.expected_income[0].monthly = 3958.50
+  marked = report_for(case).lines().filter(line => line.contains("minimum"))
+  expect marked.map(line => line.words().list().join(" ")) == [
+    "2026-10 1,350.00 4,200.00 2,429.25 0.00 1,350.00 420.50 3,750.00 held at the minimum",
+    "2026-11 1,350.00 4,200.00 2,429.50 0.00 1,350.00 420.50 3,750.00 held at the minimum",
+    "2026-12 1,350.00 4,200.00 2,429.51 0.00 1,350.00 420.50 3,750.00 raised to the minimum",
+    "Monthly benefit from 2027-01 420.50 held at the minimum",
+  ]
+}
+
 // --- The settlement ---
 
 test "a repayment that the lump sum didn't cause is shown apart" {
@@ -181,6 +240,27 @@ test "what's kept for months not paid yet is under what's kept, with or without 
   expect report_for(case).contains(
     "\nYou keep of the lump sum           4,320.00\n  for months not paid yet          1,350.00\n"
   )
+}
+
+test "a dollar that earnings cost is out of other money" {
+  expect report_for(programmer.with_a_dollar_lost_to_earnings()).contains("""
+    You repay                         16,201.00
+      out of the lump sum             16,200.00
+      out of other money                   1.00
+    You keep of the lump sum           2,970.00
+    """)
+}
+
+test "a payment keeps its cents, in whole dollars too" {
+  var case = programmer.in_whole_dollars()
+  case.payments[11].amount = 3750.75
+  expect report_for(case).contains("""
+    The insurer paid                  49,050.75
+    You were due                      32,850.00
+    You repay                         16,200.75
+      out of the lump sum             16,200.00
+      out of other money                   0.75
+    """)
 }
 
 // --- The future ---
