@@ -1,11 +1,17 @@
+import random
 import ./awards { Increase }
 import ./fixtures { in_each_month, period, steps_of }
 import ./policies { Income }
 import ./programmer
-import ./statements { recalculate }
+import ./samples
+import ./statements { Month, Statement, recalculate }
 
 fn benefit_in(case: Case, month: Str, portion: Amount) -> Benefit {
   for_month(case, :paid, fixtures.month(month), portion)
+}
+
+fn promised_for(statement: Statement, month: YearMonth) -> Amount {
+  statement.future.last_where(step => step.from <= month)?.monthly else 0
 }
 
 test "earnings and the month's portion are both subtracted" {
@@ -85,4 +91,30 @@ test "a portion keeps its cents, and the benefit drops them" {
   case.policy.whole_dollars = false
   in_cents = recalculate(case).settlement
   expect (in_cents.repay, in_cents.keep) == (16_203, 2970.50)
+}
+
+test "beside the same case in cents, whole dollars cost each month less than a dollar" (seed: u32) {
+  var rng = random.new(seed)
+  for drawn in [samples.some_case(edit rng), samples.some_case_with_a_future(edit rng)] {
+    var case = copy drawn
+    case.policy.whole_dollars = false
+    exact = recalculate(case) catch _ { continue }
+    case.policy.whole_dollars = true
+    rounded = recalculate(case)
+
+    expect (rounded.months.size, rounded.later_portions)
+      == (exact.months.size, exact.later_portions)
+    for at, row in exact.months {
+      Benefit { due, due_without_lump_sum, .. } = rounded.months[at].benefit
+      expect 0 <= row.benefit.due - due < 1
+      expect 0 <= row.benefit.due_without_lump_sum - due_without_lump_sum < 1
+      expect rounded.months[at]
+        == Month { ..row, benefit: Benefit { ..row.benefit, due, due_without_lump_sum } }
+    }
+
+    covers = case.policy.covers
+    for month in covers.first_day.year_month().through(covers.last_day.year_month()) {
+      expect 0 <= promised_for(exact, month) - promised_for(rounded, month) < 1
+    }
+  }
 }

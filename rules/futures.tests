@@ -1,8 +1,10 @@
 import json
+import random
 import ./awards { Award, Increase }
 import ./cases { ExpectedIncome }
 import ./fixtures { offsets_of, payments, period, steps_of }
 import ./programmer
+import ./samples
 import ./statements { recalculate }
 
 fn after_march(case: Case) -> List<Text> {
@@ -72,6 +74,25 @@ test "the future has a step when the award takes over from the lump sum" {
   statement = recalculate(case)
   expect steps_of(statement) == ["1950.00 from 2027-01", "1950.00 from 2027-02"]
   expect statement.future.map(offsets_of) == [(0, 1800, 450), (1800, 0, 450)]
+}
+
+test "the future promises for each month just what's due when it comes" (seed: u32) {
+  var rng = random.new(seed)
+  for case in [samples.some_case(edit rng), samples.some_case_with_a_future(edit rng)] {
+    statement = recalculate(case) catch _ { continue }
+    covers = case.policy.covers
+    for month in covers.first_day.year_month().through(covers.last_day.year_month()) {
+      if case.payments.any(payment => payment.month >= month) { continue }
+      step = statement.future.last_where(it => it.from <= month) else panic("it has a step")
+      later = samples.when_it_comes(edit rng, case, month)
+      row = recalculate(later).months.last() else panic("it has a row")
+      expect row.month == month
+      expect step.monthly == row.benefit.due
+      expect step.award_offset == row.benefit.monthly_award_offset
+      expect step.lump_sum_offset == row.benefit.lump_sum_offset
+      expect step.income_offset == row.benefit.income_offset
+    }
+  }
 }
 
 // --- The policy's first and last months ---

@@ -1,5 +1,7 @@
+import random
 import ./fixtures { earnings, largest, payments, period, steps_of }
 import ./programmer
+import ./samples
 import ./statements { recalculate }
 
 fn january_offset(other_income: [Income], policy: Policy = fixtures.policy()) -> Amount {
@@ -95,6 +97,29 @@ test "two paychecks that add up to the expected earnings are due what was promis
   paid = Case { ..with_two_paychecks(450.01, 450.01, 1949), policy: promised.policy }
   rounded = recalculate(paid).months[14].benefit
   expect (rounded.income_offset, rounded.due) == (450.01, 1949)
+}
+
+test "a month's income costs the same however it's split into paychecks" (seed: u32) {
+  var rng = random.new(seed)
+  for drawn in [samples.some_case(edit rng), samples.some_case_with_a_future(edit rng)] {
+    covers = drawn.policy.covers
+    months = covers.first_day.year_month().through(covers.last_day.year_month())
+    for kind in drawn.policy.subtracts.keys() {
+      covered =
+        covers.overlap(Period.of_month(months[rng.below(months.size)])) else panic("it's covered")
+      income = Income { kind, covers: covered, amount: Money.units(rng.below(3000_00)) }
+      whole = Case { ..drawn, other_income: drawn.other_income + [income] }
+
+      // The 0 says that nothing else is expected for the days between the paychecks.
+      days = covered.first_day.through(covered.last_day)
+      paychecks = samples.some_paychecks(edit rng, kind, income.amount.units, days)
+        + [Income { ..income, amount: 0 }]
+      split = Case { ..drawn, other_income: drawn.other_income + paychecks }
+
+      statement = recalculate(whole) catch _ { break }
+      expect recalculate(split) == statement
+    }
+  }
 }
 
 // --- Expected income ---

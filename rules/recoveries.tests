@@ -1,7 +1,10 @@
+import random
+import ./cases { Payment }
 import ./fixtures { in_each_month, largest, month, payments, repayment, steps_of }
 import ./periods { Period }
 import ./policies { Income }
 import ./programmer
+import ./samples
 import ./statements { Statement, recalculate }
 
 fn recovery_for(case: Case) -> Recovery { recalculate(case).recovery else panic("it has one") }
@@ -62,20 +65,6 @@ test "a monthly limit is withheld as far as the minimum allows" {
   expect recovery_for(case).months.map(it => it.balance) == [4670, 3140, 1610, 80, 0]
   expect recovery_for(case).left == 0
   expect steps_of(recalculate(case)) == ["1950.00 from 2027-01"]
-}
-
-test "four months later, the plan goes on from where it was" {
-  var case = programmer.withheld_from_march()
-  case.payments.append(payments("2027-01", "2027-02", 1950) + payments("2027-03", "2027-04", 420))
-  for payment in payments("2027-01", "2027-04", 0) {
-    covers = Period.of_month(payment.month)
-    case.other_income.push(Income { kind: :earnings, covers, amount: 900 })
-  }
-
-  end = recalculate(case).settlement
-  recovery = recovery_for(case)
-  expect (end.repay, end.keep, recovery.repaid, recovery.balance) == (13_140, 6030, 10_000, 3140)
-  expect recovery.months == recovery_for(programmer.withheld_from_march()).months.last_items(3)
 }
 
 test "a percentage is rounded down, and a limit of 0 recovers nothing" {
@@ -177,4 +166,48 @@ test "benefits that add up to more than 64-bit cents can clear the largest balan
     "2050-01 {largest} - 46116860184273879.04 = 46116860184273879.03",
     "2050-02 {largest} - 46116860184273879.03 = 46116860184273879.04",
   ]
+}
+
+// --- Later statements ---
+
+test "four months later, the plan goes on from where it was" {
+  var case = programmer.withheld_from_march()
+  case.payments.append(payments("2027-01", "2027-02", 1950) + payments("2027-03", "2027-04", 420))
+  for payment in payments("2027-01", "2027-04", 0) {
+    covers = Period.of_month(payment.month)
+    case.other_income.push(Income { kind: :earnings, covers, amount: 900 })
+  }
+
+  end = recalculate(case).settlement
+  recovery = recovery_for(case)
+  expect (end.repay, end.keep, recovery.repaid, recovery.balance) == (13_140, 6030, 10_000, 3140)
+  expect recovery.months == recovery_for(programmer.withheld_from_march()).months.last_items(3)
+}
+
+test "paid as planned, a later statement has the balance that the plan showed" (seed: u32) {
+  var rng = random.new(seed)
+  var case = samples.some_case_with_a_recovery(edit rng)
+  covers = case.policy.covers
+  ahead = covers.first_day.year_month()
+    .through(covers.last_day.year_month())
+    .filter(month => case.payments.all(payment => payment.month < month))
+
+  first = recalculate(case) catch _ { return }
+  plan = first.recovery else return
+  for month in ahead {
+    benefit = first.future.last_where(it => it.from <= month)?.monthly else panic("it has a step")
+    sent = plan.months.first_where(it => it.month == month)?.sent else benefit
+    case = samples.when_it_comes(edit rng, case, month)
+    case.payments.push(Payment { month, amount: sent })
+
+    later = recalculate(case)
+    shown = plan.months.last_where(it => it.month <= month)?.balance else plan.balance
+    expect (later.recovery?.balance, later.recovery?.left) == (shown, plan.left)
+    expect later.settlement.owed_to_claimant == first.settlement.owed_to_claimant
+
+    // The limit for `by` is worked out afresh, so it may come down.
+    if case.withholding?.by is none {
+      expect later.recovery?.months == plan.months.filter(it => it.month > month)
+    }
+  }
 }

@@ -183,3 +183,45 @@ pub fn redraw_kinds(edit rng: random.Rng, edit case: Case) {
 
   case.award.kind = all[rng.below(all.size)]
 }
+
+// Lists the month's days that the policy covers, and no other income of this kind does.
+fn open_days(case: Case, kind: IncomeKind, month: YearMonth) -> List<Date> {
+  month.first_day().through(month.last_day()).filter(day => {
+    case.policy.covers.has(day)
+      and not case.other_income.any(it => it.kind == kind and it.covers.has(day))
+  })
+}
+
+// Lists these cents as up to four paychecks, each for one of the days or for a run of them.
+pub fn some_paychecks(
+  edit rng: random.Rng,
+  kind: IncomeKind,
+  cents: Int,
+  days: [Date],
+) -> List<Income> {
+  cuts = (List.filled_by(rng.below(4), _ => rng.below(cents + 1)) + [0, cents]).sorted()
+  var paychecks = List<Income>()
+  for at in 1..cuts.size {
+    first = rng.below(days.size)
+    last = first + rng.below(days.size - first)
+    covers = Period { first_day: days[first], last_day: days[last] }
+    paychecks.push(Income { kind, covers, amount: Money.units(cuts[at] - cuts[at - 1]) })
+  }
+
+  paychecks
+}
+
+// The same case once this month is paid, and the expected income has come beside the known. Nobody
+// is paid a fraction of a cent.
+pub fn when_it_comes(edit rng: random.Rng, case: Case, month: YearMonth) -> Case {
+  var later = copy case
+  list_months_through(edit later, month)
+  for income in case.expected_income {
+    days = open_days(case, income.kind, month)
+    if days.is_empty() { continue }
+    cents = income.monthly.units * days.size / Period.of_month(month).days()
+    later.other_income.append(some_paychecks(edit rng, income.kind, cents, days))
+  }
+
+  later
+}
