@@ -129,6 +129,11 @@ internal fn Award.offset(
 // for. `monthly_total` is what the monthly amounts come to, which the lump sum may not match.
 internal data Spread { monthly_total: Amount, exempt_increases: Amount, portions: List<Amount> }
 
+// Whether the lump sum is for at least one of the month's days.
+pub spec fn Award.covers_month(self, month: YearMonth) -> Bool {
+  @covers.days_shared_with(Period.of_month(month)) > 0
+}
+
 // The part of a whole month's cents that's for the lump sum's days in that month.
 pub spec fn Award.backdated(self, cents: Int, month: YearMonth) -> Int {
   whole = Period.of_month(month)
@@ -218,7 +223,7 @@ internal fn Award.spread(self, policy: Policy, months: [YearMonth]) -> Spread {
   // A month that the award doesn't cover gets nothing.
   claim if succeeds {
     every at, month in months {
-      if @covers.days_shared_with(Period.of_month(month)) == 0 { result.portions[at] == 0 }
+      if not @covers_month(month) { result.portions[at] == 0 }
     }
   }
 

@@ -19,6 +19,9 @@ pub data Benefit {
   due: Amount = 0,
 }
 
+// The benefit that the lump sum took away.
+pub spec fn Benefit.cents_lost_to_lump_sum(self) -> Int { @due_without_lump_sum.units - @due.units }
+
 // The rules for a month's benefit, where `portion` is the month's portion of the lump sum.
 pub spec fn follows_policy(
   benefit: Benefit,
@@ -30,7 +33,7 @@ pub spec fn follows_policy(
   policy = case.policy
   days = Period.of_month(month)
   offsets = benefit.income_offset + benefit.monthly_award_offset + benefit.lump_sum_offset
-  if policy.covers.days_shared_with(days) == 0 { return benefit == Benefit {} }
+  if not policy.covers_month(month) { return benefit == Benefit {} }
 
   benefit.due.units == policy.rounded(max(benefit.full - offsets, policy.minimum).units)
     and benefit.due_without_lump_sum.units == policy.rounded(
@@ -136,8 +139,8 @@ internal fn for_month(case: Case, timing: Timing, month: YearMonth, portion: Amo
   // The lump sum never raises a benefit, or lowers it by more than the month's portion and what
   // rounding drops.
   claim if succeeds {
-    lost = result.due_without_lump_sum - result.due
-    0 <= lost and if case.policy.whole_dollars { lost < portion + 1 } else { lost <= portion }
+    lost = result.cents_lost_to_lump_sum()
+    0 <= lost <= portion.units + if case.policy.whole_dollars { 99 } else { 0 }
   }
 
   policy = case.policy

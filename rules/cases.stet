@@ -70,7 +70,7 @@ pub spec fn Case.is_not_paid_yet(self, month: YearMonth) -> Bool {
 // The policy covers the month, and it's between the statement's first and the last paid one, but it
 // has no listed payment.
 pub spec fn Case.leaves_out(self, month: YearMonth) -> Bool {
-  @policy.covers.days_shared_with(Period.of_month(month)) > 0
+  @policy.covers_month(month)
     and (@award.covers.first_day.year_month() <= month
       or any payment in @payments { payment.month <= month })
     and not @is_not_paid_yet(month)

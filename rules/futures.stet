@@ -329,7 +329,7 @@ fn portion_in(later: [LaterPortion], month: YearMonth) -> Amount {
 }
 
 fn benefit_from(case: Case, later: [LaterPortion], from: YearMonth) -> FutureBenefit {
-  proved require case.policy.covers.days_shared_with(Period.of_month(from)) > 0
+  proved require case.policy.covers_month(from)
   proved require every i, entry in later { later[0].month.months_until(entry.month) == i }
   claim if fails { fails Refusal.too_large }
   claim if case.award.rates_fit() and incomes.fit(case, :future) { succeeds }

@@ -43,6 +43,11 @@ pub data Policy {
 // Money from elsewhere, which was earned evenly over the days that it covers.
 pub data Income { kind: IncomeKind, covers: Period, amount: Amount }
 
+// Whether the policy covers at least one of the month's days.
+pub spec fn Policy.covers_month(self, month: YearMonth) -> Bool {
+  @covers.days_shared_with(Period.of_month(month)) > 0
+}
+
 // The offset for some cents of this kind of income, which is its percentage of them, rounded down.
 pub spec fn Policy.offset_on(self, kind: IncomeKind, cents: Int) -> Int {
   opaque

@@ -8,7 +8,6 @@ import ./benefits { Benefit }
 import ./cases { Case }
 import ./futures { FutureBenefit, LaterPortion }
 import ./money { Amount, Money }
-import ./periods { Period }
 import ./recoveries { Recovery }
 import ./refusals { Refusal }
 
@@ -75,9 +74,7 @@ pub fn recalculate(case: Case) -> Statement uses nothing {
   // No month that the policy covers is due less than the minimum.
   claim if succeeds {
     every row in result.months {
-      if case.policy.covers.days_shared_with(Period.of_month(row.month)) > 0 {
-        row.benefit.due >= case.policy.minimum
-      }
+      if case.policy.covers_month(row.month) { row.benefit.due >= case.policy.minimum }
     }
   }
 
@@ -110,7 +107,7 @@ pub fn recalculate(case: Case) -> Statement uses nothing {
   // Rounding never raises a month's benefit, and costs less than a dollar.
   claim if succeeds {
     every row in result.months {
-      if case.policy.covers.days_shared_with(Period.of_month(row.month)) > 0 {
+      if case.policy.covers_month(row.month) {
         benefits.is_fairly_rounded(row.benefit, case.policy)
       }
     }
@@ -156,7 +153,7 @@ pub fn recalculate(case: Case) -> Statement uses nothing {
   // A month that the lump sum doesn't cover has no portion of it.
   claim if succeeds {
     every row in result.months {
-      if case.award.covers.days_shared_with(Period.of_month(row.month)) == 0 { row.portion == 0 }
+      if not case.award.covers_month(row.month) { row.portion == 0 }
     }
   }
 
@@ -192,10 +189,8 @@ pub fn recalculate(case: Case) -> Statement uses nothing {
 
   // Without rounding, the lump sum is charged with all the benefit that it took away.
   claim if succeeds and not case.policy.whole_dollars {
-    result.settlement.repay_from_lump_sum.units == min(
-      result.settlement.repay.units,
-      result.months.sum(row => row.benefit.due_without_lump_sum.units - row.benefit.due.units),
-    )
+    result.settlement.repay_from_lump_sum.units
+      == min(result.settlement.repay.units, cents_lost_to_lump_sum(result.months))
   }
 
   // All of the lump sum goes to the lawyer, the insurer or the claimant, who keeps the increases
@@ -269,14 +264,9 @@ pub fn recalculate(case: Case) -> Statement uses nothing {
 
   // Without rounding, no month loses more than its portion, so their total is no limit.
   prove if not case.policy.whole_dollars {
-    months.sum(row => row.benefit.due_without_lump_sum.units - row.benefit.due.units)
-      <= months.sum(row => row.portion.units)
+    cents_lost_to_lump_sum(months) <= months.sum(row => row.portion.units)
   } by {
-    sum_le(
-      months,
-      row => row.benefit.due_without_lump_sum.units - row.benefit.due.units,
-      row => row.portion.units,
-    )
+    sum_le(months, row => row.benefit.cents_lost_to_lump_sum(), row => row.portion.units)
   }
 
   // What the insurer owes is at most these benefits and the repayments.
@@ -310,7 +300,7 @@ fn portions_after(
   proved require case.runs_through(calendar), case.last_paid() == last_paid
   proved require portions.size == calendar.size
   proved require every at, month in calendar {
-    if case.award.covers.days_shared_with(Period.of_month(month)) == 0 { portions[at] == 0 }
+    if not case.award.covers_month(month) { portions[at] == 0 }
   }
 
   claim futures.lists_later_months(result, case, last_paid)
@@ -343,11 +333,15 @@ pub spec fn is_justified(refusal: Refusal, case: Case, months: [YearMonth]) -> B
   }
 }
 
+// The benefit that the lump sum took away from all these months.
+pub spec fn cents_lost_to_lump_sum(months: [Month]) -> Int {
+  months.sum(row => row.benefit.cents_lost_to_lump_sum())
+}
+
 // Afterward the claimant has had just what was due, and money has only gone one way, apart from
 // the return of what was repaid beyond `repay`.
 pub spec fn is_settled(settlement: Settlement, months: [Month], repaid: Int) -> Bool {
   arrears = settlement.owed_to_claimant.units - max(repaid - settlement.repay.units, 0)
-  taken_away = months.sum(row => row.benefit.due_without_lump_sum.units - row.benefit.due.units)
   portions = months.sum(row => row.portion.units)
   settlement.paid.units == months.sum(row => row.paid.units)
     and settlement.due.units == months.sum(row => row.benefit.due.units)
@@ -356,14 +350,14 @@ pub spec fn is_settled(settlement: Settlement, months: [Month], repaid: Int) -> 
     and (settlement.repay == 0 or arrears == 0)
     and settlement.repay <= settlement.paid
     and settlement.repay_from_lump_sum.units
-      == min(settlement.repay.units, min(taken_away, portions))
+      == min(settlement.repay.units, min(cents_lost_to_lump_sum(months), portions))
 }
 
 fn Month.lost_to_lump_sum(self) -> Money { @benefit.due_without_lump_sum - @benefit.due }
 
 // `received` is the lump sum less the legal fees.
 fn settle(months: [Month], received: Amount, repaid: Amount) -> Settlement {
-  proved require every row in months { row.lost_to_lump_sum() >= 0 }
+  proved require every row in months { row.benefit.cents_lost_to_lump_sum() >= 0 }
   proved require months.sum(row => row.portion.units) <= received.units
   claim if fails {
     fails Refusal.too_large
@@ -399,10 +393,9 @@ fn settle(months: [Month], received: Amount, repaid: Amount) -> Settlement {
 fn charge_to_lump_sum(months: [Month]) -> Amount {
   spec all_portions = months.sum(row => row.portion.units)
 
-  proved require every row in months { row.lost_to_lump_sum() >= 0 }
+  proved require every row in months { row.benefit.cents_lost_to_lump_sum() >= 0 }
   proved require all_portions <= Int.max_value()
-  claim succeeds
-    and result.units == min(months.sum(row => row.lost_to_lump_sum().units), all_portions)
+  claim succeeds and result.units == min(cents_lost_to_lump_sum(months), all_portions)
 
   portions = money.total(months.map(row => row.portion))
   var charge: Amount = 0
