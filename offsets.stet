@@ -12,6 +12,8 @@ import ./rules/periods
 import ./rules/policies
 import ./rules/recoveries
 import ./rules/refusals
+import ./rules/rows
+import ./rules/settlements
 import ./rules/statements
 
 pub type Money = money.Money
@@ -32,10 +34,10 @@ pub type Increase = awards.Increase
 pub type IncreaseReason = policies.IncreaseReason
 
 pub type Statement = statements.Statement
-pub type Month = statements.Month
+pub type Month = rows.Month
 pub type LaterPortion = futures.LaterPortion
 pub type Benefit = benefits.Benefit
-pub type Settlement = statements.Settlement
+pub type Settlement = settlements.Settlement
 pub type FutureBenefit = futures.FutureBenefit
 pub type Recovery = recoveries.Recovery
 pub type WithheldMonth = recoveries.WithheldMonth

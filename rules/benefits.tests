@@ -3,8 +3,9 @@ import ./awards { Increase }
 import ./fixtures { in_each_month, period, steps_of }
 import ./policies { Income }
 import ./programmer
+import ./rows { Month }
 import ./samples
-import ./statements { Month, Statement, recalculate }
+import ./statements { Statement, recalculate }
 
 fn benefit_in(case: Case, month: Str, portion: Amount) -> Benefit {
   for_month(case, :paid, fixtures.month(month), portion)

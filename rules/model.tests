@@ -11,8 +11,10 @@ import ./periods { Period }
 import ./policies { IncomeKind }
 import ./recoveries { Recovery, WithheldMonth }
 import ./refusals { Refusal }
+import ./rows { Month }
 import ./samples
-import ./statements { Month, Settlement, Statement }
+import ./settlements { Settlement }
+import ./statements { Statement }
 
 fn amount(cents: Int) -> Amount { Money.units(cents) }
 

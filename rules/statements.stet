@@ -4,12 +4,14 @@ must only panic explicitly
 
 import json { Json }
 import time { YearMonth }
-import ./benefits { Benefit }
+import ./benefits
 import ./cases { Case }
 import ./futures { FutureBenefit, LaterPortion }
-import ./money { Amount, Money }
+import ./money { Amount }
 import ./recoveries { Recovery }
 import ./refusals { Refusal }
+import ./rows { Month }
+import ./settlements { Settlement }
 
 pub data Statement {
   lump_sum: Amount,
@@ -28,17 +30,6 @@ pub data Statement {
 }
 
 pub Statement is Json
-
-pub data Month { month: YearMonth, portion: Amount, benefit: Benefit, paid: Amount }
-
-pub data Settlement {
-  paid: Amount,
-  due: Amount,
-  repay: Amount,                // all that the insurer overpaid, before any repayments
-  repay_from_lump_sum: Amount,  // the part of `repay` that the lump sum caused
-  owed_to_claimant: Amount,     // what the insurer paid too little, or was repaid too much
-  keep: Amount,                 // the lump sum, less the legal fees and `repay_from_lump_sum`
-}
 
 pub fn recalculate(case: Case) -> Statement uses nothing {
   spec its_months = case.months()
@@ -184,13 +175,13 @@ pub fn recalculate(case: Case) -> Statement uses nothing {
   }
 
   claim if succeeds {
-    is_settled(result.settlement, result.months, case.cents_repaid())
+    settlements.is_settled(result.settlement, result.months, case.cents_repaid())
   }
 
   // Without rounding, the lump sum is charged with all the benefit that it took away.
   claim if succeeds and not case.policy.whole_dollars {
     result.settlement.repay_from_lump_sum.units
-      == min(result.settlement.repay.units, cents_lost_to_lump_sum(result.months))
+      == min(result.settlement.repay.units, rows.cents_lost_to_lump_sum(result.months))
   }
 
   // All of the lump sum goes to the lawyer, the insurer or the claimant, who keeps the increases
@@ -264,7 +255,7 @@ pub fn recalculate(case: Case) -> Statement uses nothing {
 
   // Without rounding, no month loses more than its portion, so their total is no limit.
   prove if not case.policy.whole_dollars {
-    cents_lost_to_lump_sum(months) <= months.sum(row => row.portion.units)
+    rows.cents_lost_to_lump_sum(months) <= months.sum(row => row.portion.units)
   } by {
     sum_le(months, row => row.benefit.cents_lost_to_lump_sum(), row => row.portion.units)
   }
@@ -273,7 +264,7 @@ pub fn recalculate(case: Case) -> Statement uses nothing {
   prove months.sum(row => row.benefit.due.units)
     <= case.policy.monthly_benefit.units * its_months.size
   repaid = money.total(case.repayments.map(repayment => repayment.amount))
-  settlement = settle(months, case.award.lump_sum - case.award.legal_fees, repaid)
+  settlement = settlements.settle(months, case.award.lump_sum - case.award.legal_fees, repaid)
   future = futures.after(case, last_row, later_portions)
 
   Statement {
@@ -331,75 +322,4 @@ pub spec fn is_justified(refusal: Refusal, case: Case, months: [YearMonth]) -> B
     :award_pays_nothing => case.award.total_weight(case.policy, months) == 0
     :cannot_clear(by, _) => case.withholding?.by == by
   }
-}
-
-// The benefit that the lump sum took away from all these months.
-pub spec fn cents_lost_to_lump_sum(months: [Month]) -> Int {
-  months.sum(row => row.benefit.cents_lost_to_lump_sum())
-}
-
-// Afterward the claimant has had just what was due, and money has only gone one way, apart from
-// the return of what was repaid beyond `repay`.
-pub spec fn is_settled(settlement: Settlement, months: [Month], repaid: Int) -> Bool {
-  arrears = settlement.owed_to_claimant.units - max(repaid - settlement.repay.units, 0)
-  portions = months.sum(row => row.portion.units)
-  settlement.paid.units == months.sum(row => row.paid.units)
-    and settlement.due.units == months.sum(row => row.benefit.due.units)
-    and settlement.paid.units - settlement.repay.units + arrears == settlement.due.units
-    and arrears >= 0
-    and (settlement.repay == 0 or arrears == 0)
-    and settlement.repay <= settlement.paid
-    and settlement.repay_from_lump_sum.units
-      == min(settlement.repay.units, min(cents_lost_to_lump_sum(months), portions))
-}
-
-fn Month.lost_to_lump_sum(self) -> Money { @benefit.due_without_lump_sum - @benefit.due }
-
-// `received` is the lump sum less the legal fees.
-fn settle(months: [Month], received: Amount, repaid: Amount) -> Settlement {
-  proved require every row in months { row.benefit.cents_lost_to_lump_sum() >= 0 }
-  proved require months.sum(row => row.portion.units) <= received.units
-  claim if fails {
-    fails Refusal.too_large
-      and max(
-        months.sum(row => row.paid.units),
-        months.sum(row => row.benefit.due.units) + repaid.units,
-      ) > Int.max_value()
-  }
-
-  claim if succeeds { is_settled(result, months, repaid.units) }
-  claim if succeeds { result.repay_from_lump_sum + result.keep == received }
-  claim if succeeds {
-    result.repay_from_lump_sum.units <= months.sum(row => row.portion.units)
-  }
-
-  paid = money.total(months.map(row => row.paid))
-  due = money.total(months.map(row => row.benefit.due))
-  repay = max(paid - due, 0)
-  repay_from_lump_sum = min(repay, charge_to_lump_sum(months))
-
-  Settlement {
-    paid,
-    due,
-    repay,
-    repay_from_lump_sum,
-    owed_to_claimant: money.total([max(due - paid, 0), max(repaid - repay, 0)]),
-    keep: received - repay_from_lump_sum,
-  }
-}
-
-// Returns the benefit that the lump sum took away, up to the total of these months' portions.
-// Rounding can make it more, which would come out of the exclusions or a later portion.
-fn charge_to_lump_sum(months: [Month]) -> Amount {
-  spec all_portions = months.sum(row => row.portion.units)
-
-  proved require every row in months { row.benefit.cents_lost_to_lump_sum() >= 0 }
-  proved require all_portions <= Int.max_value()
-  claim succeeds and result.units == min(cents_lost_to_lump_sum(months), all_portions)
-
-  portions = money.total(months.map(row => row.portion))
-  var charge: Amount = 0
-  for row in months { charge += min(row.lost_to_lump_sum(), portions - charge) }
-
-  charge
 }
