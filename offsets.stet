@@ -10,6 +10,7 @@ import ./rules/futures
 import ./rules/money
 import ./rules/periods
 import ./rules/policies
+import ./rules/portions
 import ./rules/recoveries
 import ./rules/refusals
 import ./rules/rows
@@ -35,7 +36,7 @@ pub type IncreaseReason = policies.IncreaseReason
 
 pub type Statement = statements.Statement
 pub type Month = rows.Month
-pub type LaterPortion = futures.LaterPortion
+pub type LaterPortion = portions.LaterPortion
 pub type Benefit = benefits.Benefit
 pub type Settlement = settlements.Settlement
 pub type FutureBenefit = futures.FutureBenefit

@@ -9,10 +9,8 @@ import ./incomes
 import ./money { Amount }
 import ./periods { Period }
 import ./policies { IncomeKind }
+import ./portions { LaterPortion, portion_for }
 import ./refusals { Refusal }
-
-// The lump sum's portion for a month that isn't paid yet.
-pub data LaterPortion { month: YearMonth, portion: Amount }
 
 // The benefit and offsets for each month, from `from` until one of them changes or the policy ends.
 pub data FutureBenefit {
@@ -21,19 +19,6 @@ pub data FutureBenefit {
   lump_sum_offset: Amount = 0,  // for this month's portion of the lump sum
   income_offset: Amount,        // for `other_income` and `expected_income`
   monthly: Amount,
-}
-
-// There's a portion for each of the lump sum's months after the last paid one, in order.
-pub spec fn lists_later_months(later: [LaterPortion], case: Case, last_paid: YearMonth) -> Bool {
-  covers = case.award.covers
-  first = max(last_paid.months_until(covers.first_day.year_month()), 1)
-  last = last_paid.months_until(covers.last_day.year_month())
-  later.size == max(last - first + 1, 0)
-    and every i, entry in later { last_paid.months_until(entry.month) == first + i }
-}
-
-pub spec fn portion_for(later: [LaterPortion], month: YearMonth) -> Amount {
-  later.first_where(entry => entry.month == month)?.portion else 0
 }
 
 pub spec fn follows_policy(step: FutureBenefit, case: Case, later: [LaterPortion]) -> Bool {
@@ -147,7 +132,7 @@ pub spec fn is_right_for(
 
 // Lists the next benefit, and each change to it or to its offsets.
 internal fn after(case: Case, last_paid: YearMonth, later: [LaterPortion]) -> List<FutureBenefit> {
-  proved require lists_later_months(later, case, last_paid)
+  proved require portions.lists_later_months(later, case, last_paid)
   claim if fails { fails Refusal.too_large }
   claim if case.award.rates_fit() and incomes.fit(case, :future) { succeeds }
 
@@ -320,14 +305,6 @@ proof fn whole_month_is_not_prorated(case: Case, month: YearMonth) {
   }
 }
 
-fn portion_in(later: [LaterPortion], month: YearMonth) -> Amount {
-  proved require every i, entry in later { later[0].month.months_until(entry.month) == i }
-  claim result == portion_for(later, month)
-
-  first = later.first() else return 0
-  later.get(first.month.months_until(month))?.portion else 0
-}
-
 fn benefit_from(case: Case, later: [LaterPortion], from: YearMonth) -> FutureBenefit {
   proved require case.policy.covers_month(from)
   proved require every i, entry in later { later[0].month.months_until(entry.month) == i }
@@ -336,7 +313,7 @@ fn benefit_from(case: Case, later: [LaterPortion], from: YearMonth) -> FutureBen
 
   claim if succeeds { result.from == from and follows_policy(result, case, later) }
 
-  row = benefits.for_month(case, :future, from, portion_in(later, from))
+  row = benefits.for_month(case, :future, from, portions.look_up(later, from))
   FutureBenefit {
     from,
     award_offset: row.monthly_award_offset,

@@ -5,10 +5,11 @@ import random
 import time { Date, YearMonth }
 import ./benefits { Benefit }
 import ./cases { Case, ExpectedIncome, Withholding }
-import ./futures { FutureBenefit, LaterPortion }
+import ./futures { FutureBenefit }
 import ./money { Amount, Money }
 import ./periods { Period }
 import ./policies { IncomeKind }
+import ./portions { LaterPortion }
 import ./recoveries { Recovery, WithheldMonth }
 import ./refusals { Refusal }
 import ./rows { Month }

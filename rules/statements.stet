@@ -6,8 +6,9 @@ import json { Json }
 import time { YearMonth }
 import ./benefits
 import ./cases { Case }
-import ./futures { FutureBenefit, LaterPortion }
+import ./futures { FutureBenefit }
 import ./money { Amount }
+import ./portions { LaterPortion }
 import ./recoveries { Recovery }
 import ./refusals { Refusal }
 import ./rows { Month }
@@ -49,7 +50,7 @@ pub fn recalculate(case: Case) -> Statement uses nothing {
   }
 
   claim if succeeds {
-    futures.lists_later_months(result.later_portions, case, last_paid)
+    portions.lists_later_months(result.later_portions, case, last_paid)
   }
 
   // Nobody is credited or charged for a month that isn't paid yet, since only rows are settled.
@@ -107,7 +108,7 @@ pub fn recalculate(case: Case) -> Statement uses nothing {
   claim if succeeds {
     every month: YearMonth {
       if futures.is_ahead(case, last_paid, month) {
-        portion = futures.portion_for(result.later_portions, month)
+        portion = portions.portion_for(result.later_portions, month)
         futures.promised_for(result.future, month) is some(monthly)
           and case.policy.is_fair_rounding(
             monthly,
@@ -244,7 +245,7 @@ pub fn recalculate(case: Case) -> Statement uses nothing {
     months.push(Month { month, portion, benefit, paid: paid[at] })
   }
 
-  later_portions = portions_after(case, last_row, calendar, spread.portions)
+  later_portions = portions.after(case, last_row, calendar, spread.portions)
 
   // The settlement's totals are bounded by the case's own, so it only fails if those don't fit.
   proof sum_bounds(months, row => row.benefit.due.units, 0, case.policy.monthly_benefit.units)
@@ -279,38 +280,6 @@ pub fn recalculate(case: Case) -> Statement uses nothing {
     future,
     later_portions,
   }
-}
-
-// Lists the portions for the lump sum's months after the last paid one. It may begin later still.
-fn portions_after(
-  case: Case,
-  last_paid: YearMonth,
-  calendar: [YearMonth],
-  portions: [Amount],
-) -> List<LaterPortion> {
-  proved require case.runs_through(calendar), case.last_paid() == last_paid
-  proved require portions.size == calendar.size
-  proved require every at, month in calendar {
-    if not case.award.covers_month(month) { portions[at] == 0 }
-  }
-
-  claim futures.lists_later_months(result, case, last_paid)
-  claim every later in result {
-    at = calendar[0].months_until(later.month)
-    0 <= at < calendar.size and calendar[at] == later.month and portions[at] == later.portion
-  }
-
-  claim result.sum(later => later.portion.units)
-    == portions[calendar[0].months_until(last_paid) + 1..].sum(portion => portion.units)
-
-  start = max(
-    calendar[0].months_until(last_paid) + 1,
-    calendar[0].months_until(case.award.covers.first_day.year_month()),
-  )
-  List.filled_by(calendar.size - start, i => LaterPortion {
-    month: calendar[start + i],
-    portion: portions[start + i],
-  })
 }
 
 pub spec fn is_justified(refusal: Refusal, case: Case, months: [YearMonth]) -> Bool {
