@@ -60,8 +60,11 @@ pub spec fn Case.runs_through(self, months: [YearMonth]) -> Bool {
     and every i, month in months { first.months_until(month) == i }
 }
 
-// The latest month with a listed payment, even of 0.
-pub spec fn Case.last_paid(self) -> YearMonth? { @payments.map(payment => payment.month).max() }
+// The latest month with a listed payment, even of 0. A case with no payments is refused, so the
+// lump sum's first month only stands in to spare the claims an optional.
+pub spec fn Case.last_paid(self) -> YearMonth {
+  @payments.map(payment => payment.month).max() else @award.covers.first_day.year_month()
+}
 
 pub spec fn Case.is_not_paid_yet(self, month: YearMonth) -> Bool {
   every payment in @payments { payment.month < month }
@@ -101,7 +104,7 @@ pub spec fn Case.totals_fit(self, months: [YearMonth]) -> Bool {
 }
 
 // Lists the months from the first that has a payment or a day of the lump sum, to the last.
-internal fn Case.months(self) -> List<YearMonth> {
+internal fn Case.calendar(self) -> List<YearMonth> {
   claim @runs_through(result)
   claim result.size > 0
   claim every i, month in result { result[0].months_until(month) == i }
@@ -134,10 +137,10 @@ internal fn Case.check_payments(self) -> YearMonth {
   paid_for = @payments.map(payment => payment.month)
   last_paid = paid_for.max() else fail Refusal.no_payments
   listed = Set.of(paid_for)
-  months = @months()
-  for at, month in months {
+  calendar = @calendar()
+  for at, month in calendar {
     invariant every other: YearMonth {
-      if @leaves_out(other) { months[0].months_until(other) >= at }
+      if @leaves_out(other) { calendar[0].months_until(other) >= at }
     }
 
     is_covered = @policy.covers.days_shared_with(Period.of_month(month)) > 0

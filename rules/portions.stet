@@ -30,7 +30,7 @@ internal fn after(
   calendar: [YearMonth],
   portions: [Amount],
 ) -> List<LaterPortion> {
-  proved require case.runs_through(calendar), case.last_paid() == last_paid
+  proved require case.runs_through(calendar), case.payments.size > 0, case.last_paid() == last_paid
   proved require portions.size == calendar.size
   proved require every at, month in calendar {
     if not case.award.covers_month(month) { portions[at] == 0 }

@@ -33,24 +33,21 @@ pub data Statement {
 pub Statement is Json
 
 pub fn recalculate(case: Case) -> Statement uses nothing {
-  spec its_months = case.months()
-  spec last_paid = case.last_paid() else its_months[0]
-
   // A case is only refused for the reason that's given, so any other gets its statement.
-  claim if fails refusal { is_justified(refusal, case, its_months) }
+  claim if fails refusal { is_justified(refusal, case) }
   claim never panics
   claim terminates
 
   // There's a row for each month from the first payment or day of the lump sum to the last paid
   // month. Each later month of the lump sum has a later portion instead, so none has both.
-  claim case.runs_through(its_months)
+  claim case.runs_through(case.calendar())
   claim if succeeds {
-    result.months.size == its_months[0].months_until(last_paid) + 1
-      and every at, row in result.months { its_months[0].months_until(row.month) == at }
+    result.months.size == case.calendar()[0].months_until(case.last_paid()) + 1
+      and every at, row in result.months { case.calendar()[0].months_until(row.month) == at }
   }
 
   claim if succeeds {
-    portions.lists_later_months(result.later_portions, case, last_paid)
+    portions.lists_later_months(result.later_portions, case, case.last_paid())
   }
 
   // Nobody is credited or charged for a month that isn't paid yet, since only rows are settled.
@@ -87,10 +84,13 @@ pub fn recalculate(case: Case) -> Statement uses nothing {
   }
 
   // The future gives the right benefit and offsets for each month that's left of the policy.
-  claim if succeeds { futures.lists_only_changes(result.future, case, last_paid) }
+  claim if succeeds {
+    futures.lists_only_changes(result.future, case, case.last_paid())
+  }
+
   claim if succeeds {
     every month: YearMonth {
-      if futures.is_ahead(case, last_paid, month) {
+      if futures.is_ahead(case, case.last_paid(), month) {
         futures.is_right_for(result.future, case, result.later_portions, month)
       }
     }
@@ -107,7 +107,7 @@ pub fn recalculate(case: Case) -> Statement uses nothing {
 
   claim if succeeds {
     every month: YearMonth {
-      if futures.is_ahead(case, last_paid, month) {
+      if futures.is_ahead(case, case.last_paid(), month) {
         portion = portions.portion_for(result.later_portions, month)
         futures.promised_for(result.future, month) is some(monthly)
           and case.policy.is_fair_rounding(
@@ -120,25 +120,25 @@ pub fn recalculate(case: Case) -> Statement uses nothing {
 
   // The monthly total has every increase, and owes nothing to the lump sum's amount or the fees.
   claim if succeeds {
-    result.monthly_total.units == case.award.monthly_total(case.policy, its_months)
+    result.monthly_total.units == case.award.monthly_total(case.policy, case.calendar())
       and result.monthly_total > 0
   }
 
   // The exempt increases come out at their face value, and the rest is spread in proportion to what
   // the award pays for each month.
   claim if succeeds {
-    result.exempt_increases.units == case.award.total_exemption(case.policy, its_months)
+    result.exempt_increases.units == case.award.total_exemption(case.policy, case.calendar())
   }
 
   claim if succeeds {
     every row in result.months {
-      case.award.is_fair_portion(case.policy, its_months, row.month, row.portion)
+      case.award.is_fair_portion(case.policy, case.calendar(), row.month, row.portion)
     }
   }
 
   claim if succeeds {
     every later in result.later_portions {
-      case.award.is_fair_portion(case.policy, its_months, later.month, later.portion)
+      case.award.is_fair_portion(case.policy, case.calendar(), later.month, later.portion)
     }
   }
 
@@ -223,7 +223,7 @@ pub fn recalculate(case: Case) -> Statement uses nothing {
     every row in recovery.months {
       case.withholding is some(terms)
         and recoveries.is_open(case.policy, result.future, terms.from, row.month)
-        and futures.is_ahead(case, last_paid, row.month)
+        and futures.is_ahead(case, case.last_paid(), row.month)
         and futures.promised_for(result.future, row.month) == row.benefit
         and row.sent >= case.policy.minimum
     }
@@ -233,40 +233,14 @@ pub fn recalculate(case: Case) -> Statement uses nothing {
     recoveries.keeps_terms(recovery, terms)
   }
 
-  last_row = case.check_payments()
-  calendar = case.months()
+  last_paid = case.check_payments()
+  calendar = case.calendar()
   spread = case.award.spread(case.policy, calendar)
-  paid = case.paid_by_month(calendar[0], calendar[0].months_until(last_row) + 1)
-
-  var months = List<Month>()
-  for at, month in calendar[..paid.size] {
-    portion = spread.portions[at]
-    benefit = benefits.for_month(case, :paid, month, portion)
-    months.push(Month { month, portion, benefit, paid: paid[at] })
-  }
-
-  later_portions = portions.after(case, last_row, calendar, spread.portions)
-
-  // The settlement's totals are bounded by the case's own, so it only fails if those don't fit.
-  proof sum_bounds(months, row => row.benefit.due.units, 0, case.policy.monthly_benefit.units)
-  prove months.sum(row => row.paid.units) == case.payments.sum(payment => payment.amount.units)
-  prove months.size <= its_months.size
-  prove months.sum(row => row.portion.units)
-    == spread.portions[..paid.size].sum(portion => portion.units)
-
-  // Without rounding, no month loses more than its portion, so their total is no limit.
-  prove if not case.policy.whole_dollars {
-    rows.cents_lost_to_lump_sum(months) <= months.sum(row => row.portion.units)
-  } by {
-    sum_le(months, row => row.benefit.cents_lost_to_lump_sum(), row => row.portion.units)
-  }
-
-  // What the insurer owes is at most these benefits and the repayments.
-  prove months.sum(row => row.benefit.due.units)
-    <= case.policy.monthly_benefit.units * its_months.size
+  months = rows.through(case, last_paid, calendar, spread.portions)
+  later_portions = portions.after(case, last_paid, calendar, spread.portions)
   repaid = money.total(case.repayments.map(repayment => repayment.amount))
   settlement = settlements.settle(months, case.award.lump_sum - case.award.legal_fees, repaid)
-  future = futures.after(case, last_row, later_portions)
+  future = futures.after(case, last_paid, later_portions)
 
   Statement {
     lump_sum: case.award.lump_sum,
@@ -282,13 +256,13 @@ pub fn recalculate(case: Case) -> Statement uses nothing {
   }
 }
 
-pub spec fn is_justified(refusal: Refusal, case: Case, months: [YearMonth]) -> Bool {
+pub spec fn is_justified(refusal: Refusal, case: Case) -> Bool {
   match refusal {
     :no_payments => case.payments.is_empty()
     :missing_payment(month) => case.first_leaves_out(month)
-    :too_large => not case.totals_fit(months)
-    :too_much_excluded => case.award.excludes_too_much(case.policy, months)
-    :award_pays_nothing => case.award.total_weight(case.policy, months) == 0
+    :too_large => not case.totals_fit(case.calendar())
+    :too_much_excluded => case.award.excludes_too_much(case.policy, case.calendar())
+    :award_pays_nothing => case.award.total_weight(case.policy, case.calendar()) == 0
     :cannot_clear(by, _) => case.withholding?.by == by
   }
 }
