@@ -15,31 +15,28 @@ import ./refusals { Refusal }
 // The benefit and offsets for each month, from `from` until one of them changes or the policy ends.
 pub data FutureBenefit {
   from: YearMonth,
-  award_offset: Amount,         // for what the award pays after the lump sum's last day
-  lump_sum_offset: Amount = 0,  // for this month's portion of the lump sum
-  income_offset: Amount,        // for `other_income` and `expected_income`
+  award_offset: Amount,  // for what the award pays after the lump sum's last day
+
+  // For each month's later portion. The default lets a statement open that was saved before there
+  // were later portions.
+  lump_sum_offset: Amount = 0,
+  income_offset: Amount,  // for `other_income` and `expected_income`
   monthly: Amount,
 }
 
-pub spec fn follows_policy(step: FutureBenefit, case: Case, later: [LaterPortion]) -> Bool {
-  policy = case.policy
-  portion = portion_for(later, step.from)
-  is_true_of(step, case, portion, step.from)
-    and (step.award_offset == 0 or (case.award.continues and policy.subtracts.has(case.award.kind)))
+// Nobody loses benefit over monthly payments that they don't get or the policy doesn't list, over
+// the same day twice, or by more than the month's portion. This is about the step's first month.
+pub spec fn subtracts_no_more_than_paid(
+  step: FutureBenefit,
+  case: Case,
+  later: [LaterPortion],
+) -> Bool {
+  (step.award_offset == 0 or (case.award.continues and case.policy.subtracts.has(case.award.kind)))
     and benefits.charges_no_day_twice(step.award_offset, case, step.from)
-    and step.lump_sum_offset <= portion
+    and step.lump_sum_offset <= portion_for(later, step.from)
 }
 
-// The benefit for the days that the policy covers in any month of the future.
-pub spec fn cents_due(case: Case, portion: Amount, month: YearMonth) -> Int {
-  opaque
-
-  claim result >= case.policy.minimum.units
-  claim result == case.policy.rounded(cents_before_rounding(case, portion, month))
-
-  case.policy.rounded(cents_before_rounding(case, portion, month))
-}
-
+// The benefit for the days that the policy covers in a month of the future, with all its cents.
 pub spec fn cents_before_rounding(case: Case, portion: Amount, month: YearMonth) -> Int {
   opaque
 
@@ -90,8 +87,8 @@ pub spec fn is_in_order(steps: [FutureBenefit]) -> Bool {
   every i in 1..steps.size { steps[i - 1].from < steps[i].from }
 }
 
-// Looks up the benefit for a month of the future.
-internal fn benefit_in(steps: [FutureBenefit], month: YearMonth) -> Amount {
+// Returns the benefit that the steps promise for a month of the future.
+internal fn look_up_benefit(steps: [FutureBenefit], month: YearMonth) -> Amount {
   proved require is_in_order(steps), steps.size > 0, steps[0].from <= month
   claim promised_for(steps, month) == result
   claim any step in steps { step.monthly == result }
@@ -114,7 +111,7 @@ proof fn step_lasts_until_the_next(steps: [FutureBenefit], at: Int, month: YearM
 
 // The step's benefit and each of its offsets are those of this month.
 pub spec fn is_true_of(step: FutureBenefit, case: Case, portion: Amount, month: YearMonth) -> Bool {
-  step.monthly.units == cents_due(case, portion, month)
+  step.monthly.units == case.policy.rounded(cents_before_rounding(case, portion, month))
     and step.award_offset.units == benefits.monthly_award_offset_cents(case, month)
     and step.lump_sum_offset.units == benefits.lump_sum_offset_cents(case, month, portion)
     and step.income_offset.units == incomes.total_offset(case, :future, month)
@@ -137,7 +134,9 @@ internal fn after(case: Case, last_paid: YearMonth, later: [LaterPortion]) -> Li
   claim if case.award.rates_fit() and incomes.fit(case, :future) { succeeds }
 
   claim if succeeds {
-    every step in result { follows_policy(step, case, later) }
+    every step in result {
+      step.monthly >= case.policy.minimum and subtracts_no_more_than_paid(step, case, later)
+    }
   }
 
   claim if succeeds { lists_only_changes(result, case, last_paid) }
@@ -195,7 +194,7 @@ internal fn after(case: Case, last_paid: YearMonth, later: [LaterPortion]) -> Li
     }
 
     if from > last { break }
-    step = benefit_from(case, later, from)
+    step = work_out_step(case, later, from)
     spec before = steps
     is_unchanged = steps.last() is some(latest) and FutureBenefit { ..latest, from } == step
     if not is_unchanged { steps.push(step) }
@@ -280,9 +279,8 @@ proof fn whole_month_is_not_prorated(case: Case, month: YearMonth) {
   claim benefits.monthly_award_offset_cents(case, month) == for_award
   claim benefits.lump_sum_offset_cents(case, month, 0) == 0
   claim incomes.total_offset(case, :future, month) == for_income
-  claim cents_due(case, 0, month) == policy.rounded(
-    max(policy.monthly_benefit.units - for_award - for_income, policy.minimum.units)
-  )
+  claim cents_before_rounding(case, 0, month)
+    == max(policy.monthly_benefit.units - for_award - for_income, policy.minimum.units)
 
   days = Period.of_month(month)
   prove policy.covers.days_shared_with(days) == days.days()
@@ -305,13 +303,18 @@ proof fn whole_month_is_not_prorated(case: Case, month: YearMonth) {
   }
 }
 
-fn benefit_from(case: Case, later: [LaterPortion], from: YearMonth) -> FutureBenefit {
+// Returns the benefit and offsets of this month, as a step that begins there.
+fn work_out_step(case: Case, later: [LaterPortion], from: YearMonth) -> FutureBenefit {
   proved require case.policy.covers_month(from)
   proved require every i, entry in later { later[0].month.months_until(entry.month) == i }
   claim if fails { fails Refusal.too_large }
   claim if case.award.rates_fit() and incomes.fit(case, :future) { succeeds }
 
-  claim if succeeds { result.from == from and follows_policy(result, case, later) }
+  claim if succeeds {
+    result.from == from
+      and is_true_of(result, case, portion_for(later, from), from)
+      and subtracts_no_more_than_paid(result, case, later)
+  }
 
   row = benefits.for_month(case, :future, from, portions.look_up(later, from))
   FutureBenefit {

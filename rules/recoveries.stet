@@ -196,7 +196,7 @@ fn open_months(policy: Policy, future: [FutureBenefit], from: YearMonth?) -> Lis
   if first > last { return [] }
 
   periods.months_between(first, last)
-    .map(month => OpenMonth { month, benefit: futures.benefit_in(future, month) })
+    .map(month => OpenMonth { month, benefit: futures.look_up_benefit(future, month) })
 }
 
 fn limit_of(withholding: Withholding, open: [OpenMonth], minimum: Amount, owed: Amount) -> Limit {

@@ -22,9 +22,12 @@ pub data Statement {
   monthly_total: Amount = 0,
   legal_fees: Amount,
   exempt_increases: Amount,
-  spread: Amount,  // the rest of the lump sum, which all the portions add up to
+  spread: Amount,       // the rest of the lump sum, which all the portions add up to
   months: List<Month>,  // through the last paid one
-  later_portions: List<LaterPortion> = [],  // for the lump sum's months after that, in order
+
+  // For the lump sum's months after that, in order. The default lets a statement open that was
+  // saved before there were any.
+  later_portions: List<LaterPortion> = [],
   settlement: Settlement,
   future: List<FutureBenefit>,  // in order, and empty if the policy has ended
   recovery: Recovery? = none,   // only if the case has a repayment or withholding
@@ -80,7 +83,9 @@ pub fn recalculate(case: Case) -> Statement uses nothing {
   }
 
   claim if succeeds {
-    every step in result.future { futures.follows_policy(step, case, result.later_portions) }
+    every step in result.future {
+      futures.subtracts_no_more_than_paid(step, case, result.later_portions)
+    }
   }
 
   // The future gives the right benefit and offsets for each month that's left of the policy.
