@@ -5,10 +5,10 @@ must only panic explicitly
 import time { YearMonth }
 import ./benefits
 import ./cases { Case }
+import ./changes
 import ./incomes
 import ./money { Amount }
 import ./periods { Period }
-import ./policies { IncomeKind }
 import ./portions { LaterPortion, portion_for }
 import ./refusals { Refusal }
 
@@ -87,28 +87,6 @@ pub spec fn is_in_order(steps: [FutureBenefit]) -> Bool {
   every i in 1..steps.size { steps[i - 1].from < steps[i].from }
 }
 
-// Returns the benefit that the steps promise for a month of the future.
-internal fn look_up_benefit(steps: [FutureBenefit], month: YearMonth) -> Amount {
-  proved require is_in_order(steps), steps.size > 0, steps[0].from <= month
-  claim promised_for(steps, month) == result
-  claim any step in steps { step.monthly == result }
-
-  at = steps.partition_point(step => step.from <= month) - 1
-  proof step_lasts_until_the_next(steps, at, month)
-  steps[at].monthly
-}
-
-proof fn step_lasts_until_the_next(steps: [FutureBenefit], at: Int, month: YearMonth) {
-  require is_in_order(steps), 0 <= at < steps.size, steps[at].from <= month
-  require at + 1 == steps.size or month < steps[at + 1].from
-  claim step_for(steps, month) == steps[at]
-  claim at + 1 == steps.size or month < steps[steps.size - 1].from
-
-  if at + 1 < steps.size {
-    step_lasts_until_the_next(steps[..steps.size - 1], at, month)
-  }
-}
-
 // The step's benefit and each of its offsets are those of this month.
 pub spec fn is_true_of(step: FutureBenefit, case: Case, portion: Amount, month: YearMonth) -> Bool {
   step.monthly.units == case.policy.rounded(cents_before_rounding(case, portion, month))
@@ -148,34 +126,7 @@ internal fn after(case: Case, last_paid: YearMonth, later: [LaterPortion]) -> Li
     }
   }
 
-  covers = case.policy.covers
-  next = last_paid.plus_months(1) else return []
-  first = if next < covers.first_day.year_month() { covers.first_day.year_month() } else { next }
-  last = covers.last_day.year_month()
-
-  // Until `steady`, each month may differ from the one before. After it, only an increase changes
-  // anything, or the policy's ending in mid-month.
-  steady = first_steady_month(case, first)
-  changes = periods.months_between(first, steady)
-    + case.award.increases.map(increase => increase.from)
-    + [last]
-  starts = [first] + changes.filter(month => month > first).sorted()
-
-  // The starts are in order and include each later change, so none falls between two of them.
-  prove every i in 0..starts.size {
-    every j in i..starts.size { starts[i] <= starts[j] }
-  }
-
-  prove every increase in case.award.increases {
-    increase.from <= first or starts.has(increase.from)
-  }
-
-  prove every month: YearMonth {
-    if first <= month <= steady { starts.has(month) }
-  }
-
-  prove last <= first or starts.has(last)
-
+  starts = changes.possible_after(case, last_paid)
   var steps = List<FutureBenefit>()
   for at, from in starts {
     invariant if steps.last() is some(latest) {
@@ -188,12 +139,11 @@ internal fn after(case: Case, last_paid: YearMonth, later: [LaterPortion]) -> Li
 
     // The steps so far are right for every month before the next start.
     invariant every month: YearMonth {
-      if first <= month <= last and (at == starts.size or month < starts[at]) {
+      if is_ahead(case, last_paid, month) and (at == starts.size or month < starts[at]) {
         is_right_for(steps, case, later, month)
       }
     }
 
-    if from > last { break }
     step = work_out_step(case, later, from)
     spec before = steps
     is_unchanged = steps.last() is some(latest) and FutureBenefit { ..latest, from } == step
@@ -205,102 +155,15 @@ internal fn after(case: Case, last_paid: YearMonth, later: [LaterPortion]) -> Li
     }
 
     prove every month: YearMonth {
-      if from < month <= last and (at + 1 == starts.size or month < starts[at + 1]) {
+      if changes.is_quiet(case, from, month) {
         is_true_of(step, case, portion_for(later, month), month)
       }
     } by {
-      prove starts.has(steady)
-      prove not starts.has(month)
-      prove steady <= from
-      prove is_steady(case, from)
-      prove portion_for(later, month) == 0 and portion_for(later, from) == 0
-      only_an_increase_changes_it(step, case, from, month)
+      changes.step_lasts_while_quiet(step, case, last_paid, later, month)
     }
   }
 
   steps
-}
-
-// Whether the month is after the policy's first, the lump sum and all of `other_income`.
-spec fn is_steady(case: Case, month: YearMonth) -> Bool {
-  case.policy.covers.first_day.year_month() < month
-    and case.award.covers.last_day.year_month() < month
-    and every income in case.other_income { income.covers.last_day.year_month() < month }
-}
-
-// Returns the first steady month after `first`, or else the last month that dates allow.
-fn first_steady_month(case: Case, first: YearMonth) -> YearMonth {
-  proved require case.policy.covers.first_day.year_month() <= first
-  claim result >= first
-  claim is_steady(case, result) or every month: YearMonth { month <= result }
-
-  ends = case.other_income.map(income => income.covers.last_day.year_month())
-    + [case.award.covers.last_day.year_month(), first]
-  latest = ends.max() else never
-  latest.plus_months(1) else latest
-}
-
-proof fn only_an_increase_changes_it(
-  step: FutureBenefit,
-  case: Case,
-  from: YearMonth,
-  month: YearMonth,
-) {
-  require is_steady(case, from), from < month
-  require month < case.policy.covers.last_day.year_month()
-  require every increase in case.award.increases {
-    (increase.from <= from) == (increase.from <= month)
-  }
-
-  require is_true_of(step, case, 0, from)
-  claim is_true_of(step, case, 0, month)
-
-  // Both are whole months, so only the award's rate could differ.
-  whole_month_is_not_prorated(case, from)
-  whole_month_is_not_prorated(case, month)
-}
-
-// In a steady month before the policy's last, the month's length makes no difference.
-proof fn whole_month_is_not_prorated(case: Case, month: YearMonth) {
-  spec policy = case.policy
-  spec countable = case.award.countable_cents(policy, month)
-  spec for_award = if case.award.continues {
-    policy.offset_on(case.award.kind, countable)
-  } else {
-    0
-  }
-
-  spec for_income = IncomeKind.all.sum(
-    kind => policy.offset_on(kind, incomes.expected_income_of_kind(case, :future, kind))
-  )
-
-  require is_steady(case, month), month < policy.covers.last_day.year_month()
-
-  claim benefits.monthly_award_offset_cents(case, month) == for_award
-  claim benefits.lump_sum_offset_cents(case, month, 0) == 0
-  claim incomes.total_offset(case, :future, month) == for_income
-  claim cents_before_rounding(case, 0, month)
-    == max(policy.monthly_benefit.units - for_award - for_income, policy.minimum.units)
-
-  days = Period.of_month(month)
-  prove policy.covers.days_shared_with(days) == days.days()
-  prove money.prorated(policy.monthly_benefit.units, days.days(), days.days())
-    == policy.monthly_benefit.units
-  prove every income in case.other_income { incomes.other_income_share(policy, income, month) == 0 }
-  prove every kind: IncomeKind { incomes.expected_days(case, kind, month) == days.days() }
-  prove every income in case.expected_income {
-    incomes.expected_income_share(case, income, month) == income.monthly.units
-  }
-
-  prove every kind: IncomeKind {
-    incomes.total_share(case, :future, kind, month)
-      == incomes.expected_income_of_kind(case, :future, kind)
-  }
-
-  prove every kind: IncomeKind {
-    incomes.kind_offset(case, :future, kind, month)
-      == policy.offset_on(kind, incomes.expected_income_of_kind(case, :future, kind))
-  }
 }
 
 // Returns the benefit and offsets of this month, as a step that begins there.
@@ -323,5 +186,27 @@ fn work_out_step(case: Case, later: [LaterPortion], from: YearMonth) -> FutureBe
     lump_sum_offset: row.lump_sum_offset,
     income_offset: row.income_offset,
     monthly: row.due,
+  }
+}
+
+// Returns the benefit that the steps promise for a month of the future.
+internal fn look_up_benefit(steps: [FutureBenefit], month: YearMonth) -> Amount {
+  proved require is_in_order(steps), steps.size > 0, steps[0].from <= month
+  claim promised_for(steps, month) == result
+  claim any step in steps { step.monthly == result }
+
+  at = steps.partition_point(step => step.from <= month) - 1
+  proof step_lasts_until_the_next(steps, at, month)
+  steps[at].monthly
+}
+
+proof fn step_lasts_until_the_next(steps: [FutureBenefit], at: Int, month: YearMonth) {
+  require is_in_order(steps), 0 <= at < steps.size, steps[at].from <= month
+  require at + 1 == steps.size or month < steps[at + 1].from
+  claim step_for(steps, month) == steps[at]
+  claim at + 1 == steps.size or month < steps[steps.size - 1].from
+
+  if at + 1 < steps.size {
+    step_lasts_until_the_next(steps[..steps.size - 1], at, month)
   }
 }
