@@ -75,6 +75,15 @@ internal fn possible_after(case: Case, last_paid: YearMonth) -> List<YearMonth> 
 
   prove starts.has(last)
 
+  // A month between two starts isn't one itself, so it's after the steady month.
+  prove every at, from in starts {
+    every month: YearMonth {
+      if from < month <= last and (at + 1 == starts.size or month < starts[at + 1]) {
+        not starts.has(month) and steady <= from and is_steady(case, from)
+      }
+    }
+  }
+
   starts
 }
 
