@@ -111,8 +111,6 @@ pub proof fn step_lasts_while_quiet(
   require is_true_of(step, case, portion_for(later, step.from), step.from)
   claim is_true_of(step, case, portion_for(later, month), month)
 
-  prove portion_for(later, month) == 0 and portion_for(later, step.from) == 0
-
   // Both are whole months, so only the award's rate could differ.
   whole_month_is_not_prorated(case, step.from)
   whole_month_is_not_prorated(case, month)
