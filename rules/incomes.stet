@@ -127,7 +127,7 @@ internal fn offset(case: Case, timing: Timing, month: YearMonth) -> Amount {
 // The total is in cents, and may not fit in 64 bits even if the kind's percentage of it does.
 fn add_shares(case: Case, timing: Timing, kind: IncomeKind, month: YearMonth) -> i128 {
   claim result == total_share(case, timing, kind, month)
-  claim 0 <= result <= (case.other_income.size + case.expected_income.size) * Int.max_value()
+  claim 0 <= result <= (case.other_income.size + expected_in(case, timing).size) * Int.max_value()
 
   whole = Period.of_month(month)
   covered = case.policy.covers.overlap(whole) else return 0
