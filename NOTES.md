@@ -46,8 +46,6 @@
 ### Income
 
 - Income is earned evenly over the days that it covers.
-- An `other_income` takes the place of expected income of its kind even if its amount is 0, so a
-  job that's known to stop can be listed as 0 from then on.
 - Where expected income counts for only part of a month, "as I said" in rules 7 and 9 means its
   share, rounded down. Of 900.00 a month, 21 days of January are 609.67. Listed later as 609.68, it
   may cost a cent more, or a dollar with `whole_dollars`.

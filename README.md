@@ -1,24 +1,25 @@
 # Disability benefit offsets
 
-A library that recalculates an insurer's disability payments when another benefit is awarded
-retroactively, and a small command that drives it. It takes the legal fees and exempt increases out
-of the lump sum, spreads the rest over the months that it covers, and shows what to repay, what to
-keep and the future monthly benefit.
+Suppose that you've drawn disability insurance for a year when another benefit is awarded, with its
+back pay in a lump sum. Your policy lets the insurer subtract some other income from what it pays
+you, so part of that money is now owed back. This program tells you how much to repay, how much
+you keep, and what your monthly benefit will be from now on.
 
-## The command
+It takes your legal fees and any exempt increases out of the lump sum, spreads the rest over the
+months that it covers, and works out each month's benefit again. It's a library, with a small
+command that drives it.
+
+## Getting a statement
+
+The command reads your *case*, which is a JSON file of your policy, payments, other income and
+award. From this folder, build it and run it on [the example](examples/programmer.json):
 
     stet build src/offsets/main.stet -o tmp/offsets
     tmp/offsets examples/programmer.json
-    tmp/offsets --json < examples/programmer.json
 
-The first prints [a statement](examples/programmer.txt), which begins with the terms that it used:
-
-    The policy subtracts
-      earnings                           50.00%
-      public disability                 100.00%  the award
-
-Each listed kind has a line, in the order [below](#a-case). So does the award's kind, at 0.00% if it
-isn't listed. The statement has a row for each month, and ends:
+The example is a programmer with a benefit of 4,200 a month. Their lump sum is 25,470, and 6,300 of
+it went to a lawyer. The command prints [a statement](examples/programmer.txt), which has a row for
+each month and ends like this:
 
     The insurer paid                  49,050.00
     You were due                      32,850.00
@@ -30,26 +31,34 @@ isn't listed. The statement has a row for each month, and ends:
       offset for other income            450.00
     The policy's last day is 2051-05-31.
 
-It exits with 1 if the case is refused, 2 for a wrong option or an unreadable file, and 3 if the
-output couldn't be written.
+- **You repay** (`repay`) is all that the insurer overpaid. The part that the lump sum caused is
+  `repay_from_lump_sum`. Any more is shown as "out of other money", and may come from earnings that
+  weren't subtracted, from the award's later monthly payments or from rounding. If the insurer paid
+  too little, the statement says what it owes you.
+- **You keep** (`keep`) is the lump sum, less the legal fees and `repay_from_lump_sum`. It includes
+  any of the lump sum that's for months not paid yet, which is shown under it.
+- **The monthly benefit** is what you're due from that month on. An *offset* is an amount that the
+  policy subtracts from your benefit, though never so far as to take it below the policy's minimum.
 
-## The library
+Check the statement's first lines against your policy, since they give the percentages that it used:
 
-Add this folder to your project with `stet add DIR SCOPE/offsets`, and write `import SCOPE/offsets`.
-[offsets.stet](offsets.stet) lists what you can use, and the rules behind it are in rules/.
+    The policy subtracts
+      earnings                           50.00%
+      public disability                 100.00%  the award
 
-The library does no input or output. Build a `Case`, and pass it to
-`offsets.recalculate`, as [examples/demo.stet](examples/demo.stet) does. That returns a
-`Statement`, or fails with a `Refusal`: there are no payments, a month's payment is missing, the
-exclusions come to more than the lump sum, the award's monthly amount comes to nothing, a total
-doesn't fit in 64-bit cents, or withholding can't clear the balance by the month that's asked for.
+Each kind of income that the policy lists has a line, in the order [below](#writing-your-case). The
+award's kind always has one, at 0.00% if it isn't listed.
 
-## A case
+With `--json`, the command prints the statement as JSON, where the figures have names such as
+`repay` and `keep`. With no file, it reads standard input:
 
-[examples/programmer.json](examples/programmer.json) has every field but `whole_dollars`,
-`repayments` and `withholding`, and the library's types use the same names. Amounts are exact to the
-cent and never negative, and each `covers` includes both its `first_day` and its `last_day`. An
-unknown field is refused.
+    tmp/offsets --json < examples/programmer.json
+
+## Writing your case
+
+Start from a copy of [examples/programmer.json](examples/programmer.json), which has every field but
+`whole_dollars`, `repayments` and `withholding`. Amounts are exact to the cent and never negative,
+and each `covers` includes both its `first_day` and its `last_day`.
 
 | Field | Meaning |
 |-|-|
@@ -65,7 +74,7 @@ unknown field is refused.
 | `award.monthly` | What the award pays for a whole month, before its increases |
 | `award.increases` (optional) | What's added to that, from which month, and why |
 | `award.continues` | Whether it goes on being paid monthly after the lump sum's last day |
-| `expected_income` (optional) | Other income in each future month. It counts only for the days that no `other_income` of its kind covers, and never in a row, so list it there once its month is paid |
+| `expected_income` (optional) | Other income in each future month. It never counts in a paid month, so list it in `other_income` once its month is paid |
 | `repayments` (optional) | What the claimant has sent back, each with a `day` and an `amount`. All count, whatever their day |
 | `withholding` (optional) | How to recover the rest from future benefits, as [below](#recovering-the-overpayment) |
 
@@ -74,42 +83,55 @@ The kinds of income are `earnings`, `public_disability`, `public_pension`, `depe
 `private_insurance` and `other`. The reasons for an increase are `cost_of_living`, `recalculation`
 and `other`.
 
-The statement runs from the first month that has a payment or a day of the lump sum to the last
-paid month, which is the latest with a listed payment, even of 0. The future begins with the next
-month that the policy covers. The lump sum's months after the last paid one aren't settled. They're
-listed in `later_portions`, and each lowers its month's future benefit as it would in a row, by that
-step's `lump_sum_offset`. The future has a new step when the benefit or any of its three offsets
-changes, and only then.
+**List a payment for each month that the policy covers,** from the first month that has a payment or
+a day of the lump sum to the last one that's paid. List it as 0 if nothing was paid. Arrears are
+settled only if their months are listed.
 
-**List a payment for each month that the policy covers,** from the statement's first to the last
-paid one, as 0 if nothing was paid. A case that leaves one out is refused, and so is one with no
-payments. **Arrears are settled only if their months are listed.**
+### Limits
 
-In each month, each listed or expected income's share for the days that count is rounded down to a
-cent. The shares of one kind are added, and the kind's percentage of that total is rounded down
-once. Those add up to the month's `income_offset`.
+- **Only the command refuses an unknown field.** A library's caller should read a case with
+  `json.decode_strict`. By `json.decode`, a misspelled `legal_fees` counts as no fees.
+- **An `other_income` replaces all expected income of its kind for its days, and only for those.**
+  So list every job, and whole pay periods, weekends included. That holds even if its amount is 0,
+  so a job that will stop can be listed as 0 from then on.
+- **Nothing checks for an entry that's listed twice, the award listed again as income, or months
+  listed before they're paid.** The first two count twice, and a month that's listed ahead as 0 is
+  settled as arrears.
+- **A case has one award.**
 
-`monthly_total` is what the award's monthly amount and all its increases come to for the lump sum's
-days. In each month, its exempt part and the rest are each to the nearest cent. If it differs from
-the lump sum at all, the report says so under "Spread over its months", but the case is accepted. A
-statement that was saved without `monthly_total` is read with 0 there.
+### If it's refused
 
-`repay` is all that the insurer overpaid. `repay_from_lump_sum` is the part that the lump sum
-caused. The rest may come from earnings that weren't subtracted, from the award's later monthly
-payments or from rounding. `keep` is the lump sum, less the legal fees and `repay_from_lump_sum`, so
-it includes the later portions. The report gives their total under it, as "for months not paid yet".
+The command says why it refuses a case. That happens if a field is missing, unknown or invalid, and
+for any of these reasons:
 
-## Whole dollars
+- There are no payments, or a month's payment is missing.
+- The legal fees and exempt increases come to more than the lump sum.
+- The award's monthly amount comes to nothing.
+- A total doesn't fit in 64-bit cents.
+- Withholding can't clear the balance by the month that's asked for.
 
-With `whole_dollars`, each row's `due` and `due_without_lump_sum`, and each future month's benefit,
-is rounded down to a whole dollar. The settlement, the future's steps and any withholding use the
-rounded benefits. Nothing else is rounded. The report says so under its table of months.
+It exits with 1 if the case is refused, 2 for a wrong option or an unreadable file, and 3 if the
+output couldn't be written.
 
-- Rounding stops at the minimum, so with a minimum of 420.50, a benefit of 420.75 is paid as 420.50.
-  The report marks that "held at the minimum". With or without `whole_dollars`, a row or a step is
-  "raised to the minimum" only if its full benefit less its offsets is below the minimum.
-- Rounding can make the lump sum take away more benefit than the rows' portions come to.
-  `repay_from_lump_sum` stops at their total, and the rest of `repay` is out of other money.
+## How the statement is worked out
+
+**The rows** run from the first month that has a payment or a day of the lump sum to the last paid
+month, which is the latest with a listed payment, even of 0. Each has its month's *portion* of the
+lump sum.
+
+**The future** begins with the next month that the policy covers. It has a new *step* when the
+benefit or any of its three offsets changes, and only then.
+
+**Later portions** are for the lump sum's months after the last paid one, which aren't settled. Each
+of those months is listed in `later_portions`, even if its portion is 0 or the policy doesn't cover
+it. A later portion lowers its month's future benefit as it would in a row, by that step's
+`lump_sum_offset`.
+
+**The monthly total,** `monthly_total`, is what the award's monthly amount and all its increases
+come to for the lump sum's days. If it differs from the lump sum at all, the report says so under
+"Spread over its months", but the case is accepted.
+
+[NOTES.md](NOTES.md) has the finer rules, such as those for part months.
 
 ## Recovering the overpayment
 
@@ -145,16 +167,49 @@ withholding.
 The report lists the repayments under "You repay", and then what's still to repay. It ends with a
 table of what's withheld, and with any amount that withholding won't recover.
 
-[NOTES.md](NOTES.md) has the rules for rounding and part months.
+## Rounding
+
+In each month, each other or expected income's share for the days that count is rounded down to a
+cent. The shares of one kind are added, and the kind's percentage of that total is rounded down
+once. Those add up to the month's `income_offset`. In `monthly_total`, each month's exempt part and
+the rest are each rounded to the nearest cent.
+
+### Whole dollars
+
+With `whole_dollars`, each row's `due` and `due_without_lump_sum`, and each future month's benefit,
+is rounded down to a whole dollar. The settlement, the future's steps and any withholding use the
+rounded benefits. Nothing else is rounded. The report says so under its table of months.
+
+- Rounding stops at the minimum, so with a minimum of 420.50, a benefit of 420.75 is paid as 420.50.
+  The report marks that "held at the minimum". With or without `whole_dollars`, a row or a step is
+  "raised to the minimum" only if its full benefit less its offsets is below the minimum.
+- Rounding can make the lump sum take away more benefit than the rows' portions come to.
+  `repay_from_lump_sum` stops at their total, and the rest of `repay` is out of other money.
+
+## Using the library
+
+Add this folder to your project with `stet add DIR SCOPE/offsets`, and write `import SCOPE/offsets`.
+[offsets.stet](offsets.stet) lists what you can use, and its types' fields have the same names as
+the JSON's.
+
+The library does no input or output. Build a `Case`, or read one with `json.decode_strict`, and pass
+it to `offsets.recalculate`. That returns a `Statement`, or fails with a `Refusal` for one of the
+reasons that are [listed above](#if-its-refused). [examples/demo.stet](examples/demo.stet) builds a
+case, and you can run it with `stet run examples/demo.stet`.
+
+A statement that was saved as JSON by an earlier version still opens. If it has no `monthly_total`,
+that's read as 0, which a real total never is.
 
 ## What's proved, and what's tested
 
 The main claims are at the top of `recalculate`, in [statements.stet](rules/statements.stet), and
 some on withholding are in [recoveries.stet](rules/recoveries.stet). The one on paychecks is in
-[incomes.stet](rules/incomes.stet). They take the case as it's given, so a payment or an income
-that's listed twice counts twice. They say nothing of any month before the statement's first.
+[incomes.stet](rules/incomes.stet). They take the case as it's given, and say nothing of any month
+before the statement's first. `stet prove` checks them, and `stet test --scripts` runs the tests.
 
-Proved, for every statement:
+### Proved
+
+These are proved of every statement:
 
 - **The months.** There's one row for each month, in order, from the first that has a payment or a
   day of the lump sum to the last paid one. Each row has just the payments for its own month, and
@@ -202,7 +257,7 @@ Proved, for every statement:
   benefit less the minimum, and the balance that remains. With `by`, the balance is cleared by that
   month's end, and no smaller limit would do that.
 
-Proved, for every case:
+These are proved of every case:
 
 - `recalculate` ends and never panics, unless memory runs out.
 - It refuses a case for having no payments only if it has none, and for a missing payment only by
@@ -226,24 +281,27 @@ in order, a percentage is at most 100, the minimum is at most the benefit and `w
 exactly one limit is checked at run time. The command refuses a case that breaks one of those, and
 code that builds such a value panics.
 
-Only tested:
+### Only tested
 
-- which months get the lump sum's spare cents, by an example and against a model that counts days
-  one at a time. That model also checks every other figure of a statement.
-- that a future month's benefit is what a statement finds due once that month is paid, on random
-  cases, with its expected income split into any paychecks
-- that a split into paychecks costs nothing in a future month either, if the same days are listed,
-  on random cases
-- that a claimant who's paid as planned gets a later statement with the balance that the plan
-  showed, on random cases
-- that a refusal for `by` is worked out from the case's own balance and future, by an example and
-  against the model
-- that the report shows the percentages that were used and each figure of the statement in its
-  place, warns just when the lump sum differs from `monthly_total`, marks just the rows and future
-  steps that the minimum raised or held, and speaks of rounding only with `whole_dollars`, by
-  examples and on random cases
-- reading and writing JSON, the refusals' wording and the exit codes, by examples
-- that another project can add the library and call it, by a script
+- An example, and a model that counts days one at a time, check which months get the lump sum's
+  spare cents. That model also checks every other figure of a statement.
+- Random cases check that a future month's benefit is what a statement finds due once that month is
+  paid, with its expected income split into any paychecks.
+- Random cases check that a split into paychecks costs nothing in a future month either, if the same
+  days are listed.
+- Random cases check that a claimant who's paid as planned gets a later statement with the balance
+  that the plan showed.
+- An example and the model check that a refusal for `by` is worked out from the case's own balance
+  and future.
+- Examples and random cases check that the report shows the percentages that were used, and each
+  figure of the statement in its place. They also check that it warns just when the lump sum differs
+  from `monthly_total`, marks just the rows and future steps that the minimum raised or held, and
+  speaks of rounding only with `whole_dollars`.
+- Examples check reading and writing JSON, the refusals' wording and the exit codes. Random cases
+  check that the command prints just what the library works out.
+- A script checks that another project can add the library and call it.
+
+## Speed
 
 The time taken grows with the number of future increases and of months, up to the last that has a
 payment, a portion or other income, times the number of incomes and increases. Withholding adds a
